@@ -1,0 +1,30 @@
+# Notes
+
+## Open questions about the spec
+
+1. **Does every stay in a tank purify?** We assume not. Hours count only after the records say that
+   the tank started running on clean water. A dealer whose tanks always do writes one `start` row
+   for each.
+2. **Does water stay restricted after the oysters have left?** We assume not. Lots share water only
+   if they're in a tank at the same time, so an emptied tank is taken to be drained and refilled.
+3. **What about a cleared lot that joins a purification partway?** It becomes held, and doesn't
+   restart the others' clock. We take the safer reading, that it then needs the full hours itself.
+   The lots that were there first are cleared if they leave after their own full hours. If they
+   stay, they're held until the newcomer has finished or left.
+4. **When do the records "show" that a purification ran?** We take it that time passing shows
+   nothing. Hours count only up to the latest row that names the tank.
+5. **Is a bed closed on the last date of its closure?** We assume so, for the whole of that day.
+
+## Rules that must always hold
+
+1. Oysters harvested from a closed bed are restricted, however late the closure was entered.
+2. Lots that merge or share a tank take on the strictest restriction among them, and whatever is
+   split off later has it too.
+3. A barred lot stays barred, whatever is done to it.
+4. A held lot is cleared only once the records show that it spent its full hours in clean water,
+   with no break, and with no restricted oysters joining it.
+5. Good oysters aren't withheld: a lot is restricted only through a closure, and a purification
+   that ran its full time clears it.
+6. Records that can't be read, or that contradict each other, give no verdicts at all.
+
+## Other rules
