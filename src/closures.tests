@@ -1,0 +1,26 @@
+fn hour(n: Int) -> Moment { Moment.epoch() + 1h * n }
+
+test "a closure covers its first moment, and not the one at which the bed reopens" {
+  closures = [Closure { from: hour(10), reopens: hour(20), purify_hours: 44 }]
+  expect harvest_restriction(closures, hour(10) - 1s) == :cleared
+  expect harvest_restriction(closures, hour(10)) == :held(44)
+  expect harvest_restriction(closures, hour(20) - 1s) == :held(44)
+  expect harvest_restriction(closures, hour(20)) == :cleared
+}
+
+test "the strictest of overlapping closures applies, in any order" {
+  closures = [
+    Closure { from: hour(30), reopens: none, purify_hours: none },
+    Closure { from: hour(10), reopens: hour(40), purify_hours: 48 },
+    Closure { from: hour(0), reopens: hour(20), purify_hours: 24 },
+  ]
+
+  for listed in [copy closures[..], closures.reversed()] {
+    expect harvest_restriction(listed, hour(5)) == :held(24)
+    expect harvest_restriction(listed, hour(15)) == :held(48)
+    expect harvest_restriction(listed, hour(35)) == :barred
+    expect harvest_restriction(listed, hour(9_000_000)) == :barred
+  }
+}
+
+expect harvest_restriction([], hour(0)) == :cleared
