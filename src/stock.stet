@@ -1,0 +1,155 @@
+// The dealer's lots and tanks, and what each kind of record does to them.
+import ./closures { Closure, harvest_restriction }
+import ./restriction { Restriction, at_least, strictest }
+import ./tank { Tank }
+
+pub type Sources = List<Text> where it.size >= 2
+
+// A merge's lot is either new or one of its sources. The other sources cease to exist.
+pub type Event =
+  | harvest(lot: Text, bed: Text)
+  | split(lot: Text, parent: Text)
+  | merge(lot: Text, sources: Sources)
+  | enter(lot: Text, tank: Text)
+  | leave(lot: Text, tank: Text)
+  | start(tank: Text)
+  | stop(tank: Text)
+  | check(tank: Text)
+
+pub fn Event.tank(self) -> Text? {
+  match self {
+    :harvest(_, _) | :split(_, _) | :merge(_, _) => none
+    :enter(_, tank) | :leave(_, tank) | :start(tank) | :stop(tank) | :check(tank) => tank
+  }
+}
+
+// How an event contradicts the ones before it.
+pub type Conflict =
+  | name_taken(lot: Text)
+  | unknown_lot(lot: Text)
+  | merged_away(lot: Text, into: Text)
+  | still_in_tank(lot: Text, tank: Text)
+  | not_in_tank(lot: Text, tank: Text)
+  | apart(lot: Text, other: Text)
+  | already_running(tank: Text)
+  | not_running(tank: Text)
+
+// A lot in a tank has no restriction of its own, so it can't differ from the tank's.
+pub type Place = dry(Restriction) | in_tank(Text) | merged(into: Text)
+
+pub type Stock {
+  pub readonly lots: Map<Text, Place> = Map(),
+  pub readonly tanks: Map<Text, Tank> = Map(),
+}
+  claim every lot, place in @lots {
+    if place is :in_tank(name) { @tanks.has(name) and @tanks[name].entered.has(lot) }
+  }
+  claim every name, tank in @tanks {
+    every lot, _ in tank.entered { @lots.get(lot) == :in_tank(name) }
+  }
+
+pub fn Stock.new() -> Stock { Stock {} }
+
+// Returns none for a lot that was never recorded, or has been merged into another.
+pub fn Stock.restriction_of(self, lot: Str) -> Restriction? {
+  match try @lots.get(lot) {
+    :dry(restriction) => restriction
+    :in_tank(name) => @tanks[name].restriction
+    :merged(_) => none
+  }
+}
+
+pub fn Stock.tank_of(self, lot: Str) -> Text? {
+  :in_tank(name) = try @lots.get(lot) else return none
+  name
+}
+
+// Events have to come in order of time. `closures` has each bed's.
+pub fn Stock.apply(edit self, event: Event, now: Moment, closures: Map<Text, List<Closure>>) {
+  match event {
+    :harvest(lot, bed) => @harvest(lot, harvest_restriction(closures.get(bed) else [], now))
+    :split(lot, parent) => @split(lot, parent)
+    :merge(lot, sources) => @merge(lot, sources)
+    :enter(lot, tank) => @enter(lot, tank, now)
+    :leave(lot, tank) => @leave(lot, tank, now)
+    :start(tank) => @start(tank, now)
+    :stop(tank) => @stop(tank, now)
+    :check(tank) => @check(tank, now)
+  }
+}
+
+fn Stock.expect_lot(self, lot: Str) {
+  place = @lots.get(lot) else fail Conflict.unknown_lot(lot)
+  if place is :merged(into) { fail Conflict.merged_away(lot, into) }
+}
+
+fn Stock.is_running(self, tank: Str) -> Bool { @tanks.get(tank)?.clock is not none }
+
+fn Stock.harvest(edit self, lot: Str, restriction: Restriction) {
+  if @lots.has(lot) { fail Conflict.name_taken(lot) }
+  @lots[lot] = :dry(restriction)
+}
+
+fn Stock.split(edit self, lot: Str, parent: Str) {
+  @expect_lot(parent)
+  if @lots.has(lot) { fail Conflict.name_taken(lot) }
+
+  place = @lots[parent]
+  if place is :in_tank(name) { @tanks[name].split(lot, parent) }
+  @lots[lot] = place
+}
+
+fn Stock.merge(edit self, lot: Str, sources: Sources) {
+  for source in sources { @expect_lot(source) }
+  if not sources.has(lot) { @split(lot, sources[0]) }
+  for source in sources {
+    if source != lot { @absorb(lot, source) }
+  }
+}
+
+fn Stock.absorb(edit self, lot: Str, source: Str) {
+  require lot != source
+
+  match (@lots[lot], @lots[source]) {
+    (:dry(own), :dry(other)) => @lots[lot] = :dry(strictest(own, other))
+    (:in_tank(own), :in_tank(other)) if own == other => @tanks[own].merge(lot, source)
+    else => fail Conflict.apart(lot, source)
+  }
+
+  @lots[source] = :merged(lot)
+}
+
+fn Stock.enter(edit self, lot: Str, tank: Str, now: Moment) {
+  brings = match @lots.get(lot) else fail Conflict.unknown_lot(lot) {
+    :dry(restriction) => restriction
+    :in_tank(name) => fail Conflict.still_in_tank(lot, name)
+    :merged(into) => fail Conflict.merged_away(lot, into)
+  }
+
+  @tanks.get_or_insert(tank, Tank()).admit(lot, brings, now)
+  @lots[lot] = :in_tank(tank)
+}
+
+fn Stock.leave(edit self, lot: Str, tank: Str, now: Moment) {
+  @expect_lot(lot)
+  if @lots[lot] != :in_tank(tank) { fail Conflict.not_in_tank(lot, tank) }
+
+  leaves_with = @tanks[tank].release(lot, now)
+  @lots[lot] = :dry(leaves_with)
+}
+
+// A second start means that a stop went unrecorded, so nobody knows how long the first run lasted.
+fn Stock.start(edit self, tank: Str, now: Moment) {
+  if @is_running(tank) { fail Conflict.already_running(tank) }
+  @tanks.get_or_insert(tank, Tank()).start(now)
+}
+
+fn Stock.stop(edit self, tank: Str, now: Moment) {
+  if not @is_running(tank) { fail Conflict.not_running(tank) }
+  @tanks[tank].stop(now)
+}
+
+fn Stock.check(edit self, tank: Str, now: Moment) {
+  if not @is_running(tank) { fail Conflict.not_running(tank) }
+  @tanks[tank].check(now)
+}
