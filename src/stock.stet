@@ -1,4 +1,6 @@
 // The dealer's lots and tanks, and what each kind of record does to them.
+part stock_terms
+
 import ./closures { Closure, harvest_restriction }
 import ./restriction { Restriction, at_least, strictest }
 import ./tank { Tank }
@@ -64,8 +66,44 @@ pub fn Stock.tank_of(self, lot: Str) -> Text? {
   name
 }
 
+pub fn Stock.purifying_since(self, lot: Str) -> Moment? {
+  @tanks[try @tank_of(lot)].purifying_since(lot)
+}
+
 // Events have to come in order of time. `closures` has each bed's.
 pub fn Stock.apply(edit self, event: Event, now: Moment, closures: Map<Text, List<Closure>>) {
+  // Mixing hands on the strictest restriction, and a part has its parent's.
+  claim if succeeds { hands_on(old self, self, event, now, closures) }
+
+  // Whatever the event, a barred lot stays barred for as long as it exists.
+  claim if succeeds {
+    every lot: Text {
+      if (old self).restriction_of(lot) is some(:barred) {
+        @restriction_of(lot) is some(:barred) or is_absorbed(lot, event)
+      }
+    }
+  }
+
+  // Only a purification that this record shows to be complete eases a restriction.
+  claim if succeeds {
+    every lot: Text { is_eased_only_if_purified(old self, self, lot, event, now) }
+  }
+
+  // A lot that leaves after a complete purification is cleared.
+  claim if succeeds and event is :leave(lot, _) and is_purified(old self, lot, event, now) {
+    @restriction_of(lot) is some(:cleared)
+  }
+
+  // Every restriction comes from a closure, or from a lot that this one was part of or mixed with.
+  claim if succeeds {
+    every lot: Text { has_cause(old self, self, lot, event, now, closures) }
+  }
+
+  // No lot is credited with hours that it hasn't had.
+  claim if succeeds {
+    every lot: Text { has_honest_clock(old self, self, lot, event, now) }
+  }
+
   match event {
     :harvest(lot, bed) => @harvest(lot, harvest_restriction(closures.get(bed) else [], now))
     :split(lot, parent) => @split(lot, parent)
@@ -100,15 +138,37 @@ fn Stock.split(edit self, lot: Str, parent: Str) {
 }
 
 fn Stock.merge(edit self, lot: Str, sources: Sources) {
+  claim if succeeds { has_merged(old self, self, lot, sources, sources) }
+
   for source in sources { @expect_lot(source) }
   if not sources.has(lot) { @split(lot, sources[0]) }
-  for source in sources {
+  for at, source in sources {
+    invariant has_merged(old self, self, lot, sources, sources[..at])
+
+    spec before = self
     if source != lot { @absorb(lot, source) }
+    prove is_part_of(before, self, lot, lot)
+    prove is_part_of(old self, self, lot, source)
+    prove every done in sources[..at] { is_part_of(old self, self, lot, done) }
   }
 }
 
 fn Stock.absorb(edit self, lot: Str, source: Str) {
   require lot != source
+  claim if succeeds {
+    is_part_of(old self, self, lot, lot)
+      and is_part_of(old self, self, lot, source)
+      and @restriction_of(source) is none
+      and @purifying_since(source) is none
+      and (@restriction_of(lot) == (old self).restriction_of(lot)
+        or @restriction_of(lot) == (old self).restriction_of(source))
+  }
+
+  claim if succeeds {
+    every other: Text {
+      other == lot or other == source or is_unchanged(old self, self, other)
+    }
+  }
 
   match (@lots[lot], @lots[source]) {
     (:dry(own), :dry(other)) => @lots[lot] = :dry(strictest(own, other))

@@ -1,0 +1,127 @@
+// The terms that Stock's claims use. Each compares the stock before an event and after it.
+part of stock
+
+spec fn is_absorbed(lot: Str, event: Event) -> Bool {
+  event is :merge(into, sources) and lot != into and sources.has(lot)
+}
+
+spec fn inherits(was: Stock, now: Stock, heir: Str, source: Str) -> Bool {
+  was.restriction_of(source) is some(before)
+    and now.restriction_of(heir) is some(after)
+    and at_least(after, before)
+}
+
+spec fn hands_on(
+  was: Stock,
+  now: Stock,
+  event: Event,
+  time: Moment,
+  closures: Map<Text, List<Closure>>,
+) -> Bool {
+  match event {
+    :harvest(lot, bed) => now.restriction_of(lot) is some(after)
+      and (if closures.get(bed) is some(listed) {
+        every closure in listed {
+          if closure.covers(time) { at_least(after, closure.restriction()) }
+        }
+      } else {
+        true
+      })
+    :split(lot, parent) => inherits(was, now, lot, parent)
+    :merge(lot, sources) => every source in sources { inherits(was, now, lot, source) }
+    :enter(lot, tank) => now.tank_of(lot) == tank and every other: Text {
+      if now.tank_of(other) == tank {
+        inherits(was, now, other, lot) and now.restriction_of(other) == now.restriction_of(lot)
+      }
+    }
+    :leave(_, _) | :start(_) | :stop(_) | :check(_) => true
+  }
+}
+
+spec fn is_purified(was: Stock, lot: Str, event: Event, time: Moment) -> Bool {
+  was.tank_of(lot) is some(name)
+    and event.tank() == name
+    and was.tanks.get(name) is some(tank)
+    and tank.has_purified(lot, time)
+}
+
+spec fn is_eased_only_if_purified(
+  was: Stock,
+  now: Stock,
+  lot: Str,
+  event: Event,
+  time: Moment,
+) -> Bool {
+  was.restriction_of(lot) is none
+    or inherits(was, now, lot, lot)
+    or is_absorbed(lot, event)
+    or is_purified(was, lot, event, time)
+}
+
+spec fn counts_from_no_earlier(was: Stock, source: Str, since: Moment) -> Bool {
+  was.purifying_since(source) is some(before) and before <= since
+}
+
+spec fn has_honest_clock(was: Stock, now: Stock, lot: Str, event: Event, time: Moment) -> Bool {
+  since = now.purifying_since(lot) else return true
+  is_here = now.tank_of(lot) == event.tank()
+  match event {
+    :stop(_) if is_here => false
+    :start(_) if is_here => since >= time
+    :enter(newcomer, _)
+      if is_here and (lot == newcomer or was.restriction_of(newcomer) != :cleared) => since >= time
+    :split(part, parent) if lot == part => counts_from_no_earlier(was, parent, since)
+    :merge(into, sources) if lot == into => every source in sources {
+      counts_from_no_earlier(was, source, since)
+    }
+    else => was.purifying_since(lot) == since
+  }
+}
+
+spec fn has_cause(
+  was: Stock,
+  now: Stock,
+  lot: Str,
+  event: Event,
+  time: Moment,
+  closures: Map<Text, List<Closure>>,
+) -> Bool {
+  after = now.restriction_of(lot) else return true
+  after is :cleared or was.restriction_of(lot) == after or match event {
+    :harvest(harvested, bed) => lot == harvested
+      and closures.get(bed) is some(listed)
+      and any closure in listed { closure.covers(time) and closure.restriction() == after }
+    :split(part, parent) => lot == part and was.restriction_of(parent) == after
+    :merge(into, sources) => lot == into
+      and any source in sources { was.restriction_of(source) == after }
+    :enter(newcomer, tank) => now.tank_of(lot) == tank
+      and (was.restriction_of(newcomer) == after or was.tanks.get(tank)?.restriction == after)
+    :leave(_, _) | :start(_) | :stop(_) | :check(_) => false
+  }
+}
+
+// These describe a merge that's partway through its sources.
+
+spec fn is_unchanged(was: Stock, now: Stock, lot: Str) -> Bool {
+  now.restriction_of(lot) == was.restriction_of(lot)
+    and now.purifying_since(lot) == was.purifying_since(lot)
+}
+
+spec fn is_part_of(was: Stock, now: Stock, lot: Str, source: Str) -> Bool {
+  inherits(was, now, lot, source)
+    and if now.purifying_since(lot) is some(since) { counts_from_no_earlier(was, source, since) }
+}
+
+spec fn has_merged(was: Stock, now: Stock, lot: Str, sources: [Text], done: [Text]) -> Bool {
+  (every source in done { is_part_of(was, now, lot, source) })
+    and (was.restriction_of(lot) is none or (sources.has(lot) and is_part_of(was, now, lot, lot)))
+    and (any source in sources { now.restriction_of(lot) == was.restriction_of(source) })
+    and every other: Text {
+      other == lot
+        or if done.has(other) {
+          now.restriction_of(other) is none and now.purifying_since(other) is none
+        } else {
+          is_unchanged(was, now, other)
+        }
+    }
+}
