@@ -1,0 +1,63 @@
+// Reads a CSV file that people keep, by the names in its header.
+import csv
+import unicode
+
+// What's wrong with a file, in words for the person who keeps it.
+pub data Problem { line: Size, message: Text }
+
+pub data Row { line: Size, cells: Map<Text, Text> }
+
+// Returns the rows that aren't blank. Columns other than the required ones may be present too.
+pub fn rows(text: Str, required: [Str]) -> List<Row> {
+  read_rows(text, required) catch csv.ParseError(e) {
+    fail Problem { line: e.line, message: "{e.kind.message()}" }
+  }
+}
+
+fn read_rows(text: Str, required: [Str]) -> List<Row> {
+  var reader = csv.named_reader(text, ','), found = List<Row>()
+  reader.rename_columns(name => tidy(name).lower_ascii())
+  if not required.all(column => reader.names.has(column)) {
+    fail Problem { line: 1, message: "the header needs the columns {required.join(",")}" }
+  }
+
+  while reader.next() {
+    var cells = Map<Text, Text>()
+    for at, cell in reader.row {
+      tidied = tidy(cell)
+      if tidied != "" { cells[reader.names[at]] = tidied }
+    }
+
+    if not cells.is_empty() { found.push(Row { line: reader.line, cells }) }
+  }
+
+  found
+}
+
+// Drops what can't be seen, and leaves one space between words. So two names that look alike
+// aren't told apart by their spacing, and no cell can send commands to a terminal.
+pub fn tidy(cell: Str) -> Text {
+  var tidied = "", has_gap = false
+  for c in cell.chars {
+    if unicode.is_default_ignorable(c) { continue }
+    if c.is_space() or c.is_unsafe_to_print() {
+      has_gap = tidied != ""
+      continue
+    }
+
+    if has_gap { tidied.push(' ') }
+    has_gap = false
+    tidied.push_char(c)
+  }
+
+  tidied
+}
+
+pub fn Row.problem(self, message: Str) -> Problem { Problem { line: @line, message } }
+
+// Returns none if the cell is blank.
+pub fn Row.optional(self, column: Str) -> Str? { @cells.get(column) }
+
+pub fn Row.required(self, column: Str) -> Str {
+  @optional(column) else fail @problem("the {column} column is blank")
+}

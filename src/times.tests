@@ -1,0 +1,38 @@
+fn eastern() -> Zone {
+  zone.parse_posix("EST5EDT,M3.2.0,M11.1.0") else panic("that's a zone")
+}
+
+fn row(cell: Str) -> Row { Row { line: 2, cells: Map.of_pairs([("at", "{cell}")]) } }
+fn utc(text: Str) -> Moment { time.parse("{text}:00Z") else panic("that's a time") }
+fn local(text: Str) -> Moment { moment(row(text), "at", eastern()) }
+
+test "a time is local unless it has an offset" {
+  text =
+    each("2027-01-04 06:30", "2027-01-04T06:30:00", "2027-01-04 11:30Z", "2027-01-04 12:30 +01:00")
+  expect local(text) == utc("2027-01-04T11:30")
+}
+
+test "the hour that the clocks skip isn't counted" {
+  expect local("2026-03-08 12:00") - local("2026-03-07 12:00") == 23h
+}
+
+test "a time that's missing, impossible or ambiguous is refused" {
+  expect local(
+    each(
+      "2027-01-04",
+      "2027-01-04 06",
+      "2027-02-30 06:00",
+      "1/4/27 06:00",
+      "2026-03-08 02:30",
+      "2026-11-01 01:30",
+    )
+  ) fails sheet.Problem { line: 2, .. }
+  expect local("2026-11-01 01:30-05:00") == utc("2026-11-01T06:30")
+}
+
+test "a period includes the whole of its last date or minute" {
+  expect start(row("2027-01-04"), "at", eastern()) == utc("2027-01-04T05:00")
+  expect end(row("2027-01-04"), "at", eastern()) == utc("2027-01-05T05:00")
+  expect end(row("2027-01-04 06:30"), "at", eastern()) == utc("2027-01-04T11:31")
+  expect end(row("9999-12-31"), "at", eastern()) is none
+}
