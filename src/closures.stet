@@ -3,7 +3,9 @@ import ./restriction { Hours, Restriction, at_least, strictest }
 
 // The bed is closed from `from` up to, but not including, `reopens`, which is none while the
 // closure lasts. `purify_hours` is none if purification can't remedy it.
-pub data Closure { from: Moment, reopens: Moment?, purify_hours: Hours? }
+pub data Closure { from: Moment, reopens: Moment?, purify_hours: Hours?, description: Text = "" }
+
+pub type ByBed = Map<Text, List<Closure>>
 
 pub fn Closure.covers(self, time: Moment) -> Bool {
   claim result == not (time < @from or (@reopens is some(end) and end <= time))

@@ -61,3 +61,13 @@ pub fn Row.optional(self, column: Str) -> Str? { @cells.get(column) }
 pub fn Row.required(self, column: Str) -> Str {
   @optional(column) else fail @problem("the {column} column is blank")
 }
+
+// A semicolon separates the lots of a merge. Anywhere else, a list would pass for one new name.
+pub fn Row.name(self, column: Str) -> Str {
+  name = @required(column)
+  if name.has(';') {
+    fail @problem("the {column} column takes one name, with no semicolon")
+  }
+
+  name
+}

@@ -1,7 +1,7 @@
 // The dealer's lots and tanks, and what each kind of record does to them.
 part stock_terms
 
-import ./closures { Closure, harvest_restriction }
+import ./closures { ByBed, harvest_restriction }
 import ./restriction { Restriction, at_least, strictest }
 import ./tank { Tank }
 
@@ -70,8 +70,8 @@ pub fn Stock.purifying_since(self, lot: Str) -> Moment? {
   @tanks[try @tank_of(lot)].purifying_since(lot)
 }
 
-// Events have to come in order of time. `closures` has each bed's.
-pub fn Stock.apply(edit self, event: Event, now: Moment, closures: Map<Text, List<Closure>>) {
+// Events have to come in order of time.
+pub fn Stock.apply(edit self, event: Event, now: Moment, closures: ByBed) {
   // Mixing hands on the strictest restriction, and a part has its parent's.
   claim if succeeds { hands_on(old self, self, event, now, closures) }
 

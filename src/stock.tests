@@ -1,3 +1,5 @@
+import ./closures { Closure }
+
 fn hour(n: Int) -> Moment { Moment.epoch() + 1h * n }
 
 // Harvests lots named after their verdicts, and then applies each event at its hour.

@@ -11,13 +11,7 @@ spec fn inherits(was: Stock, now: Stock, heir: Str, source: Str) -> Bool {
     and at_least(after, before)
 }
 
-spec fn hands_on(
-  was: Stock,
-  now: Stock,
-  event: Event,
-  time: Moment,
-  closures: Map<Text, List<Closure>>,
-) -> Bool {
+spec fn hands_on(was: Stock, now: Stock, event: Event, time: Moment, closures: ByBed) -> Bool {
   match event {
     :harvest(lot, bed) => now.restriction_of(lot) is some(after)
       and (if closures.get(bed) is some(listed) {
@@ -84,7 +78,7 @@ spec fn has_cause(
   lot: Str,
   event: Event,
   time: Moment,
-  closures: Map<Text, List<Closure>>,
+  closures: ByBed,
 ) -> Bool {
   after = now.restriction_of(lot) else return true
   after is :cleared or was.restriction_of(lot) == after or match event {

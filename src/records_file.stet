@@ -1,0 +1,85 @@
+// Reads the file of what happened to the lots and tanks.
+import zone { Zone }
+import ./names { Names }
+import ./sheet { Row }
+import ./stock { Event, Sources }
+import ./times
+
+pub data Record { line: Size, time: Moment, event: Event }
+
+// Each kind of row, and the columns that it fills in.
+table Kind | has_lot: Bool | has_from: Bool | has_tank: Bool {
+  harvest  | true          | true           | false
+  split    | true          | true           | false
+  merge    | true          | true           | false
+  enter    | true          | false          | true
+  leave    | true          | false          | true
+  start    | false         | false          | true
+  stop     | false         | false          | true
+  check    | false         | false          | true
+}
+
+pub data Spellings { beds: Names = Names(), lots: Names = Names(), tanks: Names = Names() }
+
+// Returns the records in order of time. Those with the same time stay in the file's order.
+pub fn read(text: Str, local: Zone, now: Moment, edit names: Spellings) -> List<Record> {
+  var records = List<Record>()
+  for row in sheet.rows(text, ["time", "event", "lot", "from", "tank"]) {
+    time = times.moment(row, "time", local)
+
+    // Using such a row could clear a lot early, and skipping it could hide a mistyped merge.
+    if time > now { fail row.problem("{row.required("time")} is in the future") }
+    records.push(Record { line: row.line, time, event: read_event(row, edit names) })
+  }
+
+  records.sort_by(record => record.time)
+  records
+}
+
+fn read_event(row: Row, edit names: Spellings) -> Event {
+  kind = read_kind(row)
+  lot = if kind.has_lot { names.lots.add(row.name("lot")) } else { "" }
+  tank = if kind.has_tank { names.tanks.add(row.name("tank")) } else { "" }
+  match kind {
+    :harvest => :harvest(lot, names.beds.add(row.name("from")))
+    :split => :split(lot, names.lots.add(row.name("from")))
+    :merge => :merge(lot, read_sources(row, edit names.lots))
+    :enter => :enter(lot, tank)
+    :leave => :leave(lot, tank)
+    :start => :start(tank)
+    :stop => :stop(tank)
+    :check => :check(tank)
+  }
+}
+
+fn read_kind(row: Row) -> Kind {
+  word = row.required("event")
+  kind = Kind.from_name(word.lower_ascii()) else {
+    known = Kind.all.map(listed => listed.name).join(", ")
+    fail row.problem("\"{word}\" isn't an event, which is one of {known}")
+  }
+
+  // A harvest that names a tank may mean that the lot went into it, so that can't be ignored.
+  for (column, is_used) in [
+    ("lot", kind.has_lot),
+    ("from", kind.has_from),
+    ("tank", kind.has_tank),
+  ] {
+    if not is_used and row.optional(column) is not none {
+      fail row.problem("the {column} column has to be blank for {kind.name}")
+    }
+  }
+
+  kind
+}
+
+fn read_sources(row: Row, edit lots: Names) -> Sources {
+  listed = row.required("from").split(';').map(name => lots.add(name.trim()))
+  if Set.of(listed).size == listed.size
+      and not listed.has("")
+      and Sources.of(listed) is some(sources) {
+    return sources
+  }
+
+  fail row.problem("a merge is from two or more different lots, such as A;B")
+}

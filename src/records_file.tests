@@ -1,0 +1,63 @@
+// Reads the rows at noon on the first day of 1970.
+fn read_rows(rows: Str) -> List<Record> {
+  var names = Spellings {}
+  read("time,event,lot,from,tank\n{rows}", Zone.new_utc(), Moment.epoch() + 12h, edit names)
+}
+
+test "each kind of event is read, with one spelling for each name" {
+  records = read_rows("""
+    1970-01-01 01:00,Harvest,A,Cove,
+    1970-01-01 02:00,split,B,a,
+    1970-01-01 03:00,merge,C,a; b,
+    1970-01-01 04:00,start,,,T1
+    1970-01-01 05:00,enter,c,,t1
+    1970-01-01 06:00,check,,,t1
+    1970-01-01 07:00,leave,c,,t1
+    1970-01-01 12:00,stop,,,t1
+    """)
+
+  expect records[0] == Record { line: 2, time: Moment.epoch() + 1h, event: :harvest("A", "Cove") }
+  expect records[1..].map(record => record.event) == [
+    :split("B", "A"),
+    :merge("C", ["A", "B"]),
+    :start("T1"),
+    :enter("C", "T1"),
+    :check("T1"),
+    :leave("C", "T1"),
+    :stop("T1"),
+  ]
+}
+
+test "records are put in order of time, and ties keep the file's order" {
+  records = read_rows("""
+    1970-01-01 02:00,leave,A,,T1
+    1970-01-01 02:00,enter,A,,T2
+    1970-01-01 01:00,enter,A,,T1
+    """)
+
+  expect records.map(record => record.line) == [4, 2, 3]
+}
+
+test "a record that can't be understood is refused" {
+  cells = each(
+    "ship,A,,",
+    "harvest,,Cove,",
+    "harvest,A,,",
+    "harvest,A,Cove,T1",
+    "harvest,A,Cove;Flats,",
+    "split,B;C,A,",
+    "merge,C,A,",
+    "merge,C,A;a,",
+    "merge,C,A;,",
+    "enter,A,,",
+    "enter,A,T1,T2",
+    "stop,A,,T1",
+  )
+
+  expect read_rows("1970-01-01 01:00,{cells}") fails sheet.Problem { line: 2, .. }
+}
+
+expect read_rows("1970-01-01 12:01,check,,,T1") fails sheet.Problem {
+  line: 2,
+  message: "1970-01-01 12:01 is in the future",
+}
