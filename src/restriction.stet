@@ -5,6 +5,14 @@ pub type Hours = Int where it >= 1
 // A held lot needs that many unbroken hours in clean water. Nothing remedies a barred one.
 pub type Restriction = cleared | held(Hours) | barred
 
+pub fn Restriction.verdict(self) -> Str {
+  match self {
+    :cleared => "cleared"
+    :held(_) => "held"
+    :barred => "barred"
+  }
+}
+
 // The order that claims use. The code doesn't call it.
 pub spec fn at_least(strict: Restriction, lax: Restriction) -> Bool {
   match lax {

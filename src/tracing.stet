@@ -1,0 +1,47 @@
+// Replays the dealer's records against the closures. Nothing is kept from one run to the next, so
+// a closure that's entered late has the same effect as one that was entered on the day.
+import zone { Zone }
+import ./closures_file
+import ./records_file { Spellings }
+import ./sheet { Problem }
+import ./stock { Conflict, Stock }
+
+pub type Invalid = records(Problem) | closures(Problem)
+
+// `unharvested_beds` have a closure and no harvest, which may mean that a name is misspelled.
+pub data Findings { stock: Stock, unharvested_beds: List<Text> }
+
+pub fn trace(records_text: Str, closures_text: Str, local: Zone, now: Moment) -> Findings {
+  var names = Spellings {}
+  records = records_file.read(records_text, local, now, edit names) catch e {
+    fail Invalid.records(e)
+  }
+
+  closures = closures_file.read(closures_text, local, edit names.beds) catch e {
+    fail Invalid.closures(e)
+  }
+
+  var stock = Stock(), harvested_beds = Set<Text>()
+  for record in records {
+    stock.apply(record.event, record.time, closures) catch conflict {
+      fail Invalid.records(Problem { line: record.line, message: describe(conflict) })
+    }
+
+    if record.event is :harvest(_, bed) { harvested_beds.add(bed) }
+  }
+
+  Findings { stock, unharvested_beds: closures.keys().filter(bed => not harvested_beds.has(bed)) }
+}
+
+fn describe(conflict: Conflict) -> Text {
+  match conflict {
+    :name_taken(lot) => "there's already a lot named {lot}"
+    :unknown_lot(lot) => "there's no lot named {lot} at that time"
+    :merged_away(lot, into) => "lot {lot} has already been merged into {into}"
+    :still_in_tank(lot, tank) => "lot {lot} is still in tank {tank}"
+    :not_in_tank(lot, tank) => "lot {lot} isn't in tank {tank}"
+    :apart(_, other) => "lot {other} isn't in the same place as the lots that it's merged with"
+    :already_running(tank) => "tank {tank} is already running, so a stop is missing"
+    :not_running(tank) => "tank {tank} isn't running, so a start is missing"
+  }
+}
