@@ -1,4 +1,4 @@
-// lot-tracer RECORDS CLOSURES
+// lot-tracer RECORDS CLOSURES [--brief]
 //
 // Reads the two files, and prints which lots of oysters are fit to ship. Only this module uses
 // ports.
@@ -13,6 +13,7 @@ import ./tracing
 data Options {
   records: cli.File,   // CSV with the columns time,event,lot,from,tank
   closures: cli.File,  // CSV with the columns bed,from,through,purify_hours
+  brief: Bool,         // leave out the histories
 }
 
 Options is cli.Cli { records as "RECORDS", closures as "CLOSURES" }
@@ -36,7 +37,11 @@ fn run(options: Options) {
     fail Failure.invalid("{file}:{problem.line}: {problem.message}")
   }
 
-  io.with_stdout(add => add(report.summary(findings))) catch e {
+  io.with_stdout(add => {
+    add(report.summary(findings))
+    if options.brief { return }
+    for lot, _ in findings.stock.lots { add("\n{report.lot_history(findings, lot, local)}") }
+  }) catch e {
     fail Failure.write_failed("the report is incomplete: {e.text()}")
   }
 }

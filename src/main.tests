@@ -3,6 +3,7 @@ import server/scenarios { CommandResult, run_command, start_command, write_file 
 
 const example_records: [u8] = embed "../example/records.csv"
 const example_closures: [u8] = embed "../example/closures.csv"
+const example_report: [u8] = embed "../example/report.txt"
 
 // Runs a test's commands on a machine that has the example's files, some time after its records.
 fn with_example(scene: fn()) {
@@ -35,25 +36,32 @@ const example_summary = """
 
 test "the example's verdicts" with scenarios {
   with_example(() => {
-    expect run_command("records closures") == CommandResult { stdout: example_summary }
+    expect run_command("records closures --brief") == CommandResult { stdout: example_summary }
+  })
+}
+
+test "the example's histories" with scenarios {
+  with_example(() => {
+    expect run_command("records closures") == CommandResult { stdout: example_report.utf8_lossy() }
   })
 }
 
 test "a closure that's entered late reaches every descendant" with scenarios {
   with_example(() => {
     write_closures("")
-    expect run_command("records closures").stdout.ends_with("6 cleared, 0 held, 0 barred\n")
+    expect run_command("records closures --brief").stdout.ends_with("6 cleared, 0 held, 0 barred\n")
 
     // E1 and E2 come from this harvest. E2 passes it to S1 in a tank, and to M1 and M2 by a merge.
     write_closures("east  BAR,2026-11-02,2026-11-02,24")
-    expect run_command("records closures").stdout.ends_with("2 cleared, 4 held, 0 barred\n")
+    expect run_command("records closures --brief").stdout.ends_with("2 cleared, 4 held, 0 barred\n")
   })
 }
 
 test "a closed bed that has no harvest is pointed out" with scenarios {
   with_example(() => {
     write_closures("Nort Cove,2026-11-02,,")
-    expect run_command("records closures").stdout.ends_with("how they're spelled: Nort Cove\n")
+    expect run_command("records closures --brief").stdout
+      .ends_with("how they're spelled: Nort Cove\n")
   })
 }
 

@@ -1,7 +1,7 @@
 // Words the findings for the dealer.
 import unicode
-import ./restriction { Restriction }
-import ./stock { Stock }
+import zone { Zone }
+import ./history { Note }
 import ./tracing { Findings }
 
 // Returns one line for each lot that still exists, and then the totals.
@@ -10,7 +10,12 @@ pub fn summary(findings: Findings) -> Text {
   var cleared = 0, held = 0, barred = 0
   for lot, _ in findings.stock.lots {
     restriction = findings.stock.restriction_of(lot) else continue
-    rows.push(summary_row(findings.stock, lot, restriction))
+    rows.push([
+      lot,
+      restriction.verdict(),
+      findings.stock.tank_of(lot) else "-",
+      needs(findings, lot),
+    ])
     match restriction {
       :cleared => cleared += 1
       :held(_) => held += 1
@@ -22,13 +27,53 @@ pub fn summary(findings: Findings) -> Text {
   "{unicode.format_table(rows, [])}\n{totals}\n{spelling_warning(findings)}"
 }
 
-fn summary_row(stock: Stock, lot: Str, restriction: Restriction) -> List<Text> {
-  needs = if restriction is :held(hours) { "{hours} h of purification" } else { "" }
-  [lot, restriction.verdict(), stock.tank_of(lot) else "-", needs]
+// Says what would clear a held lot.
+fn needs(findings: Findings, lot: Str) -> Text {
+  some(:held(hours)) = findings.stock.restriction_of(lot) else return ""
+  (some(tank), some(since)) = (findings.stock.tank_of(lot), findings.stock.purifying_since(lot))
+    else return "{hours} h of purification"
+
+  until = findings.history.shown_until[tank]
+  if findings.stock.tanks[tank].is_finished_with(lot, until) {
+    "to leave the lots that haven't had their {hours} h"
+  } else {
+    "{hours} h of purification, with {history.elapsed(since, until)} on record so far"
+  }
 }
 
 fn spelling_warning(findings: Findings) -> Text {
   if findings.unharvested_beds.is_empty() { return "" }
   beds = findings.unharvested_beds.join("; ")
   "No harvest is from these closed beds, so check how they're spelled: {beds}\n"
+}
+
+// Returns the lot's verdict, and what happened to it under its own name.
+pub fn lot_history(findings: Findings, lot: Str, local: Zone) -> Text {
+  rows = findings.history.lots[lot].notes.map(note => note_row(note, local))
+  "{heading(findings, lot)}{indented_table(rows)}"
+}
+
+fn heading(findings: Findings, lot: Str) -> Text {
+  if findings.stock.lots[lot] is :merged(into) { return "{lot} was merged into {into}.\n" }
+
+  cause = findings.history.lots[lot].cause
+  match findings.stock.restriction_of(lot) else panic("only a merged lot has no verdict") {
+    :cleared => "{lot} is cleared.\n"
+    :held(_) => "{lot} is held, because {cause}.\nIt needs {needs(findings, lot)}.\n"
+    :barred => "{lot} is barred, because {cause}.\n"
+  }
+}
+
+fn note_row(note: Note, local: Zone) -> List<Text> {
+  state: Text = if note.restriction is :held(hours) {
+    "held {hours} h"
+  } else {
+    note.restriction.verdict()
+  }
+
+  [local.format("%F %H:%M %Z", note.time), "line {note.line}", state, note.text]
+}
+
+fn indented_table(rows: [List<Text>]) -> Text {
+  unicode.format_table(rows, []).lines().map(line => "  {line}\n").join("")
 }

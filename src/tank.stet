@@ -41,12 +41,16 @@ pub fn Tank.is_finished_with(self, lot: Str, now: Moment) -> Bool {
   (now - since) / 1h >= hours
 }
 
+pub fn Tank.is_finished(self, now: Moment) -> Bool {
+  @entered.all((lot, _) => @is_finished_with(lot, now))
+}
+
 // Lifts the restriction if every lot in the tank has had its hours.
 pub fn Tank.check(edit self, now: Moment) {
   claim @restriction == if (old self).has_purified_all(now) { :cleared } else { old @restriction }
   claim @clock == old @clock and identical(@entered, old @entered)
 
-  if @entered.all((lot, _) => @is_finished_with(lot, now)) { @restriction = :cleared }
+  if @is_finished(now) { @restriction = :cleared }
 }
 
 pub fn Tank.start(edit self, now: Moment) { @clock = now }

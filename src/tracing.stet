@@ -2,6 +2,7 @@
 // a closure that's entered late has the same effect as one that was entered on the day.
 import zone { Zone }
 import ./closures_file
+import ./history { History }
 import ./records_file { Spellings }
 import ./sheet { Problem }
 import ./stock { Conflict, Stock }
@@ -9,7 +10,7 @@ import ./stock { Conflict, Stock }
 pub type Invalid = records(Problem) | closures(Problem)
 
 // `unharvested_beds` have a closure and no harvest, which may mean that a name is misspelled.
-pub data Findings { stock: Stock, unharvested_beds: List<Text> }
+pub data Findings { stock: Stock, history: History, unharvested_beds: List<Text> }
 
 pub fn trace(records_text: Str, closures_text: Str, local: Zone, now: Moment) -> Findings {
   var names = Spellings {}
@@ -21,16 +22,22 @@ pub fn trace(records_text: Str, closures_text: Str, local: Zone, now: Moment) ->
     fail Invalid.closures(e)
   }
 
-  var stock = Stock(), harvested_beds = Set<Text>()
+  var stock = Stock(), history = History(), harvested_beds = Set<Text>()
   for record in records {
+    history.before(stock, record)
     stock.apply(record.event, record.time, closures) catch conflict {
       fail Invalid.records(Problem { line: record.line, message: describe(conflict) })
     }
 
+    history.after(stock, record, closures)
     if record.event is :harvest(_, bed) { harvested_beds.add(bed) }
   }
 
-  Findings { stock, unharvested_beds: closures.keys().filter(bed => not harvested_beds.has(bed)) }
+  Findings {
+    stock,
+    history,
+    unharvested_beds: closures.keys().filter(bed => not harvested_beds.has(bed)),
+  }
 }
 
 fn describe(conflict: Conflict) -> Text {

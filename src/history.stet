@@ -1,0 +1,192 @@
+// Notes what each record meant for each lot. It only watches the stock, so it can't affect a
+// verdict.
+import ./closures { ByBed }
+import ./records_file { Record }
+import ./restriction { Restriction }
+import ./stock { Stock }
+import ./tank { Tank }
+
+// `restriction` is the lot's own, once this has happened.
+pub data Note { line: Size, time: Moment, restriction: Restriction, text: Text }
+
+// `cause` names the harvest and the closure behind the lot's latest restriction.
+pub data LotHistory { notes: List<Note> = [], cause: Text = "", ends_with_restart: Bool = false }
+
+// The lot that brought a tank its restriction.
+data Carrier { lot: Text, restriction: Restriction, cause: Text }
+
+// `shown_until` has the time of each tank's latest record.
+pub type History {
+  pub readonly lots: Map<Text, LotHistory> = Map(),
+  pub readonly shown_until: Map<Text, Moment> = Map(),
+  carriers: Map<Text, Carrier> = Map(),
+}
+
+pub fn History.new() -> History { History {} }
+
+// Call this just before the stock applies the record, while its clocks show how long they ran.
+pub fn History.before(edit self, stock: Stock, record: Record) {
+  name = record.event.tank() else return
+  @shown_until[name] = record.time
+  tank = stock.tanks.get(name) else return
+  if tank.is_finished(record.time) { @note_all_purified(name, tank, record) }
+
+  match record.event {
+    :leave(lot, _) if tank.entered.has(lot) => {
+      if tank.is_finished_with(lot, record.time) { @note_purified(lot, name, tank, record) }
+      @note(lot, record, @restriction(lot), "left tank {name}{@shortfall(lot, tank, record)}")
+    }
+    :stop(_) => for lot, _ in tank.entered {
+      if @restriction(lot) is not :held(_) { continue }
+      text = "tank {name} stopped running on clean water{@shortfall(lot, tank, record)}"
+      @note(lot, record, tank.restriction, text)
+    }
+    else => {}
+  }
+}
+
+// Call this once the stock has applied the record.
+pub fn History.after(edit self, stock: Stock, record: Record, closures: ByBed) {
+  match record.event {
+    :harvest(lot, bed) => @note_harvest(lot, bed, restriction_in(stock, lot), record, closures)
+    :split(lot, parent) => {
+      @note(lot, record, restriction_in(stock, lot), "split off from {parent}")
+      @lots[lot].cause = @lots[parent].cause
+    }
+    :merge(lot, sources) => @note_merge(lot, sources, restriction_in(stock, lot), record)
+    :enter(lot, name) => @note_entry(lot, name, stock.tanks[name], record)
+    :leave(_, name) => if stock.tanks[name].restriction is :cleared and @carriers.has(name) {
+      @note_all_purified(name, stock.tanks[name], record)
+    }
+    :start(name) => if stock.tanks[name].restriction is :held(hours) {
+      for lot, _ in stock.tanks[name].entered {
+        @note(lot, record, :held(hours), "tank {name} started running on clean water")
+      }
+    }
+    :stop(_) | :check(_) => {}
+  }
+}
+
+fn restriction_in(stock: Stock, lot: Str) -> Restriction {
+  stock.restriction_of(lot) else panic("the record has just made this lot")
+}
+
+fn History.restriction(self, lot: Str) -> Restriction {
+  latest = @lots[lot].notes.last() else panic("a lot's history begins with a note")
+  latest.restriction
+}
+
+fn History.note(edit self, lot: Str, record: Record, restriction: Restriction, text: Str) {
+  edit history = @lots.get_or_insert(lot, LotHistory {})
+  history.notes.push(Note { line: record.line, time: record.time, restriction, text })
+  history.ends_with_restart = false
+}
+
+fn History.note_harvest(
+  edit self,
+  lot: Str,
+  bed: Str,
+  restriction: Restriction,
+  record: Record,
+  closures: ByBed,
+) {
+  in_force = (closures.get(bed) else []).filter(closure => closure.covers(record.time))
+  state = if in_force.is_empty() {
+    "open"
+  } else {
+    in_force.map(closure => closure.description).join(" and ")
+  }
+
+  @note(lot, record, restriction, "harvested from {bed}, {state}")
+  if in_force.first_where(closure => closure.restriction() == restriction) is some(closure) {
+    @lots[lot].cause = "lot {lot} was harvested from {bed}, {closure.description}"
+  }
+}
+
+fn History.note_merge(
+  edit self,
+  lot: Str,
+  sources: [Text],
+  restriction: Restriction,
+  record: Record,
+) {
+  parts = sources.map(source => "{source} ({@restriction(source).verdict()})").join(", ")
+  strictest = sources.first_where(source => @restriction(source) == restriction)
+    else panic("a merged lot has the restriction of one of its sources")
+  cause = @lots[strictest].cause
+  @note(lot, record, restriction, "merged from {parts}")
+  @lots[lot].cause = cause
+  for source in sources {
+    if source != lot { @note(source, record, restriction, "merged into {lot}") }
+  }
+}
+
+fn History.note_entry(edit self, lot: Str, name: Str, tank: Tank, record: Record) {
+  brings = @restriction(lot)
+  water = if tank.clock is none { "for wet storage" } else { "on clean water" }
+  if brings != tank.restriction {
+    carrier = @carriers[name]
+    text =
+      "entered tank {name} {water}, and took on the restriction that {carrier.lot} brought there"
+    @note(lot, record, tank.restriction, text)
+    @lots[lot].cause = carrier.cause
+  } else {
+    @note(lot, record, brings, "entered tank {name} {water}")
+  }
+
+  if brings is not :cleared { @note_restricted_newcomer(lot, name, tank, record) }
+}
+
+fn History.note_restricted_newcomer(
+  edit self,
+  newcomer: Str,
+  name: Str,
+  tank: Tank,
+  record: Record,
+) {
+  cause = @lots[newcomer].cause
+  is_carrier = @carriers.get(name)?.restriction != tank.restriction
+  if is_carrier {
+    @carriers[name] = Carrier { lot: newcomer, restriction: tank.restriction, cause }
+  }
+
+  restarts = tank.restriction is :held(_) and tank.clock is not none
+  if not is_carrier and not restarts { return }
+
+  var text = "restricted lot {newcomer} joined it in tank {name}"
+  if is_carrier { text.add(", and passed on its restriction") }
+  if restarts { text.add(", so the clock restarted") }
+  for lot, _ in tank.entered {
+    if lot == newcomer { continue }
+
+    // Loading a tank restarts the clock once for each lot, and only the last time matters.
+    if not is_carrier and @lots[lot].ends_with_restart { _ = @lots[lot].notes.pop() }
+    @note(lot, record, tank.restriction, text)
+    if is_carrier { @lots[lot].cause = cause } else { @lots[lot].ends_with_restart = true }
+  }
+}
+
+fn History.note_all_purified(edit self, name: Str, tank: Tank, record: Record) {
+  for lot, _ in tank.entered { @note_purified(lot, name, tank, record) }
+  @carriers.swap_remove(name)
+}
+
+fn History.note_purified(edit self, lot: Str, name: Str, tank: Tank, record: Record) {
+  :held(hours) = @restriction(lot) else return
+  since = tank.purifying_since(lot) else panic("a purified lot's clock is running")
+  had = elapsed(since, record.time)
+  @note(lot, record, :cleared, "purified by {had} unbroken in tank {name}, of the {hours} h needed")
+}
+
+// Says how far a purification had got, if the lot is still held.
+fn History.shortfall(self, lot: Str, tank: Tank, record: Record) -> Text {
+  :held(hours) = @restriction(lot) else return ""
+  since = tank.purifying_since(lot) else return ""
+  " after {elapsed(since, record.time)}, of the {hours} h needed"
+}
+
+// Rounds down, so that a purification that fell short never looks complete.
+pub fn elapsed(since: Moment, until: Moment) -> Text {
+  minutes = (until - since) / 1m
+  if minutes % 60 == 0 { "{minutes / 60} h" } else { "{minutes / 60} h {minutes % 60} min" }
+}

@@ -1,0 +1,71 @@
+// Traces rows whose times are in January 1970, and begin with the day. Lots a and b need 44 hours,
+// lot good needs none, and lot bad is barred.
+fn findings_of(rows: [Str]) -> Findings {
+  harvests = [
+    "01 00:00,harvest,a,Cove,",
+    "01 00:00,harvest,b,Cove,",
+    "01 00:00,harvest,good,Bar,",
+    "01 00:00,harvest,bad,Flats,",
+  ]
+
+  records = (harvests + rows).map(row => "1970-01-{row}\n").join("")
+  closures = "bed,from,through,purify_hours\nCove,1970-01-01,,44\nFlats,1970-01-01,,\n"
+  now = Moment.epoch() + 1000h
+  tracing.trace("time,event,lot,from,tank\n{records}", closures, Zone.new_utc(), now)
+}
+
+fn notes_after_harvest(findings: Findings, lot: Str) -> List<Text> {
+  findings.history.lots[lot].notes[1..].map(note => note.text)
+}
+
+test "a history has each break, and the last of several restarts" {
+  findings = findings_of([
+    "01 00:00,split,c,b,",
+    "01 01:00,enter,a,,T",
+    "01 02:00,start,,,T",
+    "02 02:30,stop,,,T",
+    "02 03:00,start,,,T",
+    "02 04:00,enter,b,,T",
+    "02 05:00,enter,c,,T",
+    "04 01:00,check,,,T",
+    "04 02:00,enter,bad,,T",
+  ])
+
+  expect notes_after_harvest(findings, "a") == [
+    "entered tank T for wet storage",
+    "tank T started running on clean water",
+    "tank T stopped running on clean water after 24 h 30 min, of the 44 h needed",
+    "tank T started running on clean water",
+    "restricted lot c joined it in tank T, so the clock restarted",
+    "purified by 44 h unbroken in tank T, of the 44 h needed",
+    "restricted lot bad joined it in tank T, and passed on its restriction",
+  ]
+  expect heading(findings, "a")
+    == "a is barred, because lot bad was harvested from Flats, closed since 1970-01-01 (closures line 3).\n"
+}
+
+test "time that passes with no record of the tank clears nothing" {
+  findings = findings_of(["01 00:00,start,,,T", "01 00:00,enter,a,,T", "30 00:00,split,c,a,"])
+  expect needs(findings, "a") == "44 h of purification, with 0 h on record so far"
+}
+
+test "a lot that has had its hours waits for a newcomer, until that leaves" {
+  rows = [
+    "01 00:00,start,,,T",
+    "01 00:00,enter,a,,T",
+    "02 00:00,enter,good,,T",
+    "03 00:00,check,,,T",
+  ]
+  waiting = findings_of(rows)
+  expect needs(waiting, "a") == "to leave the lots that haven't had their 44 h"
+  expect needs(waiting, "good") == "44 h of purification, with 24 h on record so far"
+
+  parted = findings_of(rows[..] + ["03 01:00,leave,good,,T"])
+  expect heading(parted, "a") == "a is cleared.\n"
+  expect notes_after_harvest(parted, "a").last()
+    == "purified by 49 h unbroken in tank T, of the 44 h needed"
+  expect notes_after_harvest(parted, "good") == [
+    "entered tank T on clean water, and took on the restriction that a brought there",
+    "left tank T after 25 h, of the 44 h needed",
+  ]
+}
