@@ -6,20 +6,32 @@ import ./restriction { Restriction }
 import ./stock { Stock }
 import ./tank { Tank }
 
-// `restriction` is the lot's own, once this has happened.
-pub data Note { line: Size, time: Moment, restriction: Restriction, text: Text }
+// A lot's history as far as one point, which is its first `note_count` notes.
+pub data Past { lot: Text, note_count: Size }
+
+// `restriction` is the lot's own, once this has happened. `sources` are the other lots that it took
+// oysters or a restriction from, and `order` is the note's place among those of all lots.
+pub data Note {
+  order: Int,
+  line: Size,
+  time: Moment,
+  restriction: Restriction,
+  text: Text,
+  sources: List<Past>,
+}
 
 // `cause` names the harvest and the closure behind the lot's latest restriction.
 pub data LotHistory { notes: List<Note> = [], cause: Text = "", ends_with_restart: Bool = false }
 
 // The lot that brought a tank its restriction.
-data Carrier { lot: Text, restriction: Restriction, cause: Text }
+data Carrier { past: Past, restriction: Restriction, cause: Text }
 
 // `shown_until` has the time of each tank's latest record.
 pub type History {
   pub readonly lots: Map<Text, LotHistory> = Map(),
   pub readonly shown_until: Map<Text, Moment> = Map(),
   carriers: Map<Text, Carrier> = Map(),
+  next_order: Int = 0,
 }
 
 pub fn History.new() -> History { History {} }
@@ -50,7 +62,8 @@ pub fn History.after(edit self, stock: Stock, record: Record, closures: ByBed) {
   match record.event {
     :harvest(lot, bed) => @note_harvest(lot, bed, restriction_in(stock, lot), record, closures)
     :split(lot, parent) => {
-      @note(lot, record, restriction_in(stock, lot), "split off from {parent}")
+      past = @past(parent)
+      @note(lot, record, restriction_in(stock, lot), "split off from {parent}", [past])
       @lots[lot].cause = @lots[parent].cause
     }
     :merge(lot, sources) => @note_merge(lot, sources, restriction_in(stock, lot), record)
@@ -67,6 +80,24 @@ pub fn History.after(edit self, stock: Stock, record: Record, closures: ByBed) {
   }
 }
 
+// Returns the lot's notes and all that led up to them, in order, each with the lot that it's about.
+pub fn History.lineage(self, lot: Str) -> List<(Text, Note)> {
+  var found = List<(Text, Note)>(), taken = Map<Text, Size>()
+  var pending: List<Past> = [Past { lot, note_count: @lots[lot].notes.size }]
+  while pending.pop() is some(past) {
+    edit count = taken.get_or_insert(past.lot, 0)
+    while count < past.note_count {
+      note = @lots[past.lot].notes[count]
+      found.push((past.lot, note))
+      pending.extend(note.sources)
+      count += 1
+    }
+  }
+
+  found.sort_by(((_, note)) => note.order)
+  found
+}
+
 fn restriction_in(stock: Stock, lot: Str) -> Restriction {
   stock.restriction_of(lot) else panic("the record has just made this lot")
 }
@@ -76,9 +107,33 @@ fn History.restriction(self, lot: Str) -> Restriction {
   latest.restriction
 }
 
-fn History.note(edit self, lot: Str, record: Record, restriction: Restriction, text: Str) {
+// Another lot is about to refer to these notes, so a later restart mustn't replace the last one.
+fn History.past(edit self, lot: Str) -> Past {
+  @lots[lot].ends_with_restart = false
+  Past { lot, note_count: @lots[lot].notes.size }
+}
+
+fn History.note(
+  edit self,
+  lot: Str,
+  record: Record,
+  restriction: Restriction,
+  text: Str,
+  take sources: List<Past> = [],
+) {
+  note = Note {
+    order: @next_order,
+    line: record.line,
+    time: record.time,
+    restriction,
+    text,
+    sources,
+  }
+
+  @next_order += 1
+
   edit history = @lots.get_or_insert(lot, LotHistory {})
-  history.notes.push(Note { line: record.line, time: record.time, restriction, text })
+  history.notes.push(note)
   history.ends_with_restart = false
 }
 
@@ -114,7 +169,8 @@ fn History.note_merge(
   strictest = sources.first_where(source => @restriction(source) == restriction)
     else panic("a merged lot has the restriction of one of its sources")
   cause = @lots[strictest].cause
-  @note(lot, record, restriction, "merged from {parts}")
+  pasts = sources.map(source => @past(source))
+  @note(lot, record, restriction, "merged from {parts}", pasts)
   @lots[lot].cause = cause
   for source in sources {
     if source != lot { @note(source, record, restriction, "merged into {lot}") }
@@ -126,9 +182,8 @@ fn History.note_entry(edit self, lot: Str, name: Str, tank: Tank, record: Record
   water = if tank.clock is none { "for wet storage" } else { "on clean water" }
   if brings != tank.restriction {
     carrier = @carriers[name]
-    text =
-      "entered tank {name} {water}, and took on the restriction that {carrier.lot} brought there"
-    @note(lot, record, tank.restriction, text)
+    text = "entered tank {name} {water}, and took on the restriction that {carrier.past.lot} brought there"
+    @note(lot, record, tank.restriction, text, [carrier.past])
     @lots[lot].cause = carrier.cause
   } else {
     @note(lot, record, brings, "entered tank {name} {water}")
@@ -144,10 +199,11 @@ fn History.note_restricted_newcomer(
   tank: Tank,
   record: Record,
 ) {
+  past = @past(newcomer)
   cause = @lots[newcomer].cause
   is_carrier = @carriers.get(name)?.restriction != tank.restriction
   if is_carrier {
-    @carriers[name] = Carrier { lot: newcomer, restriction: tank.restriction, cause }
+    @carriers[name] = Carrier { past, restriction: tank.restriction, cause }
   }
 
   restarts = tank.restriction is :held(_) and tank.clock is not none
@@ -158,11 +214,15 @@ fn History.note_restricted_newcomer(
   if restarts { text.add(", so the clock restarted") }
   for lot, _ in tank.entered {
     if lot == newcomer { continue }
-
-    // Loading a tank restarts the clock once for each lot, and only the last time matters.
-    if not is_carrier and @lots[lot].ends_with_restart { _ = @lots[lot].notes.pop() }
-    @note(lot, record, tank.restriction, text)
-    if is_carrier { @lots[lot].cause = cause } else { @lots[lot].ends_with_restart = true }
+    if is_carrier {
+      @note(lot, record, tank.restriction, text, [past])
+      @lots[lot].cause = cause
+    } else {
+      // Loading a tank restarts the clock once for each lot, and only the last time matters.
+      if @lots[lot].ends_with_restart { _ = @lots[lot].notes.pop() }
+      @note(lot, record, tank.restriction, text)
+      @lots[lot].ends_with_restart = true
+    }
   }
 }
 

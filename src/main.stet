@@ -1,4 +1,4 @@
-// lot-tracer RECORDS CLOSURES [--brief]
+// lot-tracer RECORDS CLOSURES [--lot NAME]... [--brief]
 //
 // Reads the two files, and prints which lots of oysters are fit to ship. Only this module uses
 // ports.
@@ -7,22 +7,38 @@ import io
 import system
 import zone
 import ./report
-import ./tracing
+import ./tracing { Findings }
 
 // Reports each lot of oysters as cleared, held or barred.
 data Options {
   records: cli.File,   // CSV with the columns time,event,lot,from,tank
   closures: cli.File,  // CSV with the columns bed,from,through,purify_hours
+  lots: List<Text>,    // report just this lot, and trace it back to each harvest
   brief: Bool,         // leave out the histories
 }
 
-Options is cli.Cli { records as "RECORDS", closures as "CLOSURES" }
+Options is cli.Cli {
+  records as "RECORDS", closures as "CLOSURES", lots as "--lot NAME"
+}
 
 // The ways that a run can fail. Each one holds the message for the user.
 type Failure = invalid(Text) | cannot_start(Text) | write_failed(Text)
 
 fn read_file(file: cli.File) -> Text {
   io.read_text(file.path()) catch e { fail Failure.cannot_start("{e}") }
+}
+
+fn chosen_lots(findings: Findings, asked: [Text]) -> List<Text> {
+  if asked.is_empty() { return findings.stock.lots.keys() }
+
+  var lots = Set<Text>()
+  for name in asked {
+    lots.extend(
+      findings.follow(name) else fail Failure.invalid("the records have no lot named {name}")
+    )
+  }
+
+  lots.keys()
 }
 
 fn run(options: Options) {
@@ -37,10 +53,18 @@ fn run(options: Options) {
     fail Failure.invalid("{file}:{problem.line}: {problem.message}")
   }
 
+  lots = chosen_lots(findings, options.lots)
   io.with_stdout(add => {
-    add(report.summary(findings))
+    add(report.summary(findings, lots))
     if options.brief { return }
-    for lot, _ in findings.stock.lots { add("\n{report.lot_history(findings, lot, local)}") }
+    for lot in lots {
+      add("\n")
+      if options.lots.is_empty() {
+        add(report.lot_history(findings, lot, local))
+      } else {
+        add(report.lineage(findings, lot, local))
+      }
+    }
   }) catch e {
     fail Failure.write_failed("the report is incomplete: {e.text()}")
   }

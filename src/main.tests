@@ -46,6 +46,30 @@ test "the example's histories" with scenarios {
   })
 }
 
+test "one lot is traced back through its parents and its tank mates" with scenarios {
+  with_example(() => {
+    output = run_command("records closures --lot m2").stdout
+    expect output.starts_with(
+      "LOT  VERDICT  TANK  NEEDS\nM2   barred   -\n\n0 cleared, 0 held, 1 barred\n"
+    )
+
+    // Each row gives its line in the records, and the lot that it's about.
+    rows = output.lines()
+      .filter(line => line.starts_with("  "))
+      .map(line => line.words().list()[4..6].join(" "))
+    expect rows
+      == ["3 E1", "4 E2", "8 S1", "10 E2", "11 S1", "11 E2", "12 E2", "13 E3", "14 M1", "15 M2"]
+  })
+}
+
+test "asking for a merged lot gives the verdict of the lot that it's in" with scenarios {
+  with_example(() => {
+    output = run_command("records closures --lot E3 --lot M1").stdout
+    expect output.contains("0 cleared, 0 held, 1 barred\n\nE3 was merged into M1.\n\nM1 is barred")
+    expect run_command("records closures --lot X") == refusal(1, "the records have no lot named X")
+  })
+}
+
 test "a closure that's entered late reaches every descendant" with scenarios {
   with_example(() => {
     write_closures("")

@@ -4,11 +4,11 @@ import zone { Zone }
 import ./history { Note }
 import ./tracing { Findings }
 
-// Returns one line for each lot that still exists, and then the totals.
-pub fn summary(findings: Findings) -> Text {
+// Returns one line for each of these lots that still exists, and then the totals.
+pub fn summary(findings: Findings, lots: [Text]) -> Text {
   var rows: List<List<Text>> = [["LOT", "VERDICT", "TANK", "NEEDS"]]
   var cleared = 0, held = 0, barred = 0
-  for lot, _ in findings.stock.lots {
+  for lot in lots {
     restriction = findings.stock.restriction_of(lot) else continue
     rows.push([
       lot,
@@ -50,6 +50,20 @@ fn spelling_warning(findings: Findings) -> Text {
 // Returns the lot's verdict, and what happened to it under its own name.
 pub fn lot_history(findings: Findings, lot: Str, local: Zone) -> Text {
   rows = findings.history.lots[lot].notes.map(note => note_row(note, local))
+  "{heading(findings, lot)}{indented_table(rows)}"
+}
+
+// Returns the lot's verdict, and everything that led to it, back to each harvest.
+pub fn lineage(findings: Findings, lot: Str, local: Zone) -> Text {
+  // The lot that this one went into has these notes in its own lineage.
+  if findings.stock.lots[lot] is :merged(_) { return heading(findings, lot) }
+
+  rows = findings.history.lineage(lot).map(((about, note)) => {
+    var row = note_row(note, local)
+    row.insert(2, about)
+    row
+  })
+
   "{heading(findings, lot)}{indented_table(rows)}"
 }
 

@@ -69,3 +69,22 @@ test "a lot that has had its hours waits for a newcomer, until that leaves" {
     "left tank T after 25 h, of the 44 h needed",
   ]
 }
+
+test "a lineage has its parent's past as it was at the split" {
+  findings = findings_of([
+    "01 00:00,start,,,T",
+    "01 00:00,split,c,b,",
+    "01 00:00,enter,a,,T",
+    "01 01:00,enter,b,,T",
+    "01 02:00,split,part,a,",
+    "01 03:00,leave,part,,T",
+    "01 04:00,enter,c,,T",
+  ])
+
+  expect findings.history.lineage("part").map(((lot, note)) => "{lot}: {note.text}")[1..] == [
+    "a: entered tank T on clean water",
+    "a: restricted lot b joined it in tank T, so the clock restarted",
+    "part: split off from a",
+    "part: left tank T after 2 h, of the 44 h needed",
+  ]
+}

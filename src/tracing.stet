@@ -3,6 +3,7 @@
 import zone { Zone }
 import ./closures_file
 import ./history { History }
+import ./names { Names }
 import ./records_file { Spellings }
 import ./sheet { Problem }
 import ./stock { Conflict, Stock }
@@ -10,7 +11,7 @@ import ./stock { Conflict, Stock }
 pub type Invalid = records(Problem) | closures(Problem)
 
 // `unharvested_beds` have a closure and no harvest, which may mean that a name is misspelled.
-pub data Findings { stock: Stock, history: History, unharvested_beds: List<Text> }
+pub data Findings { stock: Stock, history: History, lot_names: Names, unharvested_beds: List<Text> }
 
 pub fn trace(records_text: Str, closures_text: Str, local: Zone, now: Moment) -> Findings {
   var names = Spellings {}
@@ -36,8 +37,21 @@ pub fn trace(records_text: Str, closures_text: Str, local: Zone, now: Moment) ->
   Findings {
     stock,
     history,
+    lot_names: names.lots,
     unharvested_beds: closures.keys().filter(bed => not harvested_beds.has(bed)),
   }
+}
+
+// Returns the lot that was asked for, and then each lot that it went on to be merged into.
+pub fn Findings.follow(self, asked: Str) -> List<Text>? {
+  var lot: Text = try @lot_names.find(sheet.tidy(asked))
+  var chain: List<Text> = [lot]
+  while @stock.lots[lot] is :merged(into) {
+    lot = into
+    chain.push(lot)
+  }
+
+  chain
 }
 
 fn describe(conflict: Conflict) -> Text {
