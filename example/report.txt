@@ -1,8 +1,10 @@
-LOT  VERDICT  TANK  NEEDS
+LOT  VERDICT  TANK  NOTE
 N1   cleared  -
 E1   cleared  -
-N2   held     -     44 h of purification
+E2   -        -     merged into M1
+N2   held     -     needs 44 h of purification
 S1   barred   T2
+E3   -        -     merged into M1
 M1   barred   -
 M2   barred   -
 

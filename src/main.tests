@@ -22,11 +22,13 @@ fn refusal(exit_code: Int, message: Str) -> CommandResult {
 }
 
 const example_summary = """
-  LOT  VERDICT  TANK  NEEDS
+  LOT  VERDICT  TANK  NOTE
   N1   cleared  -
   E1   cleared  -
-  N2   held     -     44 h of purification
+  E2   -        -     merged into M1
+  N2   held     -     needs 44 h of purification
   S1   barred   T2
+  E3   -        -     merged into M1
   M1   barred   -
   M2   barred   -
 
@@ -50,7 +52,7 @@ test "one lot is traced back through its parents and its tank mates" with scenar
   with_example(() => {
     output = run_command("records closures --lot m2").stdout
     expect output.starts_with(
-      "LOT  VERDICT  TANK  NEEDS\nM2   barred   -\n\n0 cleared, 0 held, 1 barred\n"
+      "LOT  VERDICT  TANK  NOTE\nM2   barred   -\n\n0 cleared, 0 held, 1 barred\n"
     )
 
     // Each row gives its line in the records, and the lot that it's about.

@@ -2,34 +2,32 @@
 import unicode
 import zone { Zone }
 import ./history { Note }
+import ./restriction { Hours }
 import ./tracing { Findings }
 
-// Returns one line for each of these lots that still exists, and then the totals.
+// Returns one line for each of these lots, and then the totals.
 pub fn summary(findings: Findings, lots: [Text]) -> Text {
-  var rows: List<List<Text>> = [["LOT", "VERDICT", "TANK", "NEEDS"]]
-  var cleared = 0, held = 0, barred = 0
-  for lot in lots {
-    restriction = findings.stock.restriction_of(lot) else continue
-    rows.push([
-      lot,
-      restriction.verdict(),
-      findings.stock.tank_of(lot) else "-",
-      needs(findings, lot),
-    ])
-    match restriction {
-      :cleared => cleared += 1
-      :held(_) => held += 1
-      :barred => barred += 1
-    }
-  }
+  var rows: List<List<Text>> = [["LOT", "VERDICT", "TANK", "NOTE"]]
+  for lot in lots { rows.push(summary_row(findings, lot)) }
 
+  verdicts = lots.filter_map(lot => findings.stock.restriction_of(lot))
+  cleared = verdicts.count(verdict => verdict is :cleared)
+  held = verdicts.count(verdict => verdict is :held(_))
+  barred = verdicts.count(verdict => verdict is :barred)
   totals = "{cleared} cleared, {held} held, {barred} barred"
   "{unicode.format_table(rows, [])}\n{totals}\n{spelling_warning(findings)}"
 }
 
+fn summary_row(findings: Findings, lot: Str) -> List<Text> {
+  if findings.stock.lots[lot] is :merged(into) { return [lot, "-", "-", "merged into {into}"] }
+
+  restriction = findings.stock.restriction_of(lot) else panic("only a merged lot has no verdict")
+  note = if restriction is :held(hours) { "needs {needs(findings, lot, hours)}" } else { "" }
+  [lot, restriction.verdict(), findings.stock.tank_of(lot) else "-", note]
+}
+
 // Says what would clear a held lot.
-fn needs(findings: Findings, lot: Str) -> Text {
-  some(:held(hours)) = findings.stock.restriction_of(lot) else return ""
+fn needs(findings: Findings, lot: Str, hours: Hours) -> Text {
   (some(tank), some(since)) = (findings.stock.tank_of(lot), findings.stock.purifying_since(lot))
     else return "{hours} h of purification"
 
@@ -73,7 +71,7 @@ fn heading(findings: Findings, lot: Str) -> Text {
   cause = findings.history.lots[lot].cause
   match findings.stock.restriction_of(lot) else panic("only a merged lot has no verdict") {
     :cleared => "{lot} is cleared.\n"
-    :held(_) => "{lot} is held, because {cause}.\nIt needs {needs(findings, lot)}.\n"
+    :held(hours) => "{lot} is held, because {cause}.\nIt needs {needs(findings, lot, hours)}.\n"
     :barred => "{lot} is barred, because {cause}.\n"
   }
 }

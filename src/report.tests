@@ -46,7 +46,7 @@ test "a history has each break, and the last of several restarts" {
 
 test "time that passes with no record of the tank clears nothing" {
   findings = findings_of(["01 00:00,start,,,T", "01 00:00,enter,a,,T", "30 00:00,split,c,a,"])
-  expect needs(findings, "a") == "44 h of purification, with 0 h on record so far"
+  expect needs(findings, "a", 44) == "44 h of purification, with 0 h on record so far"
 }
 
 test "a lot that has had its hours waits for a newcomer, until that leaves" {
@@ -57,8 +57,8 @@ test "a lot that has had its hours waits for a newcomer, until that leaves" {
     "03 00:00,check,,,T",
   ]
   waiting = findings_of(rows)
-  expect needs(waiting, "a") == "to leave the lots that haven't had their 44 h"
-  expect needs(waiting, "good") == "44 h of purification, with 24 h on record so far"
+  expect needs(waiting, "a", 44) == "to leave the lots that haven't had their 44 h"
+  expect needs(waiting, "good", 44) == "44 h of purification, with 24 h on record so far"
 
   parted = findings_of(rows[..] + ["03 01:00,leave,good,,T"])
   expect heading(parted, "a") == "a is cleared.\n"
