@@ -100,9 +100,9 @@ fn Model.random_step(edit self, edit rng: random.Rng) -> Text {
   var beside = present.filter(other => @lots[other].tank == @lots[lot].tank)
   rng.shuffle(edit beside)
   match rng.below(10) {
-    0 | 1 => @harvest(rng.below(3))
-    2 => @split(lot)
-    3 if beside.size >= 2 => @merge(beside.first_items(2 + rng.below(2)), rng.below(2) == 0)
+    0 => @harvest(rng.below(3))
+    1 => @split(lot)
+    2 | 3 if beside.size >= 2 => @merge(beside.first_items(2 + rng.below(2)), rng.below(2) == 0)
     4 | 5 => @tend(rng.below(2), rng.below(3) == 0)
     else => if @lots[lot].tank is some(tank) {
       @leave(lot, tank)
@@ -118,27 +118,30 @@ fn time_text(hour: Int) -> Text {
 
 fn random_closure(edit rng: random.Rng) -> ModelClosure {
   first_hour = rng.below(30)
-  level = if rng.below(6) == 0 { barred_level } else { 1 + rng.below(6) }
+  level = if rng.below(10) == 0 { barred_level } else { 1 + rng.below(9) }
   ModelClosure { bed: rng.below(3), first_hour, last_hour: first_hour + rng.below(40), level }
 }
 
-// A model at the end of its story, and the rows for each hour of that story.
-data Story { model: Model, hours: List<Text> }
+// For each hour, its rows and the model's lots at its end.
+data Story { closures: List<ModelClosure>, hours: List<Text> = [], lots: List<List<ModelLot>> = [] }
 
 fn random_story(edit rng: random.Rng) -> Story {
-  var model = Model { closures: [] }, hours: List<Text> = [""]
-  for _ in 0..rng.below(6) { model.closures.push(random_closure(edit rng)) }
-  for _ in 0..rng.below(60) {
-    for _ in 0..rng.below(3) {
-      model.pass_hour()
-      hours.push("")
+  var story = Story { closures: [] }
+  for _ in 0..rng.below(6) { story.closures.push(random_closure(edit rng)) }
+
+  var model = Model { closures: story.closures }
+  for _ in 0..60 {
+    var rows = ""
+    for _ in 0..rng.below(4) {
+      rows.add("{time_text(model.hour)},{model.random_step(edit rng)}\n")
     }
 
-    row = model.random_step(edit rng)
-    hours[model.hour].add("{time_text(model.hour)},{row}\n")
+    story.hours.push(rows)
+    story.lots.push(model.lots)
+    model.pass_hour()
   }
 
-  Story { model, hours }
+  story
 }
 
 fn trace_story(hours: [Text], listed: [ModelClosure]) -> Findings {
@@ -164,23 +167,27 @@ fn level_of(findings: Findings, lot: Str) -> Int? {
   }
 }
 
-test "the verdicts match the model's, whatever order the hours are listed in" (seed: u32) {
+test "the verdicts match the model's after each hour, in whatever order hours are listed" (
+  seed: u32,
+) {
   var rng = random.new(seed)
-  Story { model, hours } = random_story(edit rng)
-  var shuffled = copy hours
-  rng.shuffle(edit shuffled)
-  findings = trace_story(shuffled, model.closures)
-  expect findings.stock.lots.size == model.lots.size
-  for at, lot in model.lots {
-    expect level_of(findings, "L{at}") == if lot.is_gone { none } else { lot.level }
+  story = random_story(edit rng)
+  for hour, lots in story.lots {
+    var so_far = copy story.hours[..hour + 1]
+    rng.shuffle(edit so_far)
+    findings = trace_story(so_far, story.closures)
+    expect findings.stock.lots.size == lots.size
+    for at, lot in lots {
+      expect level_of(findings, "L{at}") == if lot.is_gone { none } else { lot.level }
+    }
   }
 }
 
 test "entering one more closure never eases any lot" (seed: u32) {
   var rng = random.new(seed)
-  Story { model, hours } = random_story(edit rng)
-  before = trace_story(hours, model.closures)
-  after = trace_story(hours, model.closures + [random_closure(edit rng)])
+  story = random_story(edit rng)
+  before = trace_story(story.hours, story.closures)
+  after = trace_story(story.hours, story.closures + [random_closure(edit rng)])
   for lot, _ in before.stock.lots {
     level = level_of(before, lot) else continue
     expect level_of(after, lot) is some(new_level) and new_level >= level
@@ -191,8 +198,8 @@ test "a history ends in its lot's verdict, and leads back to a harvest that expl
   seed: u32,
 ) {
   var rng = random.new(seed)
-  Story { model, hours } = random_story(edit rng)
-  findings = trace_story(hours, model.closures)
+  story = random_story(edit rng)
+  findings = trace_story(story.hours, story.closures)
   for lot, own in findings.history.lots {
     verdict = findings.stock.restriction_of(lot) else continue
     expect own.notes.last()?.restriction == verdict
