@@ -1,0 +1,42 @@
+#!/bin/sh
+# Runs the built program, $PROGRAM, on far more records than a dealer would keep.
+set -eu
+export TZ=UTC
+
+expect_line() {
+  grep -qxF -- "$1" out || { echo "expected the line '$1'"; exit 1; }
+}
+
+cat > closures.csv <<END
+bed,from,through,purify_hours
+Cove,2020-01-01,,44
+Flats,2020-01-01,,
+END
+
+awk 'BEGIN {
+  print "time,event,lot,from,tank"
+
+  # One barred harvest is handed down through 50,000 generations of merges.
+  print "2020-01-01 06:00,harvest,M0,Flats,"
+  for (i = 1; i <= 50000; i++) {
+    print "2020-01-01 06:00,harvest,H" i ",Bar,"
+    print "2020-01-01 06:00,merge,M" i ",M" (i - 1) ";H" i ","
+  }
+
+  # 100 tanks each purify 100 held lots, and one tank takes 2,000. Every lot restarts the clock.
+  for (tank = 0; tank <= 100; tank++) {
+    print "2020-01-01 07:00,start,,,T" tank
+    for (i = 0; i < (tank ? 100 : 2000); i++) {
+      print "2020-01-01 06:00,harvest,P" tank "-" i ",Cove,"
+      print "2020-01-01 08:00,enter,P" tank "-" i ",,T" tank
+      print "2020-01-03 0" (tank == 1 ? 3 : 4) ":00,leave,P" tank "-" i ",,T" tank
+    }
+  }
+}' > records.csv
+
+"$PROGRAM" records.csv closures.csv > out
+expect_line '11900 cleared, 100 held, 1 barred'
+
+"$PROGRAM" records.csv closures.csv --lot M0 > out
+expect_line '0 cleared, 0 held, 1 barred'
+[ "$(grep -c 'harvested from Bar' out)" = 50000 ]
