@@ -14,6 +14,8 @@
 4. **When do the records "show" that a purification ran?** We take it that time passing shows
    nothing. Hours count only up to the latest row that names the tank.
 5. **Is a bed closed on the last date of its closure?** We assume so, for the whole of that day.
+6. **Do two lots share water if one leaves at the very time that the other enters?** Only if the
+   entry is written first.
 
 ## Rules that must always hold
 
@@ -28,3 +30,16 @@
 6. Records that can't be read, or that contradict each other, give no verdicts at all.
 
 ## Other rules
+
+- Of two held lots, the one that needs more hours is the stricter. Hours are never added together.
+- A row dated in the future is refused. A closure may be in the future.
+- A time that the clocks skipped or showed twice is refused unless it has an offset.
+- A lot's name is never used again, even after the lot has been merged away.
+- A merged-away lot has no verdict of its own. Asking for it reports the lot that it's now in.
+- Lots can merge only if they're all in the same tank, or all out of the water. The merged lot has
+  the hours of whichever came last. A part split off in a tank stays there, with its parent's hours.
+- A `start` of a running tank is refused, and so is a `stop` or a `check` of one that isn't running.
+- A cell that a row's event doesn't use has to be blank, and no name may have a semicolon.
+- Only the first mistake in the files is reported.
+- The summary names each closed bed that has no harvest, in case it's misspelled.
+- If a lot's clock restarts several times in a row, its history may show only the last.
