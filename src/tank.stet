@@ -31,7 +31,14 @@ pub spec fn Tank.has_purified_all(self, now: Moment) -> Bool {
 }
 
 // Returns the time from which the lot's hours count, or none if they aren't counting.
-pub fn Tank.purifying_since(self, lot: Str) -> Moment? { max(try @clock, try @entered.get(lot)) }
+pub fn Tank.purifying_since(self, lot: Str) -> Moment? {
+  claim (result is none) == (@clock is none or not @entered.has(lot))
+  claim if result is some(since) and @clock is some(started) and @entered.get(lot) is some(came) {
+    since >= started and since >= came and (since == started or since == came)
+  }
+
+  max(try @clock, try @entered.get(lot))
+}
 
 pub fn Tank.is_finished_with(self, lot: Str, now: Moment) -> Bool {
   claim result == @has_purified(lot, now)
