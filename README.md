@@ -38,8 +38,9 @@ nothing, so to enter a closure late, add its row and run it again.
 ## The files
 
 Both are CSV in UTF-8, with a header. Other columns are ignored. Capitals and extra spaces in names
-don't matter. Times look like `2026-11-02 06:00`, in this computer's time zone (or the one in `TZ`)
-unless they end in an offset such as `-05:00`.
+don't matter, and nor does the style of an apostrophe, a quotation mark or a dash. Times look like
+`2026-11-02 06:00`, in this computer's time zone (or the one in `TZ`) unless they end in an offset
+such as `-05:00`.
 
 **Records** have the columns `time,event,lot,from,tank`. Rows may be in any order, but those with
 the same time happen in the order that they're written.

@@ -83,6 +83,14 @@ test "a closure that's entered late reaches every descendant" with scenarios {
   })
 }
 
+test "a closure reaches a harvest that's typed with a curly apostrophe" with scenarios {
+  with_example(() => {
+    write_closures("Tom's Cove,2020-01-01,,")
+    write_records("2020-01-01 06:00,harvest,A,Tom's Cove,\n2020-01-01 06:00,harvest,B,Tom’s Cove,")
+    expect run_command("records closures --brief").stdout.ends_with("0 cleared, 0 held, 2 barred\n")
+  })
+}
+
 test "a closed bed that has no harvest is pointed out" with scenarios {
   with_example(() => {
     write_closures("Nort Cove,2026-11-02,,")

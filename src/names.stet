@@ -5,17 +5,24 @@ pub type Names { by_key: Map<Text, Text> = Map() }
 
 pub fn Names.new() -> Names { Names {} }
 
+// Phones and word processors swap these marks for others that look the same, without asking.
+fn plain_mark(c: Char) -> Char {
+  match c {
+    '\u{2018}'..='\u{201b}' => '\''                                          // curly apostrophes
+    '`' | '\u{b4}' | '\u{2b9}' | '\u{2bb}' | '\u{2bc}' | '\u{2032}' => '\''  // accents and primes
+    '\u{201c}'..='\u{201f}' | '\u{2033}' => '"'
+    '\u{2212}' => '-'  // the minus sign
+    else => if unicode.category(c) is :dash_punctuation { '-' } else { c }
+  }
+}
+
+fn key(name: Str) -> Text {
+  var plain = ""
+  for c in name.chars { plain.push_char(plain_mark(c)) }
+  unicode.name_key(plain)
+}
+
 // Returns the name as it was first spelled.
-pub fn Names.add(edit self, name: Str) -> Text {
-  @by_key.get_or_insert(unicode.name_key(name), name)
-}
+pub fn Names.add(edit self, name: Str) -> Text { @by_key.get_or_insert(key(name), name) }
 
-pub fn Names.find(self, name: Str) -> Str? { @by_key.get(unicode.name_key(name)) }
-
-test "a name keeps its first spelling" {
-  var names = Names()
-  expect names.add("Baie Sainte-Hélène") == "Baie Sainte-Hélène"
-  expect names.add("BAIE SAINTE-HE\u{301}LÈNE") == "Baie Sainte-Hélène"
-  expect names.add("Cove") == "Cove"
-  expect names.find("cove") == "Cove" and names.find("Bar") is none
-}
+pub fn Names.find(self, name: Str) -> Str? { @by_key.get(key(name)) }

@@ -1,0 +1,20 @@
+test "a name keeps its first spelling" {
+  var names = Names()
+  expect names.add("Baie Sainte-Hélène") == "Baie Sainte-Hélène"
+  expect names.add("BAIE SAINTE-HE\u{301}LÈNE") == "Baie Sainte-Hélène"
+  expect names.add("Cove") == "Cove"
+  expect names.find("cove") == "Cove" and names.find("Bar") is none
+}
+
+test "it doesn't matter which apostrophe, quotation mark or dash was typed" {
+  var names = Names()
+  first = names.add(`Tom's "Big" Cove-2`)
+  (apostrophe, dash) = (each("'", "’", "‘", "ʼ", "`", "´"), each("-", "‑", "–", "—", "−"))
+  typed = "Tom{apostrophe}s “Big” Cove{dash}2"
+  expect names.find(typed) == first and names.add(typed) == first
+}
+
+test "names that differ in where a mark is stay apart" {
+  var names = Names()
+  expect ["1-12", "11-2", "1.12", "112"].all(name => names.add(name) == name)
+}
