@@ -41,5 +41,8 @@
 - A `start` of a running tank is refused, and so is a `stop` or a `check` of one that isn't running.
 - A cell that a row's event doesn't use has to be blank, and no name may have a semicolon.
 - Only the first mistake in the files is reported.
-- The summary names each closed bed that has no harvest, in case it's misspelled.
+- The summary names each closed bed that has no harvest, in case it's misspelled. For any other
+  closed bed, it names each harvested bed that's spelled almost the same: apart from accents, spaces
+  and punctuation, they differ by one letter or one swap at most, and not in a label such as `B` or
+  `12`. The verdicts still treat them as two beds.
 - If a lot's clock restarts several times in a row, its history may show only the last.

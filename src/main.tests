@@ -99,6 +99,17 @@ test "a closed bed that has no harvest is pointed out" with scenarios {
   })
 }
 
+test "a misspelled harvest is pointed out, even if another is spelled right" with scenarios {
+  with_example(() => {
+    write_closures("Tom's Cove,2020-01-01,,")
+    write_records("2020-01-01 06:00,harvest,A,Tom's Cove,\n2020-01-01 06:00,harvest,B,Toms Cove,")
+    expect run_command("records closures --brief").stdout.lines().last_items(2) == [
+      "1 cleared, 0 held, 1 barred",
+      "Closures of Tom's Cove don't reach harvests from Toms Cove, so check that these are two beds.",
+    ]
+  })
+}
+
 test "a mistake in either file gives no verdicts" with scenarios {
   with_example(() => {
     write_records("2020-01-01 06:00,harvest,A,Cove,\n2020-01-01 05:00,split,B,A,")

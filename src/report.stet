@@ -15,7 +15,7 @@ pub fn summary(findings: Findings, lots: [Text]) -> Text {
   held = verdicts.count(verdict => verdict is :held(_))
   barred = verdicts.count(verdict => verdict is :barred)
   totals = "{cleared} cleared, {held} held, {barred} barred"
-  "{unicode.format_table(rows, [])}\n{totals}\n{spelling_warning(findings)}"
+  "{unicode.format_table(rows, [])}\n{totals}\n{spelling_warnings(findings)}"
 }
 
 fn summary_row(findings: Findings, lot: Str) -> List<Text> {
@@ -39,10 +39,19 @@ fn needs(findings: Findings, lot: Str, hours: Hours) -> Text {
   }
 }
 
-fn spelling_warning(findings: Findings) -> Text {
-  if findings.unharvested_beds.is_empty() { return "" }
-  beds = findings.unharvested_beds.join("; ")
-  "No harvest is from these closed beds, so check how they're spelled: {beds}\n"
+fn spelling_warnings(findings: Findings) -> Text {
+  var warnings = ""
+  if not findings.unharvested_beds.is_empty() {
+    beds = findings.unharvested_beds.join("; ")
+    warnings.add("No harvest is from these closed beds, so check how they're spelled: {beds}\n")
+  }
+
+  for pair in findings.lookalikes {
+    warnings.add("Closures of {pair.closed} don't reach harvests from {pair.harvested}, ")
+    warnings.add("so check that these are two beds.\n")
+  }
+
+  warnings
 }
 
 // Returns the lot's verdict, and what happened to it under its own name.

@@ -3,6 +3,7 @@
 import zone { Zone }
 import ./closures_file
 import ./history { History }
+import ./misspellings { Lookalike }
 import ./names { Names }
 import ./records_file { Spellings }
 import ./sheet { Problem }
@@ -10,8 +11,15 @@ import ./stock { Conflict, Stock }
 
 pub type Invalid = records(Problem) | closures(Problem)
 
-// `unharvested_beds` have a closure and no harvest, which may mean that a name is misspelled.
-pub data Findings { stock: Stock, history: History, lot_names: Names, unharvested_beds: List<Text> }
+// `unharvested_beds` have a closure and no harvest, which may mean that a name is misspelled. So
+// may the `lookalikes` of the other closed beds.
+pub data Findings {
+  stock: Stock,
+  history: History,
+  lot_names: Names,
+  unharvested_beds: List<Text>,
+  lookalikes: List<Lookalike>,
+}
 
 pub fn trace(records_text: Str, closures_text: Str, local: Zone, now: Moment) -> Findings {
   var names = Spellings {}
@@ -39,6 +47,10 @@ pub fn trace(records_text: Str, closures_text: Str, local: Zone, now: Moment) ->
     history,
     lot_names: names.lots,
     unharvested_beds: closures.keys().filter(bed => not harvested_beds.has(bed)),
+    lookalikes: misspellings.lookalikes(
+      closures.keys().filter(bed => harvested_beds.has(bed)),
+      harvested_beds.keys(),
+    ),
   }
 }
 
