@@ -48,11 +48,7 @@ pub fn History.before(edit self, stock: Stock, record: Record) {
       if tank.is_finished_with(lot, record.time) { @note_purified(lot, name, tank, record) }
       @note(lot, record, @restriction(lot), "left tank {name}{@shortfall(lot, tank, record)}")
     }
-    :stop(_) => for lot, _ in tank.entered {
-      if @restriction(lot) is not :held(_) { continue }
-      text = "tank {name} stopped running on clean water{@shortfall(lot, tank, record)}"
-      @note(lot, record, tank.restriction, text)
-    }
+    :stop(_) => @note_stop(name, tank, record)
     else => {}
   }
 }
@@ -223,6 +219,22 @@ fn History.note_restricted_newcomer(
       @note(lot, record, tank.restriction, text)
       @lots[lot].ends_with_restart = true
     }
+  }
+}
+
+// A lot that has had its hours stays held if it's left in the water with one that hasn't.
+fn History.note_stop(edit self, name: Str, tank: Tank, record: Record) {
+  lots = tank.entered.keys()
+  latest = lots.max_by(lot => tank.entered[lot]) else return
+  for lot in lots {
+    if @restriction(lot) is not :held(_) { continue }
+    var text = "tank {name} stopped running on clean water{@shortfall(lot, tank, record)}"
+    if tank.is_finished_with(lot, record.time) {
+      had = elapsed(tank.entered[latest], record.time)
+      text.add(", but it still shares the water with held lot {latest}, which has had only {had}")
+    }
+
+    @note(lot, record, tank.restriction, text)
   }
 }
 

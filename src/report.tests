@@ -70,6 +70,25 @@ test "a lot that has had its hours waits for a newcomer, until that leaves" {
   ]
 }
 
+test "a lot that's still waiting for a newcomer when the tank stops stays held, and is told why" {
+  findings = findings_of([
+    "01 00:00,start,,,T",
+    "01 00:00,enter,a,,T",
+    "02 19:00,enter,good,,T",
+    "02 21:00,stop,,,T",
+    "02 22:00,leave,good,,T",
+    "02 23:00,leave,a,,T",
+  ])
+
+  expect summary_row(findings, "a") == ["a", "held", "-", "needs 44 h of purification"]
+  expect notes_after_harvest(findings, "a")[1..] == [
+    "tank T stopped running on clean water after 45 h, of the 44 h needed, but it still shares the water with held lot good, which has had only 2 h",
+    "left tank T",
+  ]
+  expect notes_after_harvest(findings, "good")[1]
+    == "tank T stopped running on clean water after 2 h, of the 44 h needed"
+}
+
 test "a lineage has its parent's past as it was at the split" {
   findings = findings_of([
     "01 00:00,start,,,T",
