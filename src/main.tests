@@ -1,5 +1,7 @@
 // These tests run the real main on a simulated machine.
+import random
 import server/scenarios { CommandResult, run_command, start_command, write_file }
+import ./stories { Model }
 
 const example_records: [u8] = embed "../example/records.csv"
 const example_closures: [u8] = embed "../example/closures.csv"
@@ -137,5 +139,39 @@ test "a reader that goes away ends the tool with 141" with scenarios {
     process = start_command("records closures")
     process.close_output()
     expect process.wait_for_exit(1m) == 141
+  })
+}
+
+// Runs the command, and expects the model's verdicts on these lots, in the summary and again above
+// each history.
+fn expect_report(arguments: Str, model: Model, lots: [Int]) {
+  outcome = run_command(arguments)
+  expect outcome.exit_code == 0 and outcome.stderr == ""
+  expect stories.printed_summary(outcome.stdout) == model.summary(lots)
+
+  histories = outcome.stdout.split_text("\n\n").list()[2..]
+  expect histories.size == lots.size
+  for at, lot in lots { expect histories[at].starts_with(model.heading(lot)) }
+}
+
+test "the printed verdicts and totals match the model's" (seed: u32) with scenarios {
+  var rng = random.new(seed)
+  story = stories.random_story(edit rng)
+  hour = rng.below(story.hours.size)
+  model = story.models[hour]
+  asked = rng.choice(model.all_lots())
+  with_example(() => {
+    write_file("records", stories.records_text(story.hours[..hour + 1]))
+    write_file("closures", stories.closures_text(story.closures))
+    expect_report("records closures", model, model.all_lots())
+
+    var lot = asked else return
+    var chain: List<Int> = [lot]
+    while model.lots[lot].merged_into is some(into) {
+      lot = into
+      chain.push(lot)
+    }
+
+    expect_report("records closures --lot l{chain[0]}", model, chain)
   })
 }

@@ -6,12 +6,14 @@ import random
 pub const barred_level = 1000
 
 pub data ModelClosure { bed: Int, first_hour: Int, last_hour: Int, level: Int }
-pub data ModelLot { level: Int, tank: Int? = none, clean_hours: Int = 0, is_gone: Bool = false }
+pub data ModelLot { level: Int, tank: Int? = none, clean_hours: Int = 0, merged_into: Int? = none }
 
+// `last_named` is the hour of each tank's latest row.
 pub data Model {
   closures: List<ModelClosure>,
   lots: List<ModelLot> = [],
   running: [Bool; 2] = [false, false],
+  last_named: [Int; 2] = [0, 0],
   hour: Int = 0,
 }
 
@@ -25,6 +27,7 @@ fn Model.pass_hour(edit self) {
 fn ModelLot.has_had_its_hours(self) -> Bool { @level < barred_level and @clean_hours >= @level }
 
 fn Model.see_tank(edit self, tank: Int) {
+  @last_named[tank] = @hour
   if @lots.any(lot => lot.tank == tank and not lot.has_had_its_hours()) { return }
   for edit lot in @lots {
     if lot.tank == tank { lot.level = 0 }
@@ -51,14 +54,14 @@ fn Model.split(edit self, parent: Int) -> Text {
 }
 
 fn Model.merge(edit self, sources: [Int], keeps_name: Bool) -> Text {
+  lot = if keeps_name { sources[1] } else { @lots.size }
   var merged = @lots[sources[0]]
   for source in sources {
     merged.level = max(merged.level, @lots[source].level)
     merged.clean_hours = min(merged.clean_hours, @lots[source].clean_hours)
-    @lots[source] = ModelLot { level: 0, is_gone: true }
+    @lots[source] = ModelLot { level: 0, merged_into: lot }
   }
 
-  lot = if keeps_name { sources[1] } else { @lots.size }
   if keeps_name { @lots[lot] = merged } else { @lots.push(merged) }
   "merge,L{lot},{sources.map(source => "L{source}").join(";")},"
 }
@@ -84,6 +87,7 @@ fn Model.leave(edit self, lot: Int, tank: Int) -> Text {
 fn Model.tend(edit self, tank: Int, may_stop: Bool) -> Text {
   if not @running[tank] {
     @running[tank] = true
+    @last_named[tank] = @hour
     return "start,,,T{tank}"
   }
 
@@ -95,7 +99,7 @@ fn Model.tend(edit self, tank: Int, may_stop: Bool) -> Text {
 }
 
 fn Model.random_step(edit self, edit rng: random.Rng) -> Text {
-  present = List.filled_by(@lots.size, at => at).filter(at => not @lots[at].is_gone)
+  present = @all_lots().filter(at => @lots[at].merged_into is none)
   lot = rng.choice(present) else return @harvest(rng.below(3))
   var beside = present.filter(other => @lots[other].tank == @lots[lot].tank)
   rng.shuffle(edit beside)
@@ -154,4 +158,58 @@ pub fn closures_text(closures: [ModelClosure]) -> Text {
   }
 
   text
+}
+
+// These say what the report should print, with one space between columns.
+
+pub fn ModelLot.verdict(self) -> Str {
+  if @level == 0 { "cleared" } else if @level == barred_level { "barred" } else { "held" }
+}
+
+fn Model.needs(self, lot: ModelLot) -> Text {
+  if lot.tank is some(tank) and @running[tank] {
+    shown = lot.clean_hours - (@hour - @last_named[tank])
+    if shown >= lot.level {
+      return "to leave the lots that haven't had their {lot.level} h"
+    }
+
+    return "{lot.level} h of purification, with {shown} h on record so far"
+  }
+
+  "{lot.level} h of purification"
+}
+
+fn Model.summary_line(self, at: Int) -> Text {
+  lot = @lots[at]
+  if lot.merged_into is some(into) { return "L{at} - - merged into L{into}" }
+
+  tank = if lot.tank is some(number) { "T{number}" } else { "-" }
+  note = if lot.verdict() == "held" { " needs {@needs(lot)}" } else { "" }
+  "L{at} {lot.verdict()} {tank}{note}"
+}
+
+pub fn Model.all_lots(self) -> List<Int> { List.filled_by(@lots.size, at => at) }
+
+pub fn Model.summary(self, lots: [Int]) -> List<Text> {
+  totals = ["cleared", "held", "barred"].map(verdict => {
+    count = lots.count(at => @lots[at].merged_into is none and @lots[at].verdict() == verdict)
+    "{count} {verdict}"
+  })
+
+  var lines: List<Text> = ["LOT VERDICT TANK NOTE"]
+  lines.append(lots.map(at => @summary_line(at)))
+  lines + ["", totals.join(", ")]
+}
+
+// The start of the line above the lot's history.
+pub fn Model.heading(self, at: Int) -> Text {
+  if @lots[at].merged_into is some(into) { return "L{at} was merged into L{into}." }
+  "L{at} is {@lots[at].verdict()}{if @lots[at].level == 0 { "." } else { "," }}"
+}
+
+// Returns a report's lines as far as its totals, with one space between columns.
+pub fn printed_summary(report: Str) -> List<Text> {
+  lines = report.lines()
+  blank = lines.find_where(line => line == "") else panic("a blank line comes before the totals")
+  lines[..blank + 2].map(line => line.words().list().join(" "))
 }

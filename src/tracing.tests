@@ -1,5 +1,6 @@
 // Compares the whole tracer, from the text of the files, with the model in stories.tests.
 import random
+import ./report
 import ./stories { ModelClosure, barred_level, random_closure, random_story }
 
 fn trace_story(hours: [Text], listed: [ModelClosure]) -> Findings {
@@ -26,8 +27,11 @@ test "the verdicts match the model's after each hour, in whatever order hours ar
     findings = trace_story(so_far, story.closures)
     expect findings.stock.lots.size == model.lots.size
     for at, lot in model.lots {
-      expect level_of(findings, "L{at}") == if lot.is_gone { none } else { lot.level }
+      expect level_of(findings, "L{at}") == if lot.merged_into is none { lot.level } else { none }
     }
+
+    printed = report.summary(findings, findings.stock.lots.keys())
+    expect stories.printed_summary(printed) == model.summary(model.all_lots())
   }
 }
 
