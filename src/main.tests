@@ -126,6 +126,23 @@ test "a mistake in either file gives no verdicts" with scenarios {
   })
 }
 
+test "each kind of contradiction is explained, and gives no verdicts" with scenarios {
+  (cells, message) = each(
+    ("harvest,E2,East Bar,", "there's already a lot named E2"),
+    ("split,X,E2,", "lot E2 has already been merged into M1"),
+    ("enter,S1,,T1", "lot S1 is still in tank T2"),
+    ("leave,S1,,T1", "lot S1 isn't in tank T1"),
+    ("merge,X,N1;S1,", "lot S1 isn't in the same place as the lots that it's merged with"),
+    ("start,,,T1", "tank T1 is already running, so a stop is missing"),
+    ("check,,,T2", "tank T2 isn't running, so a start is missing"),
+  )
+
+  with_example(() => {
+    write_file("records", "{example_records.utf8_lossy()}2026-11-06 06:00,{cells}\n")
+    expect run_command("records closures") == refusal(1, "records:18: {message}")
+  })
+}
+
 test "a run that can't start exits with 2" with scenarios {
   with_example(() => {
     expect run_command("records x") == refusal(2, "\"x\": no such file or folder")

@@ -116,6 +116,33 @@ fn Model.random_step(edit self, edit rng: random.Rng) -> Text {
   }
 }
 
+fn Model.has(self, lot: Int) -> Bool { lot < @lots.size and @lots[lot].merged_into is none }
+
+// Returns a row that's made up with no regard for what has happened, and whether it could be true.
+pub fn Model.wild_row(self, edit rng: random.Rng) -> (Text, Bool) {
+  // Some of these lots have never been recorded, and nor has the third tank.
+  names = @lots.size + 1 + @lots.size / 3
+  (lot, a, b, c) = (rng.below(names), rng.below(names), rng.below(names), rng.below(names))
+  tank = rng.below(3)
+  (is_new, is_running) = (lot >= @lots.size, @running.get(tank) == true)
+  match rng.below(9) {
+    0 => ("harvest,L{lot},B0,", is_new)
+    1 => ("split,L{lot},L{a},", is_new and @has(a))
+    2 | 3 => {
+      sources = [a, b, c].first_items(2 + rng.below(2))
+      could_be = (is_new or sources.has(lot))
+        and sources.all(it => sources.count(other => other == it) == 1 and @has(it))
+        and sources.all(it => @lots[it].tank == @lots[a].tank)
+      ("merge,L{lot},{sources.map(it => "L{it}").join(";")},", could_be)
+    }
+    4 => ("enter,L{lot},,T{tank}", @has(lot) and @lots[lot].tank is none)
+    5 => ("leave,L{lot},,T{tank}", @has(lot) and @lots[lot].tank == tank)
+    6 => ("start,,,T{tank}", not is_running)
+    7 => ("stop,,,T{tank}", is_running)
+    else => ("check,,,T{tank}", is_running)
+  }
+}
+
 pub fn time_text(hour: Int) -> Text {
   "1970-01-{(1 + hour / 24).zero_pad(2)} {(hour % 24).zero_pad(2)}:00"
 }

@@ -35,6 +35,24 @@ test "the verdicts match the model's after each hour, in whatever order hours ar
   }
 }
 
+test "a made-up row is accepted if it could be true, and otherwise refused by its line" (
+  seed: u32,
+) {
+  var rng = random.new(seed)
+  story = random_story(edit rng)
+  for hour in 0..story.hours.size by 3 {
+    (cells, could_be) = story.models[hour].wild_row(edit rng)
+    so_far = story.hours[..hour + 1] + ["{stories.time_text(hour)},{cells}\n"]
+    if could_be {
+      expect trace_story(so_far, story.closures) succeeds
+    } else {
+      row_line = stories.records_text(so_far).count("\n")
+      expect trace_story(so_far + story.hours[hour + 1..], story.closures) fails :records(problem)
+        and problem.line == row_line
+    }
+  }
+}
+
 test "entering one more closure never eases any lot" (seed: u32) {
   var rng = random.new(seed)
   story = random_story(edit rng)

@@ -33,6 +33,12 @@ expect_text out '1 cleared, 0 held'
 expect_exit 0 env TZ=EST5EDT,M3.2.0,M11.1.0 "$PROGRAM" records.csv closures.csv
 expect_text out '0 cleared, 1 held'
 
+# A report that was cut short mustn't pass for a whole one.
+if [ -c /dev/full ]; then
+  expect_exit 3 sh -c '"$PROGRAM" records.csv closures.csv > /dev/full'
+  expect_text err 'the report is incomplete'
+fi
+
 echo '9000-01-01 00:00,stop,,,T1' >> records.csv
 expect_exit 1 "$PROGRAM" records.csv closures.csv
 expect_text err 'records.csv:6: 9000-01-01 00:00 is in the future'
