@@ -66,12 +66,28 @@ pub fn Stock.tank_of(self, lot: Str) -> Text? {
   name
 }
 
+pub fn Stock.is_running(self, tank: Str) -> Bool { @tanks.get(tank)?.clock is not none }
+
 pub fn Stock.purifying_since(self, lot: Str) -> Moment? {
   @tanks[try @tank_of(lot)].purifying_since(lot)
 }
 
 // Events have to come in order of time.
 pub fn Stock.apply(edit self, event: Event, now: Moment, closures: ByBed) {
+  // An event is accepted if it could have happened, and refused if it couldn't.
+  claim succeeds == is_possible(old self, event)
+
+  // It moves the lots that it names, and starts or stops the tank that it names, and no others.
+  claim if succeeds {
+    every lot: Text { is_where_it_was_put(old self, self, lot, event) }
+  }
+
+  claim if succeeds {
+    every tank: Text {
+      @is_running(tank) == event.leaves_running(tank, (old self).is_running(tank))
+    }
+  }
+
   // Mixing hands on the strictest restriction, and a part has its parent's.
   claim if succeeds { hands_on(old self, self, event, now, closures) }
 
@@ -121,8 +137,6 @@ fn Stock.expect_lot(self, lot: Str) {
   if place is :merged(into) { fail Conflict.merged_away(lot, into) }
 }
 
-fn Stock.is_running(self, tank: Str) -> Bool { @tanks.get(tank)?.clock is not none }
-
 fn Stock.harvest(edit self, lot: Str, restriction: Restriction) {
   if @lots.has(lot) { fail Conflict.name_taken(lot) }
   @lots[lot] = :dry(restriction)
@@ -138,12 +152,15 @@ fn Stock.split(edit self, lot: Str, parent: Str) {
 }
 
 fn Stock.merge(edit self, lot: Str, sources: Sources) {
+  claim succeeds == can_merge(old self, lot, sources)
   claim if succeeds { has_merged(old self, self, lot, sources, sources) }
+  claim if succeeds { has_gathered(old self, self, lot, sources, sources) }
 
   for source in sources { @expect_lot(source) }
   if not sources.has(lot) { @split(lot, sources[0]) }
   for at, source in sources {
     invariant has_merged(old self, self, lot, sources, sources[..at])
+    invariant has_gathered(old self, self, lot, sources, sources[..at])
 
     spec before = self
     if source != lot { @absorb(lot, source) }
@@ -155,6 +172,22 @@ fn Stock.merge(edit self, lot: Str, sources: Sources) {
 
 fn Stock.absorb(edit self, lot: Str, source: Str) {
   require lot != source
+  claim succeeds
+    == ((old self).has(lot)
+      and (old self).has(source)
+      and (old self).tank_of(lot) == (old self).tank_of(source))
+  claim if succeeds {
+    @tank_of(source) is none and @tank_of(lot) == (old self).tank_of(lot)
+  }
+
+  claim if succeeds {
+    every name: Text { @lots.has(name) == (old @lots).has(name) }
+  }
+
+  claim if succeeds {
+    every tank: Text { @is_running(tank) == (old self).is_running(tank) }
+  }
+
   claim if succeeds {
     is_part_of(old self, self, lot, lot)
       and is_part_of(old self, self, lot, source)

@@ -5,6 +5,62 @@ spec fn is_absorbed(lot: Str, event: Event) -> Bool {
   event is :merge(into, sources) and lot != into and sources.has(lot)
 }
 
+pub spec fn Event.makes(self, lot: Str) -> Bool {
+  match self {
+    :harvest(made, _) | :split(made, _) | :merge(made, _) => made == lot
+    :enter(_, _) | :leave(_, _) | :start(_) | :stop(_) | :check(_) => false
+  }
+}
+
+pub spec fn Event.leaves_running(self, tank: Str, was_running: Bool) -> Bool {
+  match self {
+    :start(name) if name == tank => true
+    :stop(name) if name == tank => false
+    else => was_running
+  }
+}
+
+// The lot has been recorded, and hasn't been merged into another.
+pub spec fn Stock.has(self, lot: Str) -> Bool { @restriction_of(lot) is not none }
+
+// No lot is poured into `lot` twice.
+pub spec fn has_no_repeats(sources: [Text], lot: Str) -> Bool {
+  every at, source in sources { source == lot or not sources[..at].has(source) }
+}
+
+spec fn can_merge(was: Stock, lot: Str, sources: Sources) -> Bool {
+  (sources.has(lot) or not was.lots.has(lot))
+    and has_no_repeats(sources, lot)
+    and every source in sources {
+      was.has(source) and was.tank_of(source) == was.tank_of(sources[0])
+    }
+}
+
+pub spec fn is_possible(was: Stock, event: Event) -> Bool {
+  match event {
+    :harvest(lot, _) => not was.lots.has(lot)
+    :split(lot, parent) => was.has(parent) and not was.lots.has(lot)
+    :merge(lot, sources) => can_merge(was, lot, sources)
+    :enter(lot, _) => was.has(lot) and was.tank_of(lot) is none
+    :leave(lot, tank) => was.tank_of(lot) == tank
+    :start(tank) => not was.is_running(tank)
+    :stop(tank) | :check(tank) => was.is_running(tank)
+  }
+}
+
+pub spec fn is_where_it_was_put(was: Stock, now: Stock, lot: Str, event: Event) -> Bool {
+  now.lots.has(lot) == (was.lots.has(lot) or event.makes(lot))
+    and now.has(lot) == (event.makes(lot) or (was.has(lot) and not is_absorbed(lot, event)))
+    and match event {
+      :split(part, parent) if lot == part => now.tank_of(lot) == was.tank_of(parent)
+      :merge(into, sources) if lot == into => now.tank_of(lot) == was.tank_of(sources[0])
+      :merge(_, sources) if sources.has(lot) => now.tank_of(lot) is none
+      :enter(newcomer, tank) if lot == newcomer => now.tank_of(lot) == tank
+      :leave(leaver, _) if lot == leaver => now.tank_of(lot) is none
+      else => now.tank_of(lot) == was.tank_of(lot)
+    }
+}
+
 spec fn inherits(was: Stock, now: Stock, heir: Str, source: Str) -> Bool {
   was.restriction_of(source) is some(before)
     and now.restriction_of(heir) is some(after)
@@ -99,6 +155,7 @@ spec fn has_cause(
 spec fn is_unchanged(was: Stock, now: Stock, lot: Str) -> Bool {
   now.restriction_of(lot) == was.restriction_of(lot)
     and now.purifying_since(lot) == was.purifying_since(lot)
+    and now.tank_of(lot) == was.tank_of(lot)
 }
 
 spec fn is_part_of(was: Stock, now: Stock, lot: Str, source: Str) -> Bool {
@@ -118,4 +175,12 @@ spec fn has_merged(was: Stock, now: Stock, lot: Str, sources: [Text], done: [Tex
           is_unchanged(was, now, other)
         }
     }
+}
+
+spec fn has_gathered(was: Stock, now: Stock, lot: Str, sources: Sources, done: [Text]) -> Bool {
+  has_no_repeats(done, lot)
+    and (every source in done { was.tank_of(source) == now.tank_of(lot) })
+    and now.tank_of(lot) == was.tank_of(if sources.has(lot) { lot } else { sources[0] })
+    and (every name: Text { now.lots.has(name) == (was.lots.has(name) or name == lot) })
+    and every tank: Text { now.is_running(tank) == was.is_running(tank) }
 }
