@@ -7,6 +7,10 @@ import ./times
 
 pub data Record { line: Size, time: Moment, event: Event }
 
+pub spec fn is_in_order(records: [Record]) -> Bool {
+  every at in 1..records.size { records[at - 1].time <= records[at].time }
+}
+
 // Each kind of row, and the columns that it fills in.
 table Kind | has_lot: Bool | has_from: Bool | has_tank: Bool {
   harvest  | true          | true           | false
@@ -23,6 +27,11 @@ pub data Spellings { beds: Names = Names(), lots: Names = Names(), tanks: Names 
 
 // Returns the records in order of time. Those with the same time stay in the file's order.
 pub fn read(text: Str, local: Zone, now: Moment, edit names: Spellings) -> List<Record> {
+  claim if succeeds { is_in_order(result) }
+  claim if succeeds {
+    every record in result { record.time <= now }
+  }
+
   var records = List<Record>()
   for row in sheet.rows(text, ["time", "event", "lot", "from", "tank"]) {
     time = times.moment(row, "time", local)

@@ -72,8 +72,11 @@ pub fn Stock.purifying_since(self, lot: Str) -> Moment? {
   @tanks[try @tank_of(lot)].purifying_since(lot)
 }
 
-// Events have to come in order of time.
 pub fn Stock.apply(edit self, event: Event, now: Moment, closures: ByBed) {
+  // Events have to come in order of time.
+  proved require @has_nothing_after(now)
+  claim if succeeds { @has_nothing_after(now) }
+
   // An event is accepted if it could have happened, and refused if it couldn't.
   claim succeeds == is_possible(old self, event)
 
@@ -120,6 +123,11 @@ pub fn Stock.apply(edit self, event: Event, now: Moment, closures: ByBed) {
     every lot: Text { has_honest_clock(old self, self, lot, event, now) }
   }
 
+  // Nor does any lose the hours that it has had.
+  claim if succeeds {
+    every lot: Text { has_running_clock(old self, self, lot, event, now) }
+  }
+
   match event {
     :harvest(lot, bed) => @harvest(lot, harvest_restriction(closures.get(bed) else [], now))
     :split(lot, parent) => @split(lot, parent)
@@ -143,6 +151,8 @@ fn Stock.harvest(edit self, lot: Str, restriction: Restriction) {
 }
 
 fn Stock.split(edit self, lot: Str, parent: Str) {
+  claim if succeeds { has_no_later_times(old self, self) }
+
   @expect_lot(parent)
   if @lots.has(lot) { fail Conflict.name_taken(lot) }
 
@@ -155,15 +165,22 @@ fn Stock.merge(edit self, lot: Str, sources: Sources) {
   claim succeeds == can_merge(old self, lot, sources)
   claim if succeeds { has_merged(old self, self, lot, sources, sources) }
   claim if succeeds { has_gathered(old self, self, lot, sources, sources) }
+  claim if succeeds { has_a_sources_clock(old self, self, lot, sources) }
+  claim if succeeds { has_no_later_times(old self, self) }
 
   for source in sources { @expect_lot(source) }
   if not sources.has(lot) { @split(lot, sources[0]) }
+  spec var latest = sources.find(lot) else 0
   for at, source in sources {
+    invariant 0 <= latest < sources.size
+      and @purifying_since(lot) == (old self).purifying_since(sources[latest])
+    invariant has_no_later_times(old self, self)
     invariant has_merged(old self, self, lot, sources, sources[..at])
     invariant has_gathered(old self, self, lot, sources, sources[..at])
 
     spec before = self
     if source != lot { @absorb(lot, source) }
+    spec latest = if @purifying_since(lot) == before.purifying_since(lot) { latest } else { at }
     prove is_part_of(before, self, lot, lot)
     prove is_part_of(old self, self, lot, source)
     prove every done in sources[..at] { is_part_of(old self, self, lot, done) }

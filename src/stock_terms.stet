@@ -23,6 +23,10 @@ pub spec fn Event.leaves_running(self, tank: Str, was_running: Bool) -> Bool {
 // The lot has been recorded, and hasn't been merged into another.
 pub spec fn Stock.has(self, lot: Str) -> Bool { @restriction_of(lot) is not none }
 
+pub spec fn Stock.has_nothing_after(self, time: Moment) -> Bool {
+  every _, tank in @tanks { tank.has_nothing_after(time) }
+}
+
 // No lot is poured into `lot` twice.
 pub spec fn has_no_repeats(sources: [Text], lot: Str) -> Bool {
   every at, source in sources { source == lot or not sources[..at].has(source) }
@@ -128,6 +132,20 @@ spec fn has_honest_clock(was: Stock, now: Stock, lot: Str, event: Event, time: M
   }
 }
 
+// A lot's clock runs whenever its tank does. Where `has_honest_clock` says how early it may count
+// from, this says how late.
+spec fn has_running_clock(was: Stock, now: Stock, lot: Str, event: Event, time: Moment) -> Bool {
+  name = now.tank_of(lot) else return true
+  since = now.purifying_since(lot) else return not now.is_running(name)
+  since <= time and match event {
+    :split(part, parent) if lot == part => was.purifying_since(parent) == since
+    :merge(into, sources) if lot == into => any source in sources {
+      was.purifying_since(source) == since
+    }
+    else => true
+  }
+}
+
 spec fn has_cause(
   was: Stock,
   now: Stock,
@@ -183,4 +201,15 @@ spec fn has_gathered(was: Stock, now: Stock, lot: Str, sources: Sources, done: [
     and now.tank_of(lot) == was.tank_of(if sources.has(lot) { lot } else { sources[0] })
     and (every name: Text { now.lots.has(name) == (was.lots.has(name) or name == lot) })
     and every tank: Text { now.is_running(tank) == was.is_running(tank) }
+}
+
+spec fn has_a_sources_clock(was: Stock, now: Stock, lot: Str, sources: [Text]) -> Bool {
+  any source in sources { now.purifying_since(lot) == was.purifying_since(source) }
+}
+
+spec fn has_no_later_times(was: Stock, now: Stock) -> Bool {
+  opaque
+  every time: Moment {
+    if was.has_nothing_after(time) { now.has_nothing_after(time) }
+  }
 }

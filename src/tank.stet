@@ -30,6 +30,10 @@ pub spec fn Tank.has_purified_all(self, now: Moment) -> Bool {
   every lot, _ in @entered { @has_purified(lot, now) }
 }
 
+pub spec fn Tank.has_nothing_after(self, time: Moment) -> Bool {
+  (if @clock is some(started) { started <= time }) and every _, came in @entered { came <= time }
+}
+
 // Returns the time from which the lot's hours count, or none if they aren't counting.
 pub fn Tank.purifying_since(self, lot: Str) -> Moment? {
   claim (result is none) == (@clock is none or not @entered.has(lot))

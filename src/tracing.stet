@@ -32,7 +32,9 @@ pub fn trace(records_text: Str, closures_text: Str, local: Zone, now: Moment) ->
   }
 
   var stock = Stock(), history = History(), harvested_beds = Set<Text>()
-  for record in records {
+  for at, record in records {
+    invariant at == records.size or stock.has_nothing_after(records[at].time)
+
     history.before(stock, record)
     stock.apply(record.event, record.time, closures) catch conflict {
       fail Invalid.records(Problem { line: record.line, message: describe(conflict) })
