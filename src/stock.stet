@@ -113,6 +113,25 @@ pub fn Stock.apply(edit self, event: Event, now: Moment, closures: ByBed) {
     @restriction_of(lot) is some(:cleared)
   }
 
+  // So is one that stays, once its tank mates have had their hours too. The next two claims cover
+  // an entry, which may bring a new restriction.
+  claim if succeeds and event is not :enter(_, _) {
+    every lot: Text {
+      if is_released(old self, lot, event, now) { @restriction_of(lot) is some(:cleared) }
+    }
+  }
+
+  // A lot ends up with exactly the strictest restriction among the lots that mix into it.
+  claim if succeeds {
+    every lot: Text { is_as_strict_as_its_sources(old self, self, lot, event, now) }
+  }
+
+  claim if succeeds {
+    every lot: Text {
+      is_no_stricter_than_its_sources(old self, self, lot, event, now)
+    }
+  }
+
   // Every restriction comes from a closure, or from a lot that this one was part of or mixed with.
   claim if succeeds {
     every lot: Text { has_cause(old self, self, lot, event, now, closures) }

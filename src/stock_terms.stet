@@ -99,6 +99,60 @@ spec fn is_purified(was: Stock, lot: Str, event: Event, time: Moment) -> Bool {
     and tank.has_purified(lot, time)
 }
 
+pub spec fn Event.takes_out(self, lot: Str) -> Bool { self is :leave(leaver, _) and leaver == lot }
+
+// The lot has had its hours, and isn't left in the water with one that hasn't.
+pub spec fn is_released(was: Stock, lot: Str, event: Event, time: Moment) -> Bool {
+  is_purified(was, lot, event, time)
+    and (event.takes_out(lot) or every mate: Text {
+      if was.tank_of(mate) == was.tank_of(lot) and not event.takes_out(mate) {
+        is_purified(was, mate, event, time)
+      }
+    })
+}
+
+// The restriction that the lot still has when this event comes.
+pub spec fn remaining(was: Stock, lot: Str, event: Event, time: Moment) -> Restriction {
+  if is_released(was, lot, event, time) { :cleared } else { was.restriction_of(lot) else :cleared }
+}
+
+// After the event, `lot` has oysters or water that `source` had before it.
+pub spec fn mixes_into(now: Stock, source: Str, lot: Str, event: Event) -> Bool {
+  match event {
+    :harvest(made, _) if lot == made => false
+    :split(part, parent) if lot == part => source == parent
+    :merge(into, sources) if lot == into => sources.has(source)
+    :enter(_, tank) if now.tank_of(lot) == tank => now.tank_of(source) == tank
+    else => source == lot
+  }
+}
+
+pub spec fn is_as_strict_as_its_sources(
+  was: Stock,
+  now: Stock,
+  lot: Str,
+  event: Event,
+  time: Moment,
+) -> Bool {
+  after = now.restriction_of(lot) else return true
+  every source: Text {
+    if mixes_into(now, source, lot, event) { at_least(after, remaining(was, source, event, time)) }
+  }
+}
+
+pub spec fn is_no_stricter_than_its_sources(
+  was: Stock,
+  now: Stock,
+  lot: Str,
+  event: Event,
+  time: Moment,
+) -> Bool {
+  after = now.restriction_of(lot) else return true
+  (event is :harvest(made, _) and lot == made) or any source: Text {
+    mixes_into(now, source, lot, event) and after == remaining(was, source, event, time)
+  }
+}
+
 spec fn is_eased_only_if_purified(
   was: Stock,
   now: Stock,
