@@ -1,7 +1,7 @@
 // The terms that Stock's claims use. Each compares the stock before an event and after it.
 part of stock
 
-spec fn is_absorbed(lot: Str, event: Event) -> Bool {
+pub spec fn is_absorbed(lot: Str, event: Event) -> Bool {
   event is :merge(into, sources) and lot != into and sources.has(lot)
 }
 

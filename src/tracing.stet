@@ -1,11 +1,11 @@
-// Replays the dealer's records against the closures. Nothing is kept from one run to the next, so
-// a closure that's entered late has the same effect as one that was entered on the day.
+// Reads the text of the two files, and finds all that the report has to say.
 import zone { Zone }
 import ./closures_file
 import ./history { History }
 import ./misspellings { Lookalike }
 import ./names { Names }
 import ./records_file { Spellings }
+import ./replay
 import ./sheet { Problem }
 import ./stock { Conflict, Stock }
 
@@ -31,16 +31,13 @@ pub fn trace(records_text: Str, closures_text: Str, local: Zone, now: Moment) ->
     fail Invalid.closures(e)
   }
 
-  var stock = Stock(), history = History(), harvested_beds = Set<Text>()
-  for at, record in records {
-    invariant at == records.size or stock.has_nothing_after(records[at].time)
+  var history = History()
+  stock = replay.run(records, closures, edit history) catch e {
+    fail Invalid.records(Problem { line: e.line, message: describe(e.conflict) })
+  }
 
-    history.before(stock, record)
-    stock.apply(record.event, record.time, closures) catch conflict {
-      fail Invalid.records(Problem { line: record.line, message: describe(conflict) })
-    }
-
-    history.after(stock, record, closures)
+  var harvested_beds = Set<Text>()
+  for record in records {
     if record.event is :harvest(_, bed) { harvested_beds.add(bed) }
   }
 

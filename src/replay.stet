@@ -1,0 +1,40 @@
+// Replays the dealer's records against the closures. Nothing is kept from one run to the next, so
+// a closure that's entered late has the same effect as one that was entered on the day.
+part replay_terms
+
+import ./closures { ByBed }
+import ./history { History }
+import ./records_file { Record, is_in_order }
+import ./stock { Conflict, Event, Stock, has_no_repeats, is_absorbed }
+
+// The record on this line contradicts the ones before it.
+pub data Contradiction { line: Size, conflict: Conflict }
+
+// Returns the stock after the last record, and notes what each one meant in `history`.
+pub fn run(records: [Record], closures: ByBed, edit history: History) -> Stock {
+  proved require is_in_order(records)
+
+  // The records are accepted if each could have followed those before it, and otherwise the first
+  // one that couldn't is named.
+  claim succeeds == is_consistent(records)
+  claim if fails Contradiction(found) { is_first_contradiction(records, found.line) }
+
+  // The stock has every lot that's in the records and no other, each where they left it.
+  claim if succeeds { has_places(result, records) }
+
+  var stock = Stock()
+  for at, record in records {
+    invariant at == records.size or stock.has_nothing_after(records[at].time)
+    invariant is_consistent(records[..at])
+    invariant has_places(stock, records[..at])
+
+    history.before(stock, record)
+    stock.apply(record.event, record.time, closures) catch conflict {
+      fail Contradiction { line: record.line, conflict }
+    }
+
+    history.after(stock, record, closures)
+  }
+
+  stock
+}
