@@ -1,11 +1,16 @@
 // Replays the dealer's records against the closures. Nothing is kept from one run to the next, so
 // a closure that's entered late has the same effect as one that was entered on the day.
-part replay_terms
+part replay_terms, replay_proofs
 
 import ./closures { ByBed }
 import ./history { History }
 import ./records_file { Record, is_in_order }
-import ./stock { Conflict, Event, Stock, has_no_repeats, is_absorbed }
+import ./restriction { Hours, Restriction, at_least }
+import ./stock {
+  Conflict, Event, Stock, has_no_repeats, is_absorbed, is_where_it_was_put, has_honest_clock,
+  has_running_clock, is_released, remaining, is_possible, hands_on, has_cause,
+  is_as_strict_as_its_sources, is_no_stricter_than_its_sources, mixes_into,
+}
 
 // The record on this line contradicts the ones before it.
 pub data Contradiction { line: Size, conflict: Conflict }
@@ -22,17 +27,27 @@ pub fn run(records: [Record], closures: ByBed, edit history: History) -> Stock {
   // The stock has every lot that's in the records and no other, each where they left it.
   claim if succeeds { has_places(result, records) }
 
+  // Each lot has the strictest of the restrictions that it still carries from a closed bed, and is
+  // cleared if it carries none.
+  claim if succeeds { has_every_restriction(result, records, closures) }
+  claim if succeeds { has_no_other_restriction(result, records, closures) }
+
   var stock = Stock()
   for at, record in records {
     invariant at == records.size or stock.has_nothing_after(records[at].time)
     invariant is_consistent(records[..at])
     invariant has_places(stock, records[..at])
+    invariant has_clocks(stock, records[..at], closures)
+    invariant has_every_restriction(stock, records[..at], closures)
+    invariant has_no_other_restriction(stock, records[..at], closures)
 
+    spec was = stock
     history.before(stock, record)
     stock.apply(record.event, record.time, closures) catch conflict {
       fail Contradiction { line: record.line, conflict }
     }
 
+    proof agreement_follows(was, stock, records[..at + 1], records[..at], record, closures)
     history.after(stock, record, closures)
   }
 

@@ -60,6 +60,100 @@ pub spec fn is_first_contradiction(records: [Record], line: Size) -> Bool {
   }
 }
 
+// A closure of the bed that's in force at this time has this restriction.
+pub spec fn imposes(closures: ByBed, bed: Str, time: Moment, restriction: Restriction) -> Bool {
+  closures.get(bed) is some(listed) and any closure in listed {
+    closure.covers(time) and closure.restriction() == restriction
+  }
+}
+
+// After the last record, `lot` has oysters or water that `source` had before it.
+spec fn flows_into(records: [Record], source: Str, lot: Str) -> Bool {
+  last = records.last() else return false
+  match last.event {
+    :harvest(made, _) if lot == made => false
+    :split(part, parent) if lot == part => source == parent
+    :merge(into, sources) if lot == into => sources.has(source)
+    :enter(_, tank) if tank_of(records, lot) == tank => tank_of(records, source) == tank
+    else => source == lot
+  }
+}
+
+// Follows one restriction from a harvest in a closed bed, wherever the oysters and their water go,
+// until it's purified away.
+pub spec fn carries(
+  records: [Record],
+  closures: ByBed,
+  lot: Str,
+  restriction: Restriction,
+) -> Bool {
+  decreases (records.size, 0)
+
+  last = records.last() else return false
+  earlier = records[..records.size - 1]
+  if last.event is :harvest(made, bed) and lot == made {
+    return imposes(closures, bed, last.time, restriction)
+  }
+
+  any source: Text {
+    flows_into(records, source, lot)
+      and carries(earlier, closures, source, restriction)
+      and not is_rid_of(earlier, closures, source, restriction, last)
+  }
+}
+
+// The next record names the lot's tank, and shows that the lot has had these hours. Either it's
+// leaving, or every lot that stays there has had them too.
+spec fn is_rid_of(
+  records: [Record],
+  closures: ByBed,
+  lot: Str,
+  restriction: Restriction,
+  next: Record,
+) -> Bool {
+  decreases (records.size, 1)
+
+  restriction is :held(hours)
+    and tank_of(records, lot) == next.event.tank()
+    and has_had(records, closures, lot, hours, next.time)
+    and (next.event.takes_out(lot) or every mate: Text {
+      if tank_of(records, mate) == tank_of(records, lot) and not next.event.takes_out(mate) {
+        has_had(records, closures, mate, hours, next.time)
+      }
+    })
+}
+
+spec fn is_restricted(records: [Record], closures: ByBed, lot: Str) -> Bool {
+  decreases (records.size, 1)
+
+  any restriction: Restriction { carries(records, closures, lot, restriction) }
+}
+
+pub spec fn is_hours_before(time: Moment, hours: Hours, until: Moment) -> Bool {
+  until.micros() - time.micros() >= hours * 3_600_000_000
+}
+
+// By `until`, all of the lot's oysters have spent these hours in a tank that's running on clean
+// water, with no break, and with no restricted oysters joining them.
+spec fn has_had(records: [Record], closures: ByBed, lot: Str, hours: Hours, until: Moment) -> Bool {
+  decreases (records.size, 0)
+
+  last = records.last() else return false
+  tank = tank_of(records, lot) else return false
+  earlier = records[..records.size - 1]
+  is_running(records, tank) and match last.event {
+    :start(name) if name == tank => is_hours_before(last.time, hours, until)
+    :enter(newcomer, name)
+      if name == tank and (lot == newcomer or is_restricted(earlier, closures, newcomer)) =>
+        is_hours_before(last.time, hours, until)
+    :split(part, parent) if lot == part => has_had(earlier, closures, parent, hours, until)
+    :merge(into, sources) if lot == into => every source in sources {
+      has_had(earlier, closures, source, hours, until)
+    }
+    else => has_had(earlier, closures, lot, hours, until)
+  }
+}
+
 // These say that a stock agrees with the records.
 
 pub spec fn has_places(stock: Stock, records: [Record]) -> Bool {
@@ -67,4 +161,37 @@ pub spec fn has_places(stock: Stock, records: [Record]) -> Bool {
     and (every lot: Text { stock.has(lot) == is_present(records, lot) })
     and (every lot: Text { stock.tank_of(lot) == tank_of(records, lot) })
     and every tank: Text { stock.is_running(tank) == is_running(records, tank) }
+}
+
+spec fn clock_shows(stock: Stock, lot: Str, hours: Hours, until: Moment) -> Bool {
+  stock.purifying_since(lot) is some(since) and is_hours_before(since, hours, until)
+}
+
+spec fn has_clocks(stock: Stock, records: [Record], closures: ByBed) -> Bool {
+  every lot: Text {
+    every hours: Hours {
+      every until: Moment {
+        has_had(records, closures, lot, hours, until) == clock_shows(stock, lot, hours, until)
+      }
+    }
+  }
+}
+
+pub spec fn has_every_restriction(stock: Stock, records: [Record], closures: ByBed) -> Bool {
+  every lot: Text {
+    every restriction: Restriction {
+      if stock.restriction_of(lot) is some(verdict)
+          and carries(records, closures, lot, restriction) {
+        at_least(verdict, restriction)
+      }
+    }
+  }
+}
+
+pub spec fn has_no_other_restriction(stock: Stock, records: [Record], closures: ByBed) -> Bool {
+  every lot: Text {
+    if stock.restriction_of(lot) is some(verdict) {
+      verdict is :cleared or carries(records, closures, lot, verdict)
+    }
+  }
 }

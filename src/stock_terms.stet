@@ -71,7 +71,7 @@ spec fn inherits(was: Stock, now: Stock, heir: Str, source: Str) -> Bool {
     and at_least(after, before)
 }
 
-spec fn hands_on(was: Stock, now: Stock, event: Event, time: Moment, closures: ByBed) -> Bool {
+pub spec fn hands_on(was: Stock, now: Stock, event: Event, time: Moment, closures: ByBed) -> Bool {
   match event {
     :harvest(lot, bed) => now.restriction_of(lot) is some(after)
       and (if closures.get(bed) is some(listed) {
@@ -92,7 +92,7 @@ spec fn hands_on(was: Stock, now: Stock, event: Event, time: Moment, closures: B
   }
 }
 
-spec fn is_purified(was: Stock, lot: Str, event: Event, time: Moment) -> Bool {
+pub spec fn is_purified(was: Stock, lot: Str, event: Event, time: Moment) -> Bool {
   was.tank_of(lot) is some(name)
     and event.tank() == name
     and was.tanks.get(name) is some(tank)
@@ -170,7 +170,7 @@ spec fn counts_from_no_earlier(was: Stock, source: Str, since: Moment) -> Bool {
   was.purifying_since(source) is some(before) and before <= since
 }
 
-spec fn has_honest_clock(was: Stock, now: Stock, lot: Str, event: Event, time: Moment) -> Bool {
+pub spec fn has_honest_clock(was: Stock, now: Stock, lot: Str, event: Event, time: Moment) -> Bool {
   since = now.purifying_since(lot) else return true
   is_here = now.tank_of(lot) == event.tank()
   match event {
@@ -188,7 +188,13 @@ spec fn has_honest_clock(was: Stock, now: Stock, lot: Str, event: Event, time: M
 
 // A lot's clock runs whenever its tank does. Where `has_honest_clock` says how early it may count
 // from, this says how late.
-spec fn has_running_clock(was: Stock, now: Stock, lot: Str, event: Event, time: Moment) -> Bool {
+pub spec fn has_running_clock(
+  was: Stock,
+  now: Stock,
+  lot: Str,
+  event: Event,
+  time: Moment,
+) -> Bool {
   name = now.tank_of(lot) else return true
   since = now.purifying_since(lot) else return not now.is_running(name)
   since <= time and match event {
@@ -200,7 +206,7 @@ spec fn has_running_clock(was: Stock, now: Stock, lot: Str, event: Event, time: 
   }
 }
 
-spec fn has_cause(
+pub spec fn has_cause(
   was: Stock,
   now: Stock,
   lot: Str,

@@ -1,0 +1,235 @@
+// Shows that a stock which agrees with some records still does once it has applied the next. In
+// each lemma, `was` is the stock before the last of `records`, and `now` is the stock after it.
+part of replay
+
+spec fn ends_with(records: [Record], earlier: [Record], last: Record) -> Bool {
+  records.size > 0
+    and identical(earlier, records[..records.size - 1])
+    and identical(last, records[records.size - 1])
+}
+
+proof fn places_follow(was: Stock, now: Stock, records: [Record], earlier: [Record], last: Record) {
+  require ends_with(records, earlier, last)
+  require has_places(was, earlier)
+  require every lot: Text { is_where_it_was_put(was, now, lot, last.event) }
+  require every tank: Text {
+    now.is_running(tank) == last.event.leaves_running(tank, was.is_running(tank))
+  }
+
+  claim has_places(now, records)
+}
+
+proof fn restricted_agrees(stock: Stock, records: [Record], closures: ByBed, lot: Text) {
+  require has_every_restriction(stock, records, closures)
+  require has_no_other_restriction(stock, records, closures)
+  require stock.has(lot)
+  claim is_restricted(records, closures, lot) == (stock.restriction_of(lot) != :cleared)
+
+  never_carries_cleared(records, closures)
+}
+
+proof fn never_carries_cleared(records: [Record], closures: ByBed) {
+  claim every lot: Text { not carries(records, closures, lot, :cleared) }
+
+  if records.size > 0 { never_carries_cleared(records[..records.size - 1], closures) }
+}
+
+proof fn clock_follows(
+  was: Stock,
+  now: Stock,
+  records: [Record],
+  earlier: [Record],
+  last: Record,
+  closures: ByBed,
+  lot: Text,
+  hours: Hours,
+  until: Moment,
+) {
+  require ends_with(records, earlier, last)
+  require has_places(was, earlier), has_places(now, records), has_clocks(was, earlier, closures)
+  require if last.event is :enter(newcomer, _) {
+    is_restricted(earlier, closures, newcomer) == (was.restriction_of(newcomer) != :cleared)
+  }
+
+  require has_honest_clock(was, now, lot, last.event, last.time)
+  require has_running_clock(was, now, lot, last.event, last.time)
+  claim has_had(records, closures, lot, hours, until) == clock_shows(now, lot, hours, until)
+}
+
+proof fn purified_agrees(
+  was: Stock,
+  earlier: [Record],
+  closures: ByBed,
+  lot: Text,
+  hours: Hours,
+  next: Record,
+) {
+  require has_places(was, earlier), has_clocks(was, earlier, closures)
+  require was.restriction_of(lot) == :held(hours)
+  claim is_released(was, lot, next.event, next.time)
+    == is_rid_of(earlier, closures, lot, :held(hours), next)
+}
+
+proof fn fewer_hours_are_had(
+  was: Stock,
+  earlier: [Record],
+  closures: ByBed,
+  lot: Text,
+  hours: Hours,
+  fewer: Hours,
+  next: Record,
+) {
+  require has_clocks(was, earlier, closures), fewer <= hours
+  require is_rid_of(earlier, closures, lot, :held(hours), next)
+  claim is_rid_of(earlier, closures, lot, :held(fewer), next)
+}
+
+proof fn remaining_agrees(
+  was: Stock,
+  earlier: [Record],
+  closures: ByBed,
+  lot: Text,
+  restriction: Restriction,
+  next: Record,
+) {
+  require has_places(was, earlier), has_clocks(was, earlier, closures)
+  require has_every_restriction(was, earlier, closures)
+  require has_no_other_restriction(was, earlier, closures)
+  require was.has(lot)
+
+  spec left = remaining(was, lot, next.event, next.time)
+  spec is_kept = carries(earlier, closures, lot, restriction)
+    and not is_rid_of(earlier, closures, lot, restriction, next)
+  claim if is_kept { at_least(left, restriction) }
+  claim if left == restriction and left is not :cleared { is_kept }
+
+  if was.restriction_of(lot) is some(:held(hours)) {
+    purified_agrees(was, earlier, closures, lot, hours, next)
+    if restriction is :held(fewer)
+        and fewer <= hours
+        and is_rid_of(earlier, closures, lot, :held(hours), next) {
+      fewer_hours_are_had(was, earlier, closures, lot, hours, fewer, next)
+    }
+  }
+}
+
+proof fn verdict_follows(
+  was: Stock,
+  now: Stock,
+  records: [Record],
+  earlier: [Record],
+  last: Record,
+  closures: ByBed,
+  lot: Text,
+  restriction: Restriction,
+) {
+  require ends_with(records, earlier, last)
+  require has_places(was, earlier), has_places(now, records), has_clocks(was, earlier, closures)
+  require has_every_restriction(was, earlier, closures)
+  require has_no_other_restriction(was, earlier, closures)
+  require is_possible(was, last.event)
+  require every other: Text { is_where_it_was_put(was, now, other, last.event) }
+  require hands_on(was, now, last.event, last.time, closures)
+  require has_cause(was, now, lot, last.event, last.time, closures)
+  require is_as_strict_as_its_sources(was, now, lot, last.event, last.time)
+  require is_no_stricter_than_its_sources(was, now, lot, last.event, last.time)
+  claim if now.restriction_of(lot) is some(verdict)
+      and carries(records, closures, lot, restriction) {
+    at_least(verdict, restriction)
+  }
+
+  claim if now.restriction_of(lot) == restriction and restriction is not :cleared {
+    carries(records, closures, lot, restriction)
+  }
+
+  prove every source: Text {
+    flows_into(records, source, lot) == mixes_into(now, source, lot, last.event)
+  }
+
+  prove every source: Text {
+    if now.has(lot) and flows_into(records, source, lot) {
+      left = remaining(was, source, last.event, last.time)
+      is_kept = carries(earlier, closures, source, restriction)
+        and not is_rid_of(earlier, closures, source, restriction, last)
+      (if is_kept { at_least(left, restriction) })
+        and if left == restriction and left is not :cleared { is_kept }
+    }
+  } by {
+    remaining_agrees(was, earlier, closures, source, restriction, last)
+  }
+}
+
+proof fn agreement_follows(
+  was: Stock,
+  now: Stock,
+  records: [Record],
+  earlier: [Record],
+  last: Record,
+  closures: ByBed,
+) {
+  require ends_with(records, earlier, last)
+  require has_places(was, earlier), has_clocks(was, earlier, closures)
+  require has_every_restriction(was, earlier, closures)
+  require has_no_other_restriction(was, earlier, closures)
+
+  // These are the claims of Stock.apply.
+  require is_possible(was, last.event), hands_on(was, now, last.event, last.time, closures)
+  require every tank: Text {
+    now.is_running(tank) == last.event.leaves_running(tank, was.is_running(tank))
+  }
+
+  require every lot: Text { is_where_it_was_put(was, now, lot, last.event) }
+  require every lot: Text { has_honest_clock(was, now, lot, last.event, last.time) }
+  require every lot: Text { has_running_clock(was, now, lot, last.event, last.time) }
+  require every lot: Text { has_cause(was, now, lot, last.event, last.time, closures) }
+  require every lot: Text {
+    is_as_strict_as_its_sources(was, now, lot, last.event, last.time)
+  }
+
+  require every lot: Text {
+    is_no_stricter_than_its_sources(was, now, lot, last.event, last.time)
+  }
+
+  claim has_places(now, records), has_clocks(now, records, closures)
+  claim has_every_restriction(now, records, closures)
+  claim has_no_other_restriction(now, records, closures)
+
+  places_follow(was, now, records, earlier, last)
+  if last.event is :enter(newcomer, _) { restricted_agrees(was, earlier, closures, newcomer) }
+  prove every lot: Text {
+    every hours: Hours {
+      every until: Moment {
+        has_had(records, closures, lot, hours, until) == clock_shows(now, lot, hours, until)
+      }
+    }
+  } by {
+    clock_follows(was, now, records, earlier, last, closures, lot, hours, until)
+  }
+
+  prove every lot: Text {
+    every restriction: Restriction {
+      if now.restriction_of(lot) is some(verdict) and carries(records, closures, lot, restriction) {
+        at_least(verdict, restriction)
+      }
+    }
+  } by {
+    verdict_follows(was, now, records, earlier, last, closures, lot, restriction)
+  }
+
+  prove every lot: Text {
+    if now.restriction_of(lot) is some(verdict) {
+      verdict is :cleared or carries(records, closures, lot, verdict)
+    }
+  } by {
+    verdict_follows(
+      was,
+      now,
+      records,
+      earlier,
+      last,
+      closures,
+      lot,
+      now.restriction_of(lot) else :cleared,
+    )
+  }
+}
