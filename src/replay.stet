@@ -1,6 +1,6 @@
 // Replays the dealer's records against the closures. Nothing is kept from one run to the next, so
 // a closure that's entered late has the same effect as one that was entered on the day.
-part replay_terms, replay_proofs
+part replay_terms, replay_proofs, replay_harms
 
 import ./closures { ByBed }
 import ./history { History }

@@ -10,7 +10,7 @@ spec fn ends_with(records: [Record], earlier: [Record], last: Record) -> Bool {
 
 proof fn places_follow(was: Stock, now: Stock, records: [Record], earlier: [Record], last: Record) {
   require ends_with(records, earlier, last)
-  require has_places(was, earlier)
+  require has_places(was, earlier), is_possible(was, last.event)
   require every lot: Text { is_where_it_was_put(was, now, lot, last.event) }
   require every tank: Text {
     now.is_running(tank) == last.event.leaves_running(tank, was.is_running(tank))

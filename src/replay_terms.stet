@@ -18,6 +18,7 @@ pub spec fn tank_of(records: [Record], lot: Str) -> Text? {
   last = records.last() else return none
   earlier = records[..records.size - 1]
   match last.event {
+    :harvest(made, _) if lot == made => none
     :split(part, parent) if lot == part => tank_of(earlier, parent)
     :merge(into, sources) if lot == into => tank_of(earlier, sources[0])
     :merge(_, sources) if sources.has(lot) => none

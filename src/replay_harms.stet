@@ -1,0 +1,225 @@
+// What must never happen to a dealer, worded without the rules for tanks and their clocks. Each
+// public lemma is about any stock that meets the claims of `run`.
+part of replay
+
+// Some of the lot's oysters were harvested by the record at this position.
+pub spec fn descends_from(records: [Record], harvest: Int, lot: Str) -> Bool {
+  last = records.last() else return false
+  earlier = records[..records.size - 1]
+  match last.event {
+    :harvest(made, _) if lot == made => harvest == earlier.size
+    :split(part, parent) if lot == part => descends_from(earlier, harvest, parent)
+    :merge(into, sources) if lot == into => any source in sources {
+      descends_from(earlier, harvest, source)
+    }
+    else => descends_from(earlier, harvest, lot)
+  }
+}
+
+// Some tank was running on clean water that long after `time`.
+pub spec fn has_run_since(records: [Record], time: Moment, hours: Hours) -> Bool {
+  any at, record in records {
+    record.event.tank() is some(tank)
+      and is_running(records[..at], tank)
+      and is_hours_before(time, hours, record.time)
+  }
+}
+
+// A closure reaches every lot that's descended from a harvest during it. If it has no remedy the
+// lot is barred, and otherwise it isn't eased sooner than the closure's hours after the harvest.
+pub proof fn a_closure_reaches_every_descendant(
+  stock: Stock,
+  records: [Record],
+  closures: ByBed,
+  harvest: Int,
+  lot: Text,
+  restriction: Restriction,
+) {
+  require is_in_order(records), has_every_restriction(stock, records, closures)
+  require descends_from(records, harvest, lot), 0 <= harvest < records.size
+  require records[harvest].event is :harvest(_, bed)
+    and imposes(closures, bed, records[harvest].time, restriction)
+  claim if stock.restriction_of(lot) is some(verdict) {
+    at_least(verdict, restriction)
+      or (restriction is :held(hours) and has_run_since(records, records[harvest].time, hours))
+  }
+
+  descendants_carry(records, closures, harvest, records[harvest].time, restriction)
+}
+
+// A lot is only restricted if something was harvested during a closure that has that restriction.
+pub proof fn nothing_is_withheld_without_a_closure(
+  stock: Stock,
+  records: [Record],
+  closures: ByBed,
+  lot: Text,
+  verdict: Restriction,
+) {
+  require has_no_other_restriction(stock, records, closures)
+  require stock.restriction_of(lot) == verdict, verdict is not :cleared
+  claim was_imposed(records, closures, verdict)
+
+  carried_was_imposed(records, closures, verdict)
+}
+
+pub spec fn was_imposed(records: [Record], closures: ByBed, restriction: Restriction) -> Bool {
+  any record in records {
+    record.event is :harvest(_, bed) and imposes(closures, bed, record.time, restriction)
+  }
+}
+
+// Entering more closures, or longer ones, never eases a lot.
+pub proof fn a_late_closure_eases_nothing(
+  before: Stock,
+  after: Stock,
+  records: [Record],
+  known: ByBed,
+  more: ByBed,
+  lot: Text,
+) {
+  require is_in_order(records), is_consistent(records), has_all_of(more, known)
+  require has_no_other_restriction(before, records, known)
+  require has_every_restriction(after, records, more)
+  claim if before.restriction_of(lot) is some(was) and after.restriction_of(lot) is some(now) {
+    at_least(now, was)
+  }
+
+  more_is_carried(records, known, more)
+}
+
+pub spec fn has_all_of(more: ByBed, known: ByBed) -> Bool {
+  every bed: Text {
+    every time: Moment {
+      every restriction: Restriction {
+        if imposes(known, bed, time, restriction) { imposes(more, bed, time, restriction) }
+      }
+    }
+  }
+}
+
+// The rest are steps on the way to those.
+
+proof fn carried_was_imposed(records: [Record], closures: ByBed, restriction: Restriction) {
+  claim every lot: Text {
+    if carries(records, closures, lot, restriction) { was_imposed(records, closures, restriction) }
+  }
+
+  if records.size > 0 {
+    carried_was_imposed(records[..records.size - 1], closures, restriction)
+  }
+}
+
+proof fn hours_follow_harvest(
+  records: [Record],
+  closures: ByBed,
+  harvest: Int,
+  time: Moment,
+  hours: Hours,
+  until: Moment,
+) {
+  require every at, record in records {
+    if at >= harvest { time <= record.time }
+  }
+
+  claim every lot: Text {
+    if descends_from(records, harvest, lot) { harvest < records.size }
+  }
+
+  claim every lot: Text {
+    if descends_from(records, harvest, lot) and has_had(records, closures, lot, hours, until) {
+      is_hours_before(time, hours, until)
+    }
+  }
+
+  if records.size > 0 {
+    hours_follow_harvest(records[..records.size - 1], closures, harvest, time, hours, until)
+  }
+}
+
+proof fn descendants_carry(
+  records: [Record],
+  closures: ByBed,
+  harvest: Int,
+  time: Moment,
+  restriction: Restriction,
+) {
+  require every at, record in records {
+    if at >= harvest { time <= record.time }
+  }
+
+  require if 0 <= harvest < records.size {
+    records[harvest].event is :harvest(_, bed)
+      and imposes(closures, bed, records[harvest].time, restriction)
+  }
+
+  claim every lot: Text {
+    if descends_from(records, harvest, lot) {
+      carries(records, closures, lot, restriction)
+        or (restriction is :held(hours) and has_run_since(records, time, hours))
+    }
+  }
+
+  if records.last() is some(last) {
+    spec earlier = records[..records.size - 1]
+    descendants_carry(earlier, closures, harvest, time, restriction)
+    if restriction is :held(hours) {
+      hours_follow_harvest(earlier, closures, harvest, time, hours, last.time)
+      prove if has_run_since(earlier, time, hours) { has_run_since(records, time, hours) }
+      prove every lot: Text {
+        if descends_from(earlier, harvest, lot)
+            and is_rid_of(earlier, closures, lot, restriction, last) {
+          has_run_since(records, time, hours)
+        }
+      }
+    }
+  }
+}
+
+proof fn running_tanks_count(records: [Record], closures: ByBed, hours: Hours, until: Moment) {
+  require is_consistent(records)
+  require every record in records { is_hours_before(record.time, hours, until) }
+  claim every lot: Text {
+    if tank_of(records, lot) is some(tank) and is_running(records, tank) {
+      has_had(records, closures, lot, hours, until)
+    }
+  }
+
+  if records.size > 0 {
+    running_tanks_count(records[..records.size - 1], closures, hours, until)
+  }
+}
+
+proof fn more_is_carried(records: [Record], known: ByBed, more: ByBed) {
+  require is_in_order(records), is_consistent(records), has_all_of(more, known)
+  claim every lot: Text {
+    every hours: Hours {
+      every until: Moment {
+        if has_had(records, more, lot, hours, until) { has_had(records, known, lot, hours, until) }
+      }
+    }
+  }
+
+  claim every lot: Text {
+    every restriction: Restriction {
+      if carries(records, known, lot, restriction) { carries(records, more, lot, restriction) }
+    }
+  }
+
+  if records.last() is some(last) {
+    spec earlier = records[..records.size - 1]
+    more_is_carried(earlier, known, more)
+    prove every hours: Hours {
+      every until: Moment {
+        if is_hours_before(last.time, hours, until) {
+          every lot: Text {
+            if tank_of(earlier, lot) is some(tank) and is_running(earlier, tank) {
+              has_had(earlier, known, lot, hours, until)
+            }
+          }
+        }
+      }
+    } by {
+      running_tanks_count(earlier, known, hours, until)
+    }
+  }
+}
