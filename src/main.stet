@@ -9,6 +9,14 @@ import zone
 import ./report
 import ./tracing { Findings }
 
+// Nothing is printed as a report unless both files were read and traced without a mistake.
+claim before io.with_stdout(_) { tracing.trace returned _ }
+claim never uses Stdout except [io.with_stdout, cli.read, cli.report]
+
+claim before report.summary(findings, _) {
+  last tracing.trace returned traced and identical(findings, traced)
+}
+
 // Reports each lot of oysters as cleared, held or barred.
 data Options {
   records: cli.File,   // CSV with the columns time,event,lot,from,tank

@@ -3,22 +3,53 @@ import unicode
 import zone { Zone }
 import ./history { Note }
 import ./restriction { Hours }
+import ./stock { Stock }
 import ./tracing { Findings }
 
 // Returns one line for each of these lots, and then the totals.
 pub fn summary(findings: Findings, lots: [Text]) -> Text {
+  // Each lot gets a row, with its own verdict.
+  claim before unicode.format_table(rows, _) {
+    rows.size == lots.size + 1 and every at, lot in lots {
+      rows[at + 1].get(0) == lot and rows[at + 1].get(1) == word_for(findings.stock, lot)
+    }
+  }
+
   var rows: List<List<Text>> = [["LOT", "VERDICT", "TANK", "NOTE"]]
   for lot in lots { rows.push(summary_row(findings, lot)) }
 
-  verdicts = lots.filter_map(lot => findings.stock.restriction_of(lot))
-  cleared = verdicts.count(verdict => verdict is :cleared)
-  held = verdicts.count(verdict => verdict is :held(_))
-  barred = verdicts.count(verdict => verdict is :barred)
-  totals = "{cleared} cleared, {held} held, {barred} barred"
-  "{unicode.format_table(rows, [])}\n{totals}\n{spelling_warnings(findings)}"
+  "{unicode.format_table(rows, [])}\n{totals(findings.stock, lots)}\n{spelling_warnings(findings)}"
+}
+
+// The word that a dealer has to see for a lot. A lot that's been merged away has no verdict.
+spec fn word_for(stock: Stock, lot: Str) -> Str {
+  match stock.restriction_of(lot) {
+    some(:cleared) => "cleared"
+    some(:held(_)) => "held"
+    some(:barred) => "barred"
+    none => "-"
+  }
+}
+
+spec fn count_with(stock: Stock, lots: [Text], word: Str) -> Int {
+  lots.count(lot => word_for(stock, lot) == word)
+}
+
+fn totals(stock: Stock, lots: [Text]) -> Text {
+  spec cleared_count = count_with(stock, lots, "cleared")
+  spec held_count = count_with(stock, lots, "held")
+  spec barred_count = count_with(stock, lots, "barred")
+  claim result == "{cleared_count} cleared, {held_count} held, {barred_count} barred"
+
+  cleared = lots.count(lot => stock.restriction_of(lot) is some(:cleared))
+  held = lots.count(lot => stock.restriction_of(lot) is some(:held(_)))
+  barred = lots.count(lot => stock.restriction_of(lot) is some(:barred))
+  "{cleared} cleared, {held} held, {barred} barred"
 }
 
 fn summary_row(findings: Findings, lot: Str) -> List<Text> {
+  claim result.size == 4 and result[0] == lot and result[1] == word_for(findings.stock, lot)
+
   if findings.stock.lots[lot] is :merged(into) { return [lot, "-", "-", "merged into {into}"] }
 
   restriction = findings.stock.restriction_of(lot) else panic("only a merged lot has no verdict")
@@ -75,6 +106,10 @@ pub fn lineage(findings: Findings, lot: Str, local: Zone) -> Text {
 }
 
 fn heading(findings: Findings, lot: Str) -> Text {
+  claim if findings.stock.has(lot) {
+    result.starts_with("{lot} is {word_for(findings.stock, lot)}")
+  }
+
   if findings.stock.lots[lot] is :merged(into) { return "{lot} was merged into {into}.\n" }
 
   cause = findings.history.lots[lot].cause

@@ -22,6 +22,23 @@ pub data Findings {
 }
 
 pub fn trace(records_text: Str, closures_text: Str, local: Zone, now: Moment) -> Findings {
+  // The verdicts are those of all the records and closures that were read.
+  claim if succeeds {
+    last records_file.read(text: records_text) returned read
+      and last closures_file.read(text: closures_text) returned listed
+      and replay.is_consistent(read)
+      and replay.has_places(result.stock, read)
+      and replay.has_every_restriction(result.stock, read, listed)
+      and replay.has_no_other_restriction(result.stock, read, listed)
+  }
+
+  // Files that can be read are only refused if the records contradict each other.
+  claim if fails {
+    records_file.read failed _
+      or closures_file.read failed _
+      or (last records_file.read returned read and not replay.is_consistent(read))
+  }
+
   var names = Spellings {}
   records = records_file.read(records_text, local, now, edit names) catch e {
     fail Invalid.records(e)
