@@ -7,6 +7,11 @@ import ./sheet { Row }
 import ./times
 
 pub fn read(text: Str, local: Zone, edit beds: Names) -> ByBed {
+  // No closure is dropped, even if its bed has others.
+  claim if succeeds {
+    last sheet.rows returned rows and result.values().sum(listed => listed.size) == rows.size
+  }
+
   var by_bed: ByBed = Map()
   for row in sheet.rows(text, ["bed", "from", "through", "purify_hours"]) {
     bed = beds.add(row.name("bed"))

@@ -27,6 +27,7 @@ pub data Spellings { beds: Names = Names(), lots: Names = Names(), tanks: Names 
 
 // Returns the records in order of time. Those with the same time stay in the file's order.
 pub fn read(text: Str, local: Zone, now: Moment, edit names: Spellings) -> List<Record> {
+  claim if succeeds { last sheet.rows returned rows and result.size == rows.size }
   claim if succeeds { is_in_order(result) }
   claim if succeeds {
     every record in result { record.time <= now }
