@@ -36,10 +36,12 @@ pub fn run(records: [Record], closures: ByBed, edit history: History) -> Stock {
   for at, record in records {
     invariant at == records.size or stock.has_nothing_after(records[at].time)
     invariant is_consistent(records[..at])
-    invariant has_places(stock, records[..at])
-    invariant has_clocks(stock, records[..at], closures)
-    invariant has_every_restriction(stock, records[..at], closures)
-    invariant has_no_other_restriction(stock, records[..at], closures)
+
+    // The stock agrees with the records so far.
+    invariant has_places(stock, records[..at]),
+      has_clocks(stock, records[..at], closures),
+      has_every_restriction(stock, records[..at], closures),
+      has_no_other_restriction(stock, records[..at], closures)
 
     spec was = stock
     history.before(stock, record)

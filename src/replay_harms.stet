@@ -164,13 +164,6 @@ proof fn descendants_carry(
     descendants_carry(earlier, closures, harvest, time, restriction)
     if restriction is :held(hours) {
       hours_follow_harvest(earlier, closures, harvest, time, hours, last.time)
-      prove if has_run_since(earlier, time, hours) { has_run_since(records, time, hours) }
-      prove every lot: Text {
-        if descends_from(earlier, harvest, lot)
-            and is_rid_of(earlier, closures, lot, restriction, last) {
-          has_run_since(records, time, hours)
-        }
-      }
     }
   }
 }

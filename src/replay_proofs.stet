@@ -8,17 +8,7 @@ spec fn ends_with(records: [Record], earlier: [Record], last: Record) -> Bool {
     and identical(last, records[records.size - 1])
 }
 
-proof fn places_follow(was: Stock, now: Stock, records: [Record], earlier: [Record], last: Record) {
-  require ends_with(records, earlier, last)
-  require has_places(was, earlier), is_possible(was, last.event)
-  require every lot: Text { is_where_it_was_put(was, now, lot, last.event) }
-  require every tank: Text {
-    now.is_running(tank) == last.event.leaves_running(tank, was.is_running(tank))
-  }
-
-  claim has_places(now, records)
-}
-
+// The stock and the records agree on whether a newcomer restarts the clock.
 proof fn restricted_agrees(stock: Stock, records: [Record], closures: ByBed, lot: Text) {
   require has_every_restriction(stock, records, closures)
   require has_no_other_restriction(stock, records, closures)
@@ -56,6 +46,7 @@ proof fn clock_follows(
   claim has_had(records, closures, lot, hours, until) == clock_shows(now, lot, hours, until)
 }
 
+// They agree on whether the next record lifts a lot's own restriction.
 proof fn purified_agrees(
   was: Stock,
   earlier: [Record],
@@ -70,6 +61,7 @@ proof fn purified_agrees(
     == is_rid_of(earlier, closures, lot, :held(hours), next)
 }
 
+// A purification that lifts one restriction lifts the milder ones too.
 proof fn fewer_hours_are_had(
   was: Stock,
   earlier: [Record],
@@ -84,6 +76,7 @@ proof fn fewer_hours_are_had(
   claim is_rid_of(earlier, closures, lot, :held(fewer), next)
 }
 
+// So what remains of a restriction is the strictest of those that the lot goes on carrying.
 proof fn remaining_agrees(
   was: Stock,
   earlier: [Record],
@@ -113,6 +106,23 @@ proof fn remaining_agrees(
   }
 }
 
+spec fn agrees_on(
+  stock: Stock,
+  records: [Record],
+  closures: ByBed,
+  lot: Text,
+  restriction: Restriction,
+) -> Bool {
+  opaque
+
+  verdict = stock.restriction_of(lot) else return true
+  if carries(records, closures, lot, restriction) {
+    at_least(verdict, restriction)
+  } else {
+    verdict != restriction or verdict is :cleared
+  }
+}
+
 proof fn verdict_follows(
   was: Stock,
   now: Stock,
@@ -133,14 +143,7 @@ proof fn verdict_follows(
   require has_cause(was, now, lot, last.event, last.time, closures)
   require is_as_strict_as_its_sources(was, now, lot, last.event, last.time)
   require is_no_stricter_than_its_sources(was, now, lot, last.event, last.time)
-  claim if now.restriction_of(lot) is some(verdict)
-      and carries(records, closures, lot, restriction) {
-    at_least(verdict, restriction)
-  }
-
-  claim if now.restriction_of(lot) == restriction and restriction is not :cleared {
-    carries(records, closures, lot, restriction)
-  }
+  claim agrees_on(now, records, closures, lot, restriction)
 
   prove every source: Text {
     flows_into(records, source, lot) == mixes_into(now, source, lot, last.event)
@@ -194,7 +197,9 @@ proof fn agreement_follows(
   claim has_every_restriction(now, records, closures)
   claim has_no_other_restriction(now, records, closures)
 
-  places_follow(was, now, records, earlier, last)
+  // The places come first, then the clocks, and then the verdicts.
+  prove has_places(now, records)
+
   if last.event is :enter(newcomer, _) { restricted_agrees(was, earlier, closures, newcomer) }
   prove every lot: Text {
     every hours: Hours {
@@ -207,29 +212,19 @@ proof fn agreement_follows(
   }
 
   prove every lot: Text {
-    every restriction: Restriction {
-      if now.restriction_of(lot) is some(verdict) and carries(records, closures, lot, restriction) {
-        at_least(verdict, restriction)
-      }
-    }
+    every restriction: Restriction { agrees_on(now, records, closures, lot, restriction) }
   } by {
     verdict_follows(was, now, records, earlier, last, closures, lot, restriction)
   }
 
-  prove every lot: Text {
-    if now.restriction_of(lot) is some(verdict) {
-      verdict is :cleared or carries(records, closures, lot, verdict)
-    }
-  } by {
-    verdict_follows(
-      was,
-      now,
-      records,
-      earlier,
-      last,
-      closures,
-      lot,
-      now.restriction_of(lot) else :cleared,
-    )
+  verdicts_agree(now, records, closures)
+}
+
+proof fn verdicts_agree(stock: Stock, records: [Record], closures: ByBed) {
+  require every lot: Text {
+    every restriction: Restriction { agrees_on(stock, records, closures, lot, restriction) }
   }
+
+  claim has_every_restriction(stock, records, closures)
+  claim has_no_other_restriction(stock, records, closures)
 }

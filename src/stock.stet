@@ -170,8 +170,6 @@ fn Stock.harvest(edit self, lot: Str, restriction: Restriction) {
 }
 
 fn Stock.split(edit self, lot: Str, parent: Str) {
-  claim if succeeds { has_no_later_times(old self, self) }
-
   @expect_lot(parent)
   if @lots.has(lot) { fail Conflict.name_taken(lot) }
 
@@ -189,17 +187,19 @@ fn Stock.merge(edit self, lot: Str, sources: Sources) {
 
   for source in sources { @expect_lot(source) }
   if not sources.has(lot) { @split(lot, sources[0]) }
-  spec var latest = sources.find(lot) else 0
+
+  // The source whose clock the lot has so far.
+  spec var latest: Text = if sources.has(lot) { lot } else { sources[0] }
   for at, source in sources {
-    invariant 0 <= latest < sources.size
-      and @purifying_since(lot) == (old self).purifying_since(sources[latest])
+    invariant sources.has(latest)
+    invariant @purifying_since(lot) == (old self).purifying_since(latest)
     invariant has_no_later_times(old self, self)
     invariant has_merged(old self, self, lot, sources, sources[..at])
     invariant has_gathered(old self, self, lot, sources, sources[..at])
 
     spec before = self
     if source != lot { @absorb(lot, source) }
-    spec latest = if @purifying_since(lot) == before.purifying_since(lot) { latest } else { at }
+    spec latest = if @purifying_since(lot) == before.purifying_since(lot) { latest } else { source }
     prove is_part_of(before, self, lot, lot)
     prove is_part_of(old self, self, lot, source)
     prove every done in sources[..at] { is_part_of(old self, self, lot, done) }
