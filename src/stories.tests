@@ -118,12 +118,18 @@ fn Model.random_step(edit self, edit rng: random.Rng) -> Text {
 
 fn Model.has(self, lot: Int) -> Bool { lot < @lots.size and @lots[lot].merged_into is none }
 
+// This is usually a lot that's present, so that a row often has only one thing wrong with it.
+fn Model.any_name(self, edit rng: random.Rng) -> Int {
+  if rng.below(5) == 0 { return rng.below(@lots.size + 1) }
+  present = @all_lots().filter(at => @has(at))
+  rng.choice(present) else 0
+}
+
 // Returns a row that's made up with no regard for what has happened, and whether it could be true.
 pub fn Model.wild_row(self, edit rng: random.Rng) -> (Text, Bool) {
-  // Some of these lots have never been recorded, and nor has the third tank.
-  names = @lots.size + 1 + @lots.size / 3
-  (lot, a, b, c) = (rng.below(names), rng.below(names), rng.below(names), rng.below(names))
-  tank = rng.below(3)
+  lot = if rng.below(2) == 0 { @lots.size } else { @any_name(edit rng) }
+  (a, b, c) = (@any_name(edit rng), @any_name(edit rng), @any_name(edit rng))
+  tank = rng.below(3)  // The third has never been recorded.
   (is_new, is_running) = (lot >= @lots.size, @running.get(tank) == true)
   match rng.below(9) {
     0 => ("harvest,L{lot},B0,", is_new)
@@ -135,8 +141,8 @@ pub fn Model.wild_row(self, edit rng: random.Rng) -> (Text, Bool) {
         and sources.all(it => @lots[it].tank == @lots[a].tank)
       ("merge,L{lot},{sources.map(it => "L{it}").join(";")},", could_be)
     }
-    4 => ("enter,L{lot},,T{tank}", @has(lot) and @lots[lot].tank is none)
-    5 => ("leave,L{lot},,T{tank}", @has(lot) and @lots[lot].tank == tank)
+    4 => ("enter,L{a},,T{tank}", @has(a) and @lots[a].tank is none)
+    5 => ("leave,L{a},,T{tank}", @has(a) and @lots[a].tank == tank)
     6 => ("start,,,T{tank}", not is_running)
     7 => ("stop,,,T{tank}", is_running)
     else => ("check,,,T{tank}", is_running)
