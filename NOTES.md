@@ -12,7 +12,8 @@
    The lots that were there first are cleared if they leave the running tank after their own full
    hours. If they stay, they share water with a held lot (rule 2), so they're held until it has
    finished or left. If the tank stops or its clock restarts before that, they need their full
-   hours again. So take a finished lot out, or the newcomer, before stopping the tank.
+   hours again: they were purified (rule 5), but the newcomer has restricted them anew. So take a
+   finished lot out, or the newcomer, before stopping the tank.
 4. **When do the records "show" that a purification ran?** We take it that time passing shows
    nothing. Hours count only up to the latest row that names the tank.
 5. **Is a bed closed on the last date of its closure?** We assume so, for the whole of that day.

@@ -66,21 +66,46 @@ closed. `purify_hours` is a whole number, or blank if purification can't remedy 
 
 ## What's proved, and what's only tested
 
-These are proved of each record that's accepted, whatever came before it:
+The proofs begin with the records and closures as they were read from the files, and end with the
+cells of the report. They hold for any number of records, but say nothing of a run that crashes.
 
-- A harvest gets the strictest of its bed's closures that are in force at the time.
-- A merged lot is at least as restricted as each of its sources, and a part as its parent. When a
-  lot enters a tank, every lot there ends up with the same restriction, which is no less than the
-  newcomer's.
-- A barred lot stays barred, and so is any lot that it's merged into.
-- A held lot's restriction is only eased by a record of its tank, and only if its clock shows the
-  full hours by then. A lot that leaves with its full hours is cleared.
-- A lot's clock doesn't run outside a tank or after a `stop`. It starts again when the lot enters,
-  when the tank starts and when restricted oysters join, and a split or a merge never gains hours.
-- A lot only gains a restriction from a closure of its bed, from a lot that it was split or merged
-  from, or from a tank that it's in.
+**Proved of the whole replay** ([src/replay.stet](src/replay.stet)):
 
-The rest is only tested: reading the files, matching names, time zones, putting the records in
-order, which records are refused, and everything that's printed. The tests compare the verdicts
-with an hour-by-hour model on random records, and check that one more closure never eases a lot.
-One runs the built program on 136,000 records, which takes about a second.
+- Records are applied in order of time. They're accepted if each could have followed those before
+  it, and otherwise they're refused at the first that couldn't.
+- Each lot's verdict is exactly the strictest of the restrictions that it still carries, and it's
+  cleared if it carries none. A restriction begins with a harvest during a closure, and goes along
+  with every split, every merge and every shared tank.
+- A lot stops carrying a restriction just when a record of its tank shows that it has had the full
+  hours in clean water, with no break and no restricted oysters joining, and it either leaves then
+  or every lot that stays has had those hours too. A bar is never lifted.
+
+**Proved again in simpler terms,** in case those rules are themselves wrong
+([src/replay_harms.stet](src/replay_harms.stet)):
+
+- Every lot that's descended from a barred harvest is barred. None that's descended from a held
+  harvest is eased, unless some tank is on record as running at least the closure's hours later.
+- Entering another closure, or making one longer, never eases any lot.
+- No lot is restricted unless something was harvested during a closure with that restriction.
+
+**Proved of the files and the report:**
+
+- Every row that the CSV reader finds becomes a record or a closure, or else the file is refused.
+  No record is in the future.
+- No report is printed if a file is refused.
+- For the lots that it's given, the summary has a row with each one's name and verdict, and the
+  totals count those verdicts. The heading of a lot's history has its verdict too.
+
+**Only tested:**
+
+- Reading CSV, what each cell means, time zones, and that rows with the same time keep their order.
+- Matching names, and the warnings about misspelled beds. A closure misses a harvest whose bed is
+  spelled differently. There's a warning if the closed bed has no harvest at all or the two names
+  are nearly the same, but otherwise there's none. Nor is there for a misspelled tank.
+- Which lots are reported, the layout, the summary's tank and note columns, the histories, the
+  words of each refusal and the exit codes.
+- That it doesn't crash.
+
+The tests compare the printed summary and headings with an hour-by-hour model on random records,
+and add made-up rows to see that just the impossible ones are refused. One runs the built program
+on 136,000 records, which takes about a second.
