@@ -90,20 +90,21 @@ cells of the report. They hold for any number of records, but say nothing of a r
 
 **Proved of the files and the report:**
 
-- Every row that the CSV reader finds becomes a record or a closure, or else the file is refused.
-  No record is in the future.
+- A file that's accepted gives as many records or closures as the CSV reader found rows, and no
+  record is in the future.
 - No report is printed if a file is refused.
-- For the lots that it's given, the summary has a row with each one's name and verdict, and the
-  totals count those verdicts. The heading of a lot's history has its verdict too.
+- The summary's table has a row for each lot that it's given, with that lot's name and verdict. The
+  line of totals and the heading of a history are right for the lots that they're given too.
 
 **Only tested:**
 
 - Reading CSV, what each cell means, time zones, and that rows with the same time keep their order.
 - Matching names, and the warnings about misspelled beds. A closure misses a harvest whose bed is
   spelled differently. There's a warning if the closed bed has no harvest at all or the two names
-  are nearly the same, but otherwise there's none. Nor is there for a misspelled tank.
-- Which lots are reported, the layout, the summary's tank and note columns, the histories, the
-  words of each refusal and the exit codes.
+  are nearly the same, but otherwise there's none. A tank that's misspelled in both a lot's `enter`
+  and its `leave` is taken for another tank.
+- Which lots are reported, putting those parts together and printing them, the summary's tank and
+  note columns, the histories, the words of each refusal and the exit codes.
 - That it doesn't crash.
 
 The tests compare the printed summary and headings with an hour-by-hour model on random records,
