@@ -93,6 +93,25 @@ test "a closure reaches a harvest that's typed with a curly apostrophe" with sce
   })
 }
 
+test "ditto marks don't hide a closure" with scenarios {
+  with_example(() => {
+    write_file(
+      "closures",
+      """
+        bed,from,through,purify_hours,reason
+        North Cove,2026-11-02,,,a fuel spill
+        South Flats,2026-11-02,,,"
+        East Bar,2026-11-02,,,"
+        """,
+    )
+
+    expect run_command("records closures --brief") == refusal(
+      1,
+      "closures:3: a quote here seems to take in the next row, so remove it or keep its cell on one line",
+    )
+  })
+}
+
 test "a closed bed that has no harvest is pointed out" with scenarios {
   with_example(() => {
     write_closures("Nort Cove,2026-11-02,,")
