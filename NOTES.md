@@ -43,6 +43,8 @@
   the hours of whichever came last. A part split off in a tank stays there, with its parent's hours.
 - A `start` of a running tank is refused, and so is a `stop` or a `check` of one that isn't running.
 - A cell that a row's event doesn't use has to be blank, and no name may have a semicolon.
+- A quoted cell may have line breaks, but its row is refused if two of its lines each have enough
+  commas to be a row, since stray quotes such as ditto marks look just like that.
 - Only the first mistake in the files is reported.
 - The summary names each closed bed that has no harvest, in case it's misspelled. For any other
   closed bed, it names each harvested bed that's spelled almost the same: apart from accents, spaces

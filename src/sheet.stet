@@ -16,12 +16,14 @@ pub fn rows(text: Str, required: [Str]) -> List<Row> {
 
 fn read_rows(text: Str, required: [Str]) -> List<Row> {
   var reader = csv.named_reader(text, ','), found = List<Row>()
+  expect_one_row(reader.names, 1)
   reader.rename_columns(name => tidy(name).lower_ascii())
   if not required.all(column => reader.names.has(column)) {
     fail Problem { line: 1, message: "the header needs the columns {required.join(",")}" }
   }
 
   while reader.next() {
+    expect_one_row(reader.row, reader.line)
     var cells = Map<Text, Text>()
     for at, cell in reader.row {
       tidied = tidy(cell)
@@ -32,6 +34,18 @@ fn read_rows(text: Str, required: [Str]) -> List<Row> {
   }
 
   found
+}
+
+// To CSV, all that's between two stray quotes, such as ditto marks, is one cell with line breaks.
+// That would lose the rows in between, so only one of a row's lines may have a row's commas.
+fn expect_one_row(cells: [Text], line: Size) {
+  if not cells.any(cell => cell.has('\n')) { return }
+  if cells.join(",").lines().count(typed => typed.count(",") >= cells.size - 1) > 1 {
+    fail Problem {
+      line,
+      message: "a quote here seems to take in the next row, so remove it or keep its cell on one line",
+    }
+  }
 }
 
 // Drops what can't be seen, and leaves one space between words. So two names that look alike

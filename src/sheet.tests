@@ -39,6 +39,8 @@ test "each line that was typed as a row is read as one, or else the file is refu
   }
 }
 
+expect rows("a,b,\"note\n1,2,3\"\n4,5,6\n", ["a", "b"]) fails Problem { line: 1, .. }
+
 test "a note may have line breaks and commas" {
   note = each("rain\nwind", "rain, wind,\nand tide", "rain, wind, tide, ice\n\nsee Al, or Bo\n")
   expect rows("a,b,note\n1,2,\"{note}\"\n3,4,\n", ["a", "b"]).map(row => row.required("a"))
