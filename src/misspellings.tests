@@ -14,6 +14,10 @@ test "a slip in a bed's name is pointed out, whichever file has it" {
     ("North Cove", "Morth Cove"),
     ("North Cove", "N\u{43e}rth Cove"),  // a Cyrillic o
     ("Area 12", "Aera 12"),
+    ("East Bar", "East Br"),
+    ("North Cove", "N0rth Cove"),
+    ("Area12", "Aera12"),
+    ("St.Marys", "St. Mary"),
   )
 
   expect is_pointed_out(a, b) and is_pointed_out(b, a)
