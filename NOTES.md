@@ -48,6 +48,6 @@
 - Only the first mistake in the files is reported.
 - The summary names each closed bed that has no harvest, in case it's misspelled. For any other
   closed bed, it names each harvested bed that's spelled almost the same: apart from accents, spaces
-  and punctuation, they differ by one letter or one swap at most, and not in a label such as `B` or
-  `12`. The verdicts still treat them as two beds.
+  and punctuation, they differ by one letter or one swap at most, and not just in a label, which
+  is a number or a word of one or two letters. The verdicts still treat them as two beds.
 - If a lot's clock restarts several times in a row, its history may show only the last.

@@ -4,45 +4,46 @@ import unicode
 // A bed that has a closure, and another that was harvested and may be the same one.
 pub data Lookalike { closed: Text, harvested: Text }
 
-// `letters` are the name's letters and digits, with no accents or capitals. `labels` are its words
-// that are short or have a digit, as in Lease B or Area 12, where one letter makes another bed.
-data Outline { letters: List<Char>, labels: List<Text> }
+// `letters` are the name's letters and digits, with no accents or capitals. `in_label` says of each
+// whether it's in a number or a short word, as in Area 12 or Lease B, where one letter makes
+// another bed.
+data Outline { letters: List<Char> = [], in_label: List<Bool> = [] }
 
 const longest_label = 2
 
 fn outline(name: Str) -> Outline {
-  var letters = List<Char>(), labels = List<Text>()
+  var found = Outline {}
   for word in unicode.words(unicode.name_key(name)) {
-    var kept = ""
-    for c in unicode.nfkd(word).chars {
-      if unicode.is_letter(c) or unicode.is_digit(c) { kept.push_char(c) }
-    }
-
-    letters.extend(kept.char_list())
-    if 1 <= kept.char_count() <= longest_label or kept.chars.any(unicode.is_digit) {
-      labels.push(kept)
+    kept = unicode.nfkd(word).char_list().filter(c => unicode.is_letter(c) or unicode.is_digit(c))
+    for run in kept.chunks_by(c => unicode.is_digit(c)) {
+      found.letters.extend(run)
+      found.in_label.grow_by(run.size, unicode.is_digit(run[0]) or run.size <= longest_label)
     }
   }
 
-  Outline { letters, labels }
+  found
 }
 
-// True if they differ by at most one letter that's added, dropped or changed, or two swapped.
-fn is_within_one_slip(a: [Char], b: [Char]) -> Bool {
-  var same = 0
-  while same < a.size and same < b.size and a[same] == b[same] { same += 1 }
-  if same == a.size or same == b.size { return (a.size - b.size).abs() <= 1 }
-
-  (x, y) = (a[same..], b[same..])
-  x[1..] == y
-    or x == y[1..]
-    or x[1..] == y[1..]
-    or (x.get(1) == y[0] and y.get(1) == x[0] and x[2..] == y[2..])
-}
-
+// True if they differ by at most one letter that's added, dropped or changed, or two swapped, and
+// not just in a label. A word that's a label in only one of them may be a longer one, mistyped.
 fn Outline.resembles(self, other: Outline) -> Bool {
-  @letters == other.letters
-    or (@labels == other.labels and is_within_one_slip(@letters, other.letters))
+  (a, b) = (@letters, other.letters)
+  var at = 0
+  while at < a.size and at < b.size and a[at] == b[at] { at += 1 }
+  if a.size > b.size { return a[at + 1..] == b[at..] and @could_be_extra(at) }
+  if a.size < b.size { return a[at..] == b[at + 1..] and other.could_be_extra(at) }
+  if at == a.size { return true }
+
+  is_swap = a.get(at + 1) == b[at] and b.get(at + 1) == a[at]
+  end = if is_swap { at + 2 } else { at + 1 }
+  a[end..] == b[end..] and (@in_label[at..end].has(false) or other.in_label[at..end].has(false))
+}
+
+// Where a letter is repeated, as in Lease E, any of them may be the one that the other name lacks.
+fn Outline.could_be_extra(self, last: Int) -> Bool {
+  var first = last
+  while first > 0 and @letters[first - 1] == @letters[last] { first -= 1 }
+  @in_label[first..last + 1].has(false)
 }
 
 // Returns each pair once. These are only pointed out, since they may really be two beds.
