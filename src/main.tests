@@ -131,6 +131,25 @@ test "a misspelled harvest is pointed out, even if another is spelled right" wit
   })
 }
 
+test "a tank that's spelled in two ways is pointed out" with scenarios {
+  (right, wrong) = each(("T1", "T-1"), ("Tank 1", "Tank1"), ("North Tank", "Nroth Tank"))
+  with_example(() => {
+    write_closures("Flats,2020-01-01,,")
+    write_records("""
+      2020-01-01 06:00,harvest,A,Cove,
+      2020-01-01 06:00,harvest,B,Flats,
+      2020-01-01 07:00,enter,A,,{right}
+      2020-01-01 07:00,enter,B,,{wrong}
+      2020-01-01 07:00,start,,,T2
+      """)
+
+    expect run_command("records closures --brief").stdout.lines().last_items(2) == [
+      "1 cleared, 0 held, 1 barred",
+      "Lots in {right} don't share water with lots in {wrong}, so check that these are two tanks.",
+    ]
+  })
+}
+
 test "a mistake in either file gives no verdicts" with scenarios {
   with_example(() => {
     write_records("2020-01-01 06:00,harvest,A,Cove,\n2020-01-01 05:00,split,B,A,")
