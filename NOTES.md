@@ -49,5 +49,6 @@
 - The summary names each closed bed that has no harvest, in case it's misspelled. For any other
   closed bed, it names each harvested bed that's spelled almost the same: apart from accents, spaces
   and punctuation, they differ by one letter or one swap at most, and not just in a label, which
-  is a number or a word of one or two letters. The verdicts still treat them as two beds.
+  is a number or a word of one or two letters. It names tanks that are as alike as that too. The
+  verdicts still treat them as two beds, or two tanks.
 - If a lot's clock restarts several times in a row, its history may show only the last.

@@ -99,10 +99,11 @@ cells of the report. They hold for any number of records, but say nothing of a r
 **Only tested:**
 
 - Reading CSV, what each cell means, time zones, and that rows with the same time keep their order.
-- Matching names, and the warnings about misspelled beds. A closure misses a harvest whose bed is
-  spelled differently. There's a warning if the closed bed has no harvest at all or the two names
-  are nearly the same, but otherwise there's none. A tank that's misspelled in both a lot's `enter`
-  and its `leave` is taken for another tank.
+- Matching names, and the warnings about misspellings. A bed or a tank that's spelled differently
+  is taken for another one, so a lot can be cleared that shouldn't be. There's a warning if a closed
+  bed has no harvest at all, or if the two names differ only by spacing, punctuation or one letter
+  of a word that has three or more. Otherwise there's none, as for `N. Cove` and `North Cove`, or
+  `T01` and `T1`.
 - Which lots are reported, putting those parts together and printing them, the summary's tank and
   note columns, the histories, the words of each refusal and the exit codes.
 - That it doesn't crash.

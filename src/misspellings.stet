@@ -1,12 +1,13 @@
-// Finds beds whose names may be misspelled, since a closure misses a harvest if either one is.
+// Finds beds and tanks whose names may be misspelled, since a restriction doesn't pass from one
+// spelling to another.
 import unicode
 
-// A bed that has a closure, and another that was harvested and may be the same one.
-pub data Lookalike { closed: Text, harvested: Text }
+// Two names that may be meant for the same place.
+pub data Lookalike { name: Text, other: Text }
 
 // `letters` are the name's letters and digits, with no accents or capitals. `in_label` says of each
 // whether it's in a number or a short word, as in Area 12 or Lease B, where one letter makes
-// another bed.
+// another place.
 data Outline { letters: List<Char> = [], in_label: List<Bool> = [] }
 
 const longest_label = 2
@@ -46,16 +47,17 @@ fn Outline.could_be_extra(self, last: Int) -> Bool {
   @in_label[first..last + 1].has(false)
 }
 
-// Returns each pair once. These are only pointed out, since they may really be two beds.
-pub fn lookalikes(closed: [Text], harvested: [Text]) -> List<Lookalike> {
-  outlines = harvested.map(bed => outline(bed))
+// Pairs each of `names` with the `others` that resemble it, and returns each pair once. These are
+// only pointed out, since they may really be two places.
+pub fn lookalikes(names: [Text], others: [Text]) -> List<Lookalike> {
+  outlines = others.map(other => outline(other))
   var found = List<Lookalike>(), done = Set<Text>()
-  for bed in closed {
-    done.add(bed)
-    own = outline(bed)
-    for at, other in harvested {
+  for name in names {
+    done.add(name)
+    own = outline(name)
+    for at, other in others {
       if own.resembles(outlines[at]) and not done.has(other) {
-        found.push(Lookalike { closed: bed, harvested: other })
+        found.push(Lookalike { name, other })
       }
     }
   }

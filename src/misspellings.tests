@@ -1,7 +1,7 @@
 import random
 
 fn is_pointed_out(closed: Text, harvested: Text) -> Bool {
-  lookalikes([closed], [closed, harvested]) == [Lookalike { closed, harvested }]
+  lookalikes([closed], [closed, harvested]) == [Lookalike { name: closed, other: harvested }]
 }
 
 test "a slip in a bed's name is pointed out, whichever file has it" {

@@ -77,9 +77,14 @@ fn spelling_warnings(findings: Findings) -> Text {
     warnings.add("No harvest is from these closed beds, so check how they're spelled: {beds}\n")
   }
 
-  for pair in findings.lookalikes {
-    warnings.add("Closures of {pair.closed} don't reach harvests from {pair.harvested}, ")
+  for pair in findings.bed_lookalikes {
+    warnings.add("Closures of {pair.name} don't reach harvests from {pair.other}, ")
     warnings.add("so check that these are two beds.\n")
+  }
+
+  for pair in findings.tank_lookalikes {
+    warnings.add("Lots in {pair.name} don't share water with lots in {pair.other}, ")
+    warnings.add("so check that these are two tanks.\n")
   }
 
   warnings

@@ -12,13 +12,14 @@ import ./stock { Conflict, Stock }
 pub type Invalid = records(Problem) | closures(Problem)
 
 // `unharvested_beds` have a closure and no harvest, which may mean that a name is misspelled. So
-// may the `lookalikes` of the other closed beds.
+// may the `bed_lookalikes` of the other closed beds, and the `tank_lookalikes`.
 pub data Findings {
   stock: Stock,
   history: History,
   lot_names: Names,
   unharvested_beds: List<Text>,
-  lookalikes: List<Lookalike>,
+  bed_lookalikes: List<Lookalike>,
+  tank_lookalikes: List<Lookalike>,
 }
 
 pub fn trace(records_text: Str, closures_text: Str, local: Zone, now: Moment) -> Findings {
@@ -58,15 +59,17 @@ pub fn trace(records_text: Str, closures_text: Str, local: Zone, now: Moment) ->
     if record.event is :harvest(_, bed) { harvested_beds.add(bed) }
   }
 
+  tanks = stock.tanks.keys()
   Findings {
     stock,
     history,
     lot_names: names.lots,
     unharvested_beds: closures.keys().filter(bed => not harvested_beds.has(bed)),
-    lookalikes: misspellings.lookalikes(
+    bed_lookalikes: misspellings.lookalikes(
       closures.keys().filter(bed => harvested_beds.has(bed)),
       harvested_beds.keys(),
     ),
+    tank_lookalikes: misspellings.lookalikes(tanks, tanks),
   }
 }
 
