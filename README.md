@@ -27,9 +27,12 @@ M2   barred   -
 ```
 
 Without `--brief`, each lot's own history follows, as in [example/report.txt](example/report.txt).
-To trace one lot back through its parents and tank mates to each harvest, name it:
+To trace one lot back to its own harvests, and to those of the tank mates that made its restriction
+stricter, name it:
 
     out/lot-tracer example/records.csv example/closures.csv --lot M2
+
+Other tank mates aren't traced, so this isn't a list of every closure that the lot was exposed to.
 
 It exits with 0 after a report, whatever the verdicts, with 1 for a mistake in a file or an unknown
 lot, with 2 if it can't start or read a file, and with 3 if it can't write the report. It saves
@@ -91,10 +94,10 @@ cells of the report. They hold for any number of records, but say nothing of a r
 **Proved of the files and the report:**
 
 - A file that's accepted gives as many records or closures as the CSV reader found rows, and no
-  record is in the future.
+  record is in the future. That the reader finds every row is only tested.
 - No report is printed if a file is refused.
 - The summary's table has a row for each lot that it's given, with that lot's name and verdict. The
-  line of totals and the heading of a history are right for the lots that they're given too.
+  line of totals, and the verdict above each history, are right for the lots that they're given too.
 
 **Only tested:**
 
@@ -105,7 +108,8 @@ cells of the report. They hold for any number of records, but say nothing of a r
   of a word that has three or more. Otherwise there's none, as for `N. Cove` and `North Cove`, or
   `T01` and `T1`.
 - Which lots are reported, putting those parts together and printing them, the summary's tank and
-  note columns, the histories, the words of each refusal and the exit codes.
+  note columns, the histories with their reasons and hours, the words of each refusal and the exit
+  codes.
 - That it doesn't crash.
 
 The tests compare the printed summary and headings with an hour-by-hour model on random records,

@@ -21,7 +21,7 @@ claim before report.summary(findings, _) {
 data Options {
   records: cli.File,   // CSV with the columns time,event,lot,from,tank
   closures: cli.File,  // CSV with the columns bed,from,through,purify_hours
-  lots: List<Text>,    // report just this lot, and trace it back to each harvest
+  lots: List<Text>,    // report just this lot, and trace what led to its verdict
   brief: Bool,         // leave out the histories
 }
 

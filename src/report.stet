@@ -96,7 +96,7 @@ pub fn lot_history(findings: Findings, lot: Str, local: Zone) -> Text {
   "{heading(findings, lot)}{indented_table(rows)}"
 }
 
-// Returns the lot's verdict, and everything that led to it, back to each harvest.
+// Returns the lot's verdict, and the notes of its ancestors and of the lots that made it stricter.
 pub fn lineage(findings: Findings, lot: Str, local: Zone) -> Text {
   // The lot that this one went into has these notes in its own lineage.
   if findings.stock.lots[lot] is :merged(_) { return heading(findings, lot) }
