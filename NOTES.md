@@ -7,6 +7,8 @@
    for each.
 2. **Does water stay restricted after the oysters have left?** We assume not. Lots share water only
    if they're in a tank at the same time, so an emptied tank is taken to be drained and refilled.
+   So a good lot is cleared even if it enters in the minute that a barred one left. The alternative
+   is to keep the water restricted until a new kind of row says that it was changed.
 3. **What about a cleared lot that joins a purification partway?** It becomes held, and doesn't
    restart the others' clock. We take the safer reading, that it then needs the full hours itself.
    The lots that were there first are cleared if they leave the running tank after their own full
@@ -19,6 +21,19 @@
 5. **Is a bed closed on the last date of its closure?** We assume so, for the whole of that day.
 6. **Do two lots share water if one leaves at the very time that the other enters?** Only if the
    entry is written first.
+7. **Should the dealer supply a list of beds and tanks?** We assume not, so any name is accepted. A
+   harvest from `N. Cove` escapes a closure of `North Cove`, with no warning if another harvest has
+   the closure's spelling, and a lot in `T01` shares no water with one in `T1`. With a list, such
+   rows could be refused.
+8. **Whose day is a closure's date?** We take the computer's. On one that's set to UTC, a harvest at
+   `2026-11-06 18:00-08:00` is cleared though its bed was closed through `2026-11-06`. The
+   alternative is to make the dealer name the beds' time zone on each run.
+9. **Should `--lot` trace every restricted tank mate?** We assume that it only has to explain the
+   verdict. If a lot shared water with one barred for a spill and then one barred for a toxin, only
+   the spill is shown. A mate that restarted its clock is named, but not traced.
+10. **Should a file show that it's complete?** We assume not. One that's cut short is accepted if
+    its last row can still be read, even if `44` hours became `4`, and a closures file with only
+    its header clears every lot. The alternative is to require a closing row.
 
 ## Rules that must always hold
 
