@@ -1,12 +1,14 @@
-// lot-tracer RECORDS CLOSURES [--lot NAME]... [--brief]
+// lot-tracer RECORDS CLOSURES [--places FILE] [--lot NAME]... [--brief]
 //
-// Reads the two files, and prints which lots of oysters are fit to ship. Only this module uses
+// Reads the dealer's files, and prints which lots of oysters are fit to ship. Only this module uses
 // ports.
 import cli
 import io
 import system
 import zone
+import ./places_file { Places }
 import ./report
+import ./sheet { Problem }
 import ./tracing { Findings }
 
 // Nothing is printed as a report unless both files were read and traced without a mistake.
@@ -21,12 +23,13 @@ claim before report.summary(findings, _) {
 data Options {
   records: cli.File,   // CSV with the columns time,event,lot,from,tank
   closures: cli.File,  // CSV with the columns bed,from,through,purify_hours
+  places: cli.File?,   // refuse beds and tanks that aren't in this CSV, with the columns kind,name
   lots: List<Text>,    // report just this lot, and trace what led to its verdict
   brief: Bool,         // leave out the histories
 }
 
 Options is cli.Cli {
-  records as "RECORDS", closures as "CLOSURES", lots as "--lot NAME"
+  records as "RECORDS", closures as "CLOSURES", places as "--places FILE", lots as "--lot NAME"
 }
 
 // The ways that a run can fail. Each one holds the message for the user.
@@ -34,6 +37,15 @@ type Failure = invalid(Text) | cannot_start(Text) | write_failed(Text)
 
 fn read_file(file: cli.File) -> Text {
   io.read_text(file.path()) catch e { fail Failure.cannot_start("{e}") }
+}
+
+fn mistake_in(file: cli.File, problem: Problem) -> Failure {
+  :invalid("{file.text()}:{problem.line}: {problem.message}")
+}
+
+fn read_places(file: cli.File) -> Places {
+  text = read_file(file)
+  places_file.read(text) catch problem { fail mistake_in(file, problem) }
 }
 
 fn chosen_lots(findings: Findings, asked: [Text]) -> List<Text> {
@@ -51,14 +63,13 @@ fn chosen_lots(findings: Findings, asked: [Text]) -> List<Text> {
 
 fn run(options: Options) {
   local = zone.local(system.time_zone()) catch e { fail Failure.cannot_start("{e}") }
+  _places = options.places.map(file => read_places(file))
   (records, closures) = (read_file(options.records), read_file(options.closures))
   findings = tracing.trace(records, closures, local, Clock.now()) catch e {
-    (file, problem) = match e {
-      :records(found) => (options.records.text(), found)
-      :closures(found) => (options.closures.text(), found)
+    match e {
+      :records(problem) => fail mistake_in(options.records, problem)
+      :closures(problem) => fail mistake_in(options.closures, problem)
     }
-
-    fail Failure.invalid("{file}:{problem.line}: {problem.message}")
   }
 
   lots = chosen_lots(findings, options.lots)

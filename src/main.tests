@@ -5,11 +5,12 @@ import ./stories { Model }
 
 const example_records: [u8] = embed "../example/records.csv"
 const example_closures: [u8] = embed "../example/closures.csv"
+const example_places: [u8] = embed "../example/places.csv"
 const example_report: [u8] = embed "../example/report.txt"
 
 // Runs a test's commands on a machine that has the example's files, some time after its records.
 fn with_example(scene: fn()) {
-  files = [("records", example_records), ("closures", example_closures)]
+  files = [("records", example_records), ("closures", example_closures), ("places", example_places)]
   scenarios.run(main, autostart: false, files: files, scene)
 }
 
@@ -18,6 +19,8 @@ fn write_records(rows: Str) { write_file("records", "time,event,lot,from,tank\n{
 fn write_closures(rows: Str) {
   write_file("closures", "bed,from,through,purify_hours\n{rows}\n")
 }
+
+fn write_places(rows: Str) { write_file("places", "kind,name\n{rows}\n") }
 
 fn refusal(exit_code: Int, message: Str) -> CommandResult {
   CommandResult { exit_code, stderr: "lot-tracer: {message}\n" }
@@ -47,6 +50,13 @@ test "the example's verdicts" with scenarios {
 test "the example's histories" with scenarios {
   with_example(() => {
     expect run_command("records closures") == CommandResult { stdout: example_report.utf8_lossy() }
+  })
+}
+
+test "the example's list of places leaves its report as it is" with scenarios {
+  with_example(() => {
+    expect run_command("records closures --places places")
+      == CommandResult { stdout: example_report.utf8_lossy() }
   })
 }
 
@@ -164,6 +174,16 @@ test "a mistake in either file gives no verdicts" with scenarios {
   })
 }
 
+test "a mistake in the list of places is reported before any in the other files" with scenarios {
+  with_example(() => {
+    write_records("soon,harvest,A,Cove,")
+    write_closures("Cove,soon,,")
+    write_places("bed,Cove\npond,T1")
+    expect run_command("records closures --places places")
+      == refusal(1, "places:3: \"pond\" isn't a kind of place, which is bed or tank")
+  })
+}
+
 test "each kind of contradiction is explained, and gives no verdicts" with scenarios {
   (cells, message) = each(
     ("harvest,E2,East Bar,", "there's already a lot named E2"),
@@ -184,6 +204,7 @@ test "each kind of contradiction is explained, and gives no verdicts" with scena
 test "a run that can't start exits with 2" with scenarios {
   with_example(() => {
     expect run_command("records x") == refusal(2, "\"x\": no such file or folder")
+    expect run_command("records closures --places x") == refusal(2, "\"x\": no such file or folder")
     expect run_command("records").exit_code == 2
     expect run_command("TZ=Nowhere/Land records closures").exit_code == 2
   })

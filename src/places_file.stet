@@ -1,0 +1,32 @@
+// Reads the dealer's list of beds and tanks, which settles which names are real.
+import ./names { Names }
+import ./sheet { Row }
+
+pub type Kind = bed | tank
+
+pub type Places { beds: Names = Names(), tanks: Names = Names() }
+
+pub fn read(text: Str) -> Places {
+  var places = Places {}
+  for row in sheet.rows(text, ["kind", "name"]) {
+    _ = match read_kind(row) {
+      :bed => places.beds.add(row.name("name"))
+      :tank => places.tanks.add(row.name("name"))
+    }
+  }
+
+  places
+}
+
+fn read_kind(row: Row) -> Kind {
+  word = row.required("kind")
+  Kind.from_name(word.lower_ascii())
+    else fail row.problem("\"{word}\" isn't a kind of place, which is bed or tank")
+}
+
+pub fn Places.has(self, kind: Kind, name: Str) -> Bool {
+  match kind {
+    :bed => @beds.find(name) is not none
+    :tank => @tanks.find(name) is not none
+  }
+}
