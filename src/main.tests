@@ -160,6 +160,41 @@ test "a tank that's spelled in two ways is pointed out" with scenarios {
   })
 }
 
+test "a harvest or a closure of a bed that isn't listed gives no verdicts" with scenarios {
+  command = "records closures --places places {each("--brief", "--lot A")}"
+  with_example(() => {
+    write_closures("North Cove,2026-11-02,2026-11-06,")
+    write_records("2026-11-03 06:00,harvest,A,North Cove,\n2026-11-03 07:00,harvest,B,N. Cove,")
+    expect run_command(command)
+      == refusal(1, "records:3: the list of places has no bed named N. Cove")
+
+    write_closures("East Bar,2026-10-01,2026-10-03,44\nNo. Cove,2026-11-02,2026-11-06,")
+    write_records("2026-11-03 06:00,harvest,A,North Cove,\n2026-11-03 07:00,harvest,B,East Bar,")
+    expect run_command(command)
+      == refusal(1, "closures:3: the list of places has no bed named No. Cove")
+
+    write_places("")
+    expect run_command(command)
+      == refusal(1, "records:2: the list of places has no bed named North Cove")
+  })
+}
+
+test "a tank that isn't listed as one gives no verdicts, even on a lot elsewhere" with scenarios {
+  with_example(() => {
+    write_places("bed,North Cove\nbed,East Bar\ntank,T1\nbed,T01")
+    write_closures("North Cove,2026-11-02,2026-11-06,")
+    write_records("""
+      2026-11-03 06:00-05:00,harvest,A,North Cove,
+      2026-11-03 07:00-05:00,harvest,B,East Bar,
+      2026-11-03 08:00-05:00,enter,A,,T1
+      2026-11-03 09:00-05:00,enter,B,,T01
+      """)
+
+    expect run_command("records closures --brief --lot A --places places")
+      == refusal(1, "records:5: the list of places has no tank named T01")
+  })
+}
+
 test "a mistake in either file gives no verdicts" with scenarios {
   with_example(() => {
     write_records("2020-01-01 06:00,harvest,A,Cove,\n2020-01-01 05:00,split,B,A,")
