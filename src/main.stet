@@ -10,6 +10,8 @@ import ./places_file { Places }
 import ./report
 import ./sheet { Problem }
 import ./tracing { Findings }
+import ./records_file
+import ./closures_file
 
 // Nothing is printed as a report unless both files were read and traced without a mistake.
 claim before io.with_stdout(_) { tracing.trace returned _ }
@@ -62,6 +64,16 @@ fn chosen_lots(findings: Findings, asked: [Text]) -> List<Text> {
 }
 
 fn run(options: Options) {
+  // With a list of places, there's no report unless it has every bed and tank in the other files.
+  claim before io.with_stdout(_) {
+    options.places is none
+      or (last places_file.read returned listed
+        and last records_file.read returned read
+        and last closures_file.read returned by_bed
+        and (every record in read { listed.has_all_in(record.event) })
+        and (every bed, _ in by_bed { listed.has(:bed, bed) }))
+  }
+
   local = zone.local(system.time_zone()) catch e { fail Failure.cannot_start("{e}") }
   _places = options.places.map(file => read_places(file))
   (records, closures) = (read_file(options.records), read_file(options.closures))

@@ -286,3 +286,43 @@ test "the printed verdicts and totals match the model's" (seed: u32) with scenar
     expect_report("records closures --lot l{chain[0]}", model, chain)
   })
 }
+
+const story_places = "bed,b0\nbed,b1\nbed,b2\ntank,t0\ntank,t1"
+
+// Changes the bed or tank on one line of a story's file, to a place of the other kind or to a name
+// that isn't listed at all. Returns the file and its mistake, or none if that line names no place.
+fn misname(text: Str, edit rng: random.Rng) -> (Text, Text)? {
+  var rows: List<List<Text>> = text.lines().map(line => line.split(',').map(cell => "{cell}"))
+  at = rng.below(rows.size)
+  column = try rows[at].find_where(cell => cell.starts_with("B") or cell.starts_with("T"))
+  (kind, other) = if rows[at][column].starts_with("B") { ("bed", "T1") } else { ("tank", "B1") }
+  name: Text = if rng.below(2) == 0 { other } else { "{rows[at][column]}0" }
+  rows[at][column] = name
+  mistake = "{at + 1}: the list of places has no {kind} named {name}"
+  (rows.map(cells => cells.join(",")).join("\n"), mistake)
+}
+
+test "listed places get the model's verdicts, and any other is refused by its line" (seed: u32)
+    with scenarios {
+  var rng = random.new(seed)
+  story = stories.random_story(edit rng)
+  hour = rng.below(story.hours.size)
+  model = story.models[hour]
+  files = [
+    ("records", stories.records_text(story.hours[..hour + 1])),
+    ("closures", stories.closures_text(story.closures)),
+  ]
+
+  command = "records closures --places places"
+  (changed, original) = files[rng.below(2)]
+  misnamed = misname(original, edit rng)
+  with_example(() => {
+    write_places(story_places)
+    for (file, text) in files { write_file(file, text) }
+    expect_report(command, model, model.all_lots())
+
+    (text, mistake) = misnamed else return
+    write_file(changed, text)
+    expect run_command(command) == refusal(1, "{changed}:{mistake}")
+  })
+}

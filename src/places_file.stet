@@ -1,6 +1,7 @@
 // Reads the dealer's list of beds and tanks, which settles which names are real.
 import ./names { Names }
 import ./sheet { Row }
+import ./stock { Event }
 
 pub type Kind = bed | tank
 
@@ -28,5 +29,15 @@ pub fn Places.has(self, kind: Kind, name: Str) -> Bool {
   match kind {
     :bed => @beds.find(name) is not none
     :tank => @tanks.find(name) is not none
+  }
+}
+
+// The list has any bed or tank that the event names.
+pub spec fn Places.has_all_in(self, event: Event) -> Bool {
+  match event {
+    :harvest(_, bed) => @has(:bed, bed)
+    :enter(_, tank) | :leave(_, tank) | :start(tank) | :stop(tank) | :check(tank) =>
+      @has(:tank, tank)
+    :split(_, _) | :merge(_, _) => true
   }
 }
