@@ -2,19 +2,25 @@
 import zone { Zone }
 import ./closures { ByBed, Closure }
 import ./names { Names }
+import ./places_file { Places }
 import ./restriction { Hours }
 import ./sheet { Row }
 import ./times
 
-pub fn read(text: Str, local: Zone, edit beds: Names) -> ByBed {
+pub fn read(text: Str, places: Places?, local: Zone, edit beds: Names) -> ByBed {
   // No closure is dropped, even if its bed has others.
   claim if succeeds {
     last sheet.rows returned rows and result.values().sum(listed => listed.size) == rows.size
   }
 
+  claim if succeeds and places is some(listed) {
+    every bed, _ in result { listed.has(:bed, bed) }
+  }
+
   var by_bed: ByBed = Map()
   for row in sheet.rows(text, ["bed", "from", "through", "purify_hours"]) {
     bed = beds.add(row.name("bed"))
+    places_file.expect_listed(places, :bed, bed, row)
     by_bed.get_or_insert(bed, []).push(read_closure(row, local))
   }
 

@@ -1,6 +1,6 @@
 fn read_rows(rows: Str) -> ByBed {
   var beds = Names()
-  read("bed,from,through,purify_hours,reason\n{rows}", Zone.new_utc(), edit beds)
+  read("bed,from,through,purify_hours,reason\n{rows}", none, Zone.new_utc(), edit beds)
 }
 
 test "closures are gathered by bed" {

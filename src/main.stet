@@ -75,9 +75,9 @@ fn run(options: Options) {
   }
 
   local = zone.local(system.time_zone()) catch e { fail Failure.cannot_start("{e}") }
-  _places = options.places.map(file => read_places(file))
+  places = options.places.map(file => read_places(file))
   (records, closures) = (read_file(options.records), read_file(options.closures))
-  findings = tracing.trace(records, closures, local, Clock.now()) catch e {
+  findings = tracing.trace(records, closures, places, local, Clock.now()) catch e {
     match e {
       :records(problem) => fail mistake_in(options.records, problem)
       :closures(problem) => fail mistake_in(options.closures, problem)

@@ -41,3 +41,10 @@ pub spec fn Places.has_all_in(self, event: Event) -> Bool {
     :split(_, _) | :merge(_, _) => true
   }
 }
+
+// Without a list, any name is accepted.
+pub fn expect_listed(places: Places?, kind: Kind, name: Str, row: Row) {
+  if places is some(listed) and not listed.has(kind, name) {
+    fail row.problem("the list of places has no {kind.name} named {name}")
+  }
+}

@@ -1,6 +1,7 @@
 // Reads the file of what happened to the lots and tanks.
 import zone { Zone }
 import ./names { Names }
+import ./places_file { Places }
 import ./sheet { Row }
 import ./stock { Event, Sources }
 import ./times
@@ -26,11 +27,21 @@ table Kind | has_lot: Bool | has_from: Bool | has_tank: Bool {
 pub data Spellings { beds: Names = Names(), lots: Names = Names(), tanks: Names = Names() }
 
 // Returns the records in order of time. Those with the same time stay in the file's order.
-pub fn read(text: Str, local: Zone, now: Moment, edit names: Spellings) -> List<Record> {
+pub fn read(
+  text: Str,
+  places: Places?,
+  local: Zone,
+  now: Moment,
+  edit names: Spellings,
+) -> List<Record> {
   claim if succeeds { last sheet.rows returned rows and result.size == rows.size }
   claim if succeeds { is_in_order(result) }
   claim if succeeds {
     every record in result { record.time <= now }
+  }
+
+  claim if succeeds and places is some(listed) {
+    every record in result { listed.has_all_in(record.event) }
   }
 
   var records = List<Record>()
@@ -39,7 +50,11 @@ pub fn read(text: Str, local: Zone, now: Moment, edit names: Spellings) -> List<
 
     // Using such a row could clear a lot early, and skipping it could hide a mistyped merge.
     if time > now { fail row.problem("{row.required("time")} is in the future") }
-    records.push(Record { line: row.line, time, event: read_event(row, edit names) })
+
+    event = read_event(row, edit names)
+    if event is :harvest(_, bed) { places_file.expect_listed(places, :bed, bed, row) }
+    if event.tank() is some(tank) { places_file.expect_listed(places, :tank, tank, row) }
+    records.push(Record { line: row.line, time, event })
   }
 
   records.sort_by(record => record.time)

@@ -1,7 +1,7 @@
 // Reads the rows at noon on the first day of 1970.
 fn read_rows(rows: Str) -> List<Record> {
   var names = Spellings {}
-  read("time,event,lot,from,tank\n{rows}", Zone.new_utc(), Moment.epoch() + 12h, edit names)
+  read("time,event,lot,from,tank\n{rows}", none, Zone.new_utc(), Moment.epoch() + 12h, edit names)
 }
 
 test "each kind of event is read, with one spelling for each name" {

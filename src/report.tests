@@ -11,7 +11,7 @@ fn findings_of(rows: [Str]) -> Findings {
   records = (harvests + rows).map(row => "1970-01-{row}\n").join("")
   closures = "bed,from,through,purify_hours\nCove,1970-01-01,,44\nFlats,1970-01-01,,\n"
   now = Moment.epoch() + 1000h
-  tracing.trace("time,event,lot,from,tank\n{records}", closures, Zone.new_utc(), now)
+  tracing.trace("time,event,lot,from,tank\n{records}", closures, none, Zone.new_utc(), now)
 }
 
 fn notes_after_harvest(findings: Findings, lot: Str) -> List<Text> {

@@ -4,6 +4,7 @@ import ./closures_file
 import ./history { History }
 import ./misspellings { Lookalike }
 import ./names { Names }
+import ./places_file { Places }
 import ./records_file { Spellings }
 import ./replay
 import ./sheet { Problem }
@@ -22,7 +23,13 @@ pub data Findings {
   tank_lookalikes: List<Lookalike>,
 }
 
-pub fn trace(records_text: Str, closures_text: Str, local: Zone, now: Moment) -> Findings {
+pub fn trace(
+  records_text: Str,
+  closures_text: Str,
+  places: Places?,
+  local: Zone,
+  now: Moment,
+) -> Findings {
   // The verdicts are those of all the records and closures that were read.
   claim if succeeds {
     last records_file.read(text: records_text) returned read
@@ -41,11 +48,11 @@ pub fn trace(records_text: Str, closures_text: Str, local: Zone, now: Moment) ->
   }
 
   var names = Spellings {}
-  records = records_file.read(records_text, local, now, edit names) catch e {
+  records = records_file.read(records_text, places, local, now, edit names) catch e {
     fail Invalid.records(e)
   }
 
-  closures = closures_file.read(closures_text, local, edit names.beds) catch e {
+  closures = closures_file.read(closures_text, places, local, edit names.beds) catch e {
     fail Invalid.closures(e)
   }
 

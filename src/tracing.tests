@@ -5,7 +5,7 @@ import ./stories { ModelClosure, barred_level, random_closure, random_story }
 
 fn trace_story(hours: [Text], listed: [ModelClosure]) -> Findings {
   (records, closures) = (stories.records_text(hours), stories.closures_text(listed))
-  trace(records, closures, Zone.new_utc(), Moment.epoch() + 999h)
+  trace(records, closures, none, Zone.new_utc(), Moment.epoch() + 999h)
 }
 
 fn level_of(findings: Findings, lot: Str) -> Int? {
