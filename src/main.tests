@@ -195,6 +195,40 @@ test "a tank that isn't listed as one gives no verdicts, even on a lot elsewhere
   })
 }
 
+test "a list of places takes away the warnings about spelling, and nothing else" with scenarios {
+  summary = """
+    LOT  VERDICT  TANK   NOTE
+    A    barred   TankA
+    B    cleared  TankB
+
+    1 cleared, 0 held, 1 barred
+
+    """
+
+  with_example(() => {
+    write_places(
+      "BED,north  cove\nbed,East Bar\nbed,East Bar\nbed,West Reef\nbed,Forth Cove\nTank,TANKA\ntank,tankb\ntank,T9"
+    )
+    write_closures("North Cove,2026-11-02,2026-11-06,\nWest Reef,2026-11-02,,44")
+    for (bed, warning_count) in [("East Bar", 2), ("Forth Cove", 3)] {
+      write_records("""
+        2026-11-03 06:00-05:00,harvest,A,North Cove,
+        2026-11-03 07:00-05:00,harvest,B,{bed},
+        2026-11-03 08:00-05:00,enter,A,,TankA
+        2026-11-03 09:00-05:00,enter,B,,TankB
+        """)
+
+      expect run_command("records closures --brief --places places")
+        == CommandResult { stdout: summary }
+
+      unlisted = run_command("records closures").stdout
+      rest = unlisted.lines().filter(line => not line.contains(", so check "))
+      expect rest.size == unlisted.lines().size - warning_count
+      expect run_command("records closures --places places").stdout.lines() == rest
+    }
+  })
+}
+
 test "a mistake in either file gives no verdicts" with scenarios {
   with_example(() => {
     write_records("2020-01-01 06:00,harvest,A,Cove,\n2020-01-01 05:00,split,B,A,")

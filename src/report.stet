@@ -4,7 +4,7 @@ import zone { Zone }
 import ./history { Note }
 import ./restriction { Hours }
 import ./stock { Stock }
-import ./tracing { Findings }
+import ./tracing { Findings, SpellingDoubts }
 
 // Returns one line for each of these lots, and then the totals.
 pub fn summary(findings: Findings, lots: [Text]) -> Text {
@@ -18,7 +18,7 @@ pub fn summary(findings: Findings, lots: [Text]) -> Text {
   var rows: List<List<Text>> = [["LOT", "VERDICT", "TANK", "NOTE"]]
   for lot in lots { rows.push(summary_row(findings, lot)) }
 
-  "{unicode.format_table(rows, [])}\n{totals(findings.stock, lots)}\n{spelling_warnings(findings)}"
+  "{unicode.format_table(rows, [])}\n{totals(findings.stock, lots)}\n{spelling_warnings(findings.doubts)}"
 }
 
 // The word that a dealer has to see for a lot. A lot that's been merged away has no verdict.
@@ -70,19 +70,19 @@ fn needs(findings: Findings, lot: Str, hours: Hours) -> Text {
   }
 }
 
-fn spelling_warnings(findings: Findings) -> Text {
+fn spelling_warnings(doubts: SpellingDoubts) -> Text {
   var warnings = ""
-  if not findings.unharvested_beds.is_empty() {
-    beds = findings.unharvested_beds.join("; ")
+  if not doubts.unharvested_beds.is_empty() {
+    beds = doubts.unharvested_beds.join("; ")
     warnings.add("No harvest is from these closed beds, so check how they're spelled: {beds}\n")
   }
 
-  for pair in findings.bed_lookalikes {
+  for pair in doubts.bed_lookalikes {
     warnings.add("Closures of {pair.name} don't reach harvests from {pair.other}, ")
     warnings.add("so check that these are two beds.\n")
   }
 
-  for pair in findings.tank_lookalikes {
+  for pair in doubts.tank_lookalikes {
     warnings.add("Lots in {pair.name} don't share water with lots in {pair.other}, ")
     warnings.add("so check that these are two tanks.\n")
   }

@@ -1,11 +1,12 @@
 // Reads the text of the two files, and finds all that the report has to say.
 import zone { Zone }
+import ./closures { ByBed }
 import ./closures_file
 import ./history { History }
 import ./misspellings { Lookalike }
 import ./names { Names }
 import ./places_file { Places }
-import ./records_file { Spellings }
+import ./records_file { Record, Spellings }
 import ./replay
 import ./sheet { Problem }
 import ./stock { Conflict, Stock }
@@ -14,14 +15,13 @@ pub type Invalid = records(Problem) | closures(Problem)
 
 // `unharvested_beds` have a closure and no harvest, which may mean that a name is misspelled. So
 // may the `bed_lookalikes` of the other closed beds, and the `tank_lookalikes`.
-pub data Findings {
-  stock: Stock,
-  history: History,
-  lot_names: Names,
-  unharvested_beds: List<Text>,
-  bed_lookalikes: List<Lookalike>,
-  tank_lookalikes: List<Lookalike>,
+pub data SpellingDoubts {
+  unharvested_beds: List<Text> = [],
+  bed_lookalikes: List<Lookalike> = [],
+  tank_lookalikes: List<Lookalike> = [],
 }
+
+pub data Findings { stock: Stock, history: History, lot_names: Names, doubts: SpellingDoubts }
 
 pub fn trace(
   records_text: Str,
@@ -61,16 +61,24 @@ pub fn trace(
     fail Invalid.records(Problem { line: e.line, message: describe(e.conflict) })
   }
 
+  // A list of places has already settled which names are real.
+  doubts = if places is none {
+    spelling_doubts(records, closures, stock)
+  } else {
+    SpellingDoubts {}
+  }
+
+  Findings { stock, history, lot_names: names.lots, doubts }
+}
+
+fn spelling_doubts(records: [Record], closures: ByBed, stock: Stock) -> SpellingDoubts {
   var harvested_beds = Set<Text>()
   for record in records {
     if record.event is :harvest(_, bed) { harvested_beds.add(bed) }
   }
 
   tanks = stock.tanks.keys()
-  Findings {
-    stock,
-    history,
-    lot_names: names.lots,
+  SpellingDoubts {
     unharvested_beds: closures.keys().filter(bed => not harvested_beds.has(bed)),
     bed_lookalikes: misspellings.lookalikes(
       closures.keys().filter(bed => harvested_beds.has(bed)),
