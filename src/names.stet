@@ -22,6 +22,8 @@ fn key(name: Str) -> Text {
   unicode.name_key(plain)
 }
 
+pub spec fn is_same_name(a: Str, b: Str) -> Bool { key(a) == key(b) }
+
 // Returns the name as it was first spelled.
 pub fn Names.add(edit self, name: Str) -> Text { @by_key.get_or_insert(key(name), name) }
 

@@ -1,5 +1,5 @@
 // Reads the dealer's list of beds and tanks, which settles which names are real.
-import ./names { Names }
+import ./names { Names, is_same_name }
 import ./sheet { Row }
 import ./stock { Event }
 
@@ -8,15 +8,48 @@ pub type Kind = bed | tank
 pub type Places { beds: Names = Names(), tanks: Names = Names() }
 
 pub fn read(text: Str) -> Places {
+  // The list has just the names in its rows, and a bed never passes for a tank or a tank for a bed.
+  claim if succeeds {
+    last sheet.rows returned found and result.is_listed_by(found)
+  }
+
   var places = Places {}
-  for row in sheet.rows(text, ["kind", "name"]) {
-    _ = match read_kind(row) {
-      :bed => places.beds.add(row.name("name"))
-      :tank => places.tanks.add(row.name("name"))
-    }
+  rows = sheet.rows(text, ["kind", "name"])
+  for at, row in rows {
+    invariant places.is_listed_by(rows[..at])
+
+    places.add(row)
   }
 
   places
+}
+
+spec fn Places.is_listed_by(self, rows: [Row]) -> Bool {
+  every kind: Kind, name: Text {
+    if @has(kind, name) returns _ {
+      @has(kind, name) == any row in rows { lists(row, kind, name) }
+    }
+  }
+}
+
+spec fn lists(row: Row, kind: Kind, name: Str) -> Bool {
+  row.cells.get("kind") is some(word)
+    and word.lower_ascii() == kind.name
+    and row.cells.get("name") is some(given)
+    and is_same_name(given, name)
+}
+
+fn Places.add(edit self, row: Row) {
+  claim if succeeds {
+    every kind: Kind, name: Text {
+      @has(kind, name) == ((old self).has(kind, name) or lists(row, kind, name))
+    }
+  }
+
+  _ = match read_kind(row) {
+    :bed => @beds.add(row.name("name"))
+    :tank => @tanks.add(row.name("name"))
+  }
 }
 
 fn read_kind(row: Row) -> Kind {
