@@ -229,6 +229,59 @@ test "a list of places takes away the warnings about spelling, and nothing else"
   })
 }
 
+fn zone_refusal(harvest_line: Int, closure_line: Int) -> CommandResult {
+  refusal(
+    1,
+    "records:{harvest_line}: closures line {closure_line} covers this harvest at the harvest's own "
+      + "offset, but not in this computer's time zone, so set TZ to the beds' time zone, or write "
+      + "the closure with times and offsets",
+  )
+}
+
+test "a harvest doesn't escape a closure by the computer's time zone" with scenarios {
+  with_example(() => {
+    write_closures("North Cove,2026-11-02,2026-11-06,")
+    write_records("2026-11-06 18:00-08:00,harvest,A,North Cove,")
+    expect run_command("records closures --brief") == zone_refusal(2, 2)
+    expect run_command("TZ=PST8 records closures --brief").stdout.ends_with("0 held, 1 barred\n")
+
+    write_closures("North Cove,2026-11-02 05:00,,44")
+    write_records("""
+      2026-11-01 06:00+11:00,harvest,A,North Cove,
+      2026-11-02 06:00+11:00,harvest,B,North Cove,
+      """)
+
+    expect run_command("records closures --brief") == zone_refusal(3, 2)
+  })
+}
+
+test "other harvests with offsets are judged in the computer's time zone" with scenarios {
+  with_example(() => {
+    write_closures("""
+      North Cove,2026-11-02 00:00-08:00,2026-11-06 23:59-08:00,
+      East Bar,2026-11-02,2026-11-06,
+      """)
+    write_records("""
+      2026-11-01 18:00-08:00,harvest,A,East Bar,
+      2026-11-06 18:00-08:00,harvest,B,North Cove,
+      2026-11-07 00:00-08:00,harvest,C,North Cove,
+      2026-11-07 00:00-08:00,harvest,D,East Bar,
+      """)
+
+    summary = """
+      LOT  VERDICT  TANK  NOTE
+      A    barred   -
+      B    barred   -
+      C    cleared  -
+      D    cleared  -
+
+      2 cleared, 0 held, 2 barred
+
+      """
+    expect run_command("records closures --brief") == CommandResult { stdout: summary }
+  })
+}
+
 test "a mistake in either file gives no verdicts" with scenarios {
   with_example(() => {
     write_records("2020-01-01 06:00,harvest,A,Cove,\n2020-01-01 05:00,split,B,A,")
