@@ -1,16 +1,29 @@
 // The closures of growing beds, and what they mean for a harvest.
 import ./restriction { Hours, Restriction, at_least, strictest }
+import ./times { Boundary }
 
 // The bed is closed from `from` up to, but not including, `reopens`, which is none while the
 // closure lasts. `purify_hours` is none if purification can't remedy it.
-pub data Closure { from: Moment, reopens: Moment?, purify_hours: Hours?, description: Text = "" }
+pub data Closure {
+  line: Size,
+  from: Boundary,
+  reopens: Boundary?,
+  purify_hours: Hours?,
+  description: Text = "",
+}
 
 pub type ByBed = Map<Text, List<Closure>>
 
 pub fn Closure.covers(self, time: Moment) -> Bool {
-  claim result == not (time < @from or (@reopens is some(end) and end <= time))
+  claim result == not (time < @from.moment or (@reopens is some(end) and end.moment <= time))
 
-  @from <= time and (if @reopens is some(end) { time < end } else { true })
+  @from.moment <= time and (if @reopens is some(end) { time < end.moment } else { true })
+}
+
+// Like `covers`, but reads its dates, and its times that have no offset, at this offset from UTC.
+pub fn Closure.covers_at_offset(self, time: Moment, offset: Duration) -> Bool {
+  @from.at_offset(offset) <= time
+    and (if @reopens is some(end) { time < end.at_offset(offset) } else { true })
 }
 
 pub fn Closure.restriction(self) -> Restriction {

@@ -1,7 +1,8 @@
 fn hour(n: Int) -> Moment { Moment.epoch() + 1h * n }
+fn boundary(n: Int) -> Boundary { Boundary { moment: hour(n) } }
 
 test "a closure covers its first moment, and not the one at which the bed reopens" {
-  closures = [Closure { from: hour(10), reopens: hour(20), purify_hours: 44 }]
+  closures = [Closure { line: 2, from: boundary(10), reopens: boundary(20), purify_hours: 44 }]
   expect harvest_restriction(closures, hour(10) - 1s) == :cleared
   expect harvest_restriction(closures, hour(10)) == :held(44)
   expect harvest_restriction(closures, hour(20) - 1s) == :held(44)
@@ -10,9 +11,9 @@ test "a closure covers its first moment, and not the one at which the bed reopen
 
 test "the strictest of overlapping closures applies, in any order" {
   closures = [
-    Closure { from: hour(30), reopens: none, purify_hours: none },
-    Closure { from: hour(10), reopens: hour(40), purify_hours: 48 },
-    Closure { from: hour(0), reopens: hour(20), purify_hours: 24 },
+    Closure { line: 2, from: boundary(30), reopens: none, purify_hours: none },
+    Closure { line: 2, from: boundary(10), reopens: boundary(40), purify_hours: 48 },
+    Closure { line: 2, from: boundary(0), reopens: boundary(20), purify_hours: 24 },
   ]
 
   for listed in [copy closures[..], closures.reversed()] {

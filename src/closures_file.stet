@@ -30,9 +30,17 @@ pub fn read(text: Str, places: Places?, local: Zone, edit beds: Names) -> ByBed 
 fn read_closure(row: Row, local: Zone) -> Closure {
   from = times.start(row, "from", local)
   reopens = times.end(row, "through", local)
-  if reopens is some(end) and end <= from { fail row.problem("the closure ends before it starts") }
+  if reopens is some(end) and end.moment <= from.moment {
+    fail row.problem("the closure ends before it starts")
+  }
 
-  Closure { from, reopens, purify_hours: read_hours(row), description: describe(row) }
+  Closure {
+    line: row.line,
+    from,
+    reopens,
+    purify_hours: read_hours(row),
+    description: describe(row),
+  }
 }
 
 fn read_hours(row: Row) -> Hours? {

@@ -1,3 +1,5 @@
+import ./times { Boundary }
+
 fn read_rows(rows: Str) -> ByBed {
   var beds = Names()
   read("bed,from,through,purify_hours,reason\n{rows}", none, Zone.new_utc(), edit beds)
@@ -9,13 +11,15 @@ test "closures are gathered by bed" {
   expect by_bed.keys() == ["Cove"]
   expect by_bed["Cove"] == [
     Closure {
-      from: day,
-      reopens: day + 24h,
+      line: 2,
+      from: Boundary { moment: day, as_utc: day },
+      reopens: Boundary { moment: day + 24h, as_utc: day + 24h },
       purify_hours: 44,
       description: "closed 1970-01-02 through 1970-01-02 for rain (closures line 2)",
     },
     Closure {
-      from: day + 6h,
+      line: 3,
+      from: Boundary { moment: day + 6h, as_utc: day + 6h },
       reopens: none,
       purify_hours: none,
       description: "closed since 1970-01-02 06:00 (closures line 3)",

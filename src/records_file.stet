@@ -6,7 +6,8 @@ import ./sheet { Row }
 import ./stock { Event, Sources }
 import ./times
 
-pub data Record { line: Size, time: Moment, event: Event }
+// `offset` is the one that the time was written with, if any.
+pub data Record { line: Size, time: Moment, offset: Duration?, event: Event }
 
 pub spec fn is_in_order(records: [Record]) -> Bool {
   every at in 1..records.size { records[at - 1].time <= records[at].time }
@@ -54,7 +55,7 @@ pub fn read(
     event = read_event(row, edit names)
     if event is :harvest(_, bed) { places_file.expect_listed(places, :bed, bed, row) }
     if event.tank() is some(tank) { places_file.expect_listed(places, :tank, tank, row) }
-    records.push(Record { line: row.line, time, event })
+    records.push(Record { line: row.line, time, offset: times.offset(row, "time"), event })
   }
 
   records.sort_by(record => record.time)

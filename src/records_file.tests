@@ -16,7 +16,8 @@ test "each kind of event is read, with one spelling for each name" {
     1970-01-01 12:00,stop,,,t1
     """)
 
-  expect records[0] == Record { line: 2, time: Moment.epoch() + 1h, event: :harvest("A", "Cove") }
+  expect records[0]
+    == Record { line: 2, time: Moment.epoch() + 1h, offset: none, event: :harvest("A", "Cove") }
   expect records[1..].map(record => record.event) == [
     :split("B", "A"),
     :merge("C", ["A", "B"]),

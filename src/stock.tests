@@ -1,12 +1,14 @@
 import ./closures { Closure }
+import ./times { Boundary }
 
 fn hour(n: Int) -> Moment { Moment.epoch() + 1h * n }
 
 // Harvests lots named after their verdicts, and then applies each event at its hour.
 fn stock_after(events: [(Int, Event)]) -> Stock {
   var closures = Map<Text, List<Closure>>(), stock = Stock()
-  closures["rain"] = [Closure { from: hour(0), reopens: none, purify_hours: 44 }]
-  closures["oil"] = [Closure { from: hour(0), reopens: none, purify_hours: none }]
+  from = Boundary { moment: hour(0) }
+  closures["rain"] = [Closure { line: 2, from, reopens: none, purify_hours: 44 }]
+  closures["oil"] = [Closure { line: 2, from, reopens: none, purify_hours: none }]
   stock.apply(:harvest("good", "open"), hour(0), closures)
   stock.apply(:harvest("held", "rain"), hour(0), closures)
   stock.apply(:harvest("bad", "oil"), hour(0), closures)

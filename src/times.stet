@@ -20,16 +20,46 @@ fn parse(text: Str) -> zone.ParsedTime? {
   if text.get(13) == ':' { zone.parse_iso8601(text) } else { none }
 }
 
+// Returns the UTC offset that's written in a cell, if it has one.
+pub fn offset(row: Row, column: Str) -> Duration? {
+  Duration.from_seconds(try parse(row.required(column))?.offset)
+}
+
+// The start or the end of a period. Unless it was written with an offset, its `moment` depends on
+// this computer's time zone, and `as_utc` is what that would have been in UTC.
+pub data Boundary { moment: Moment, as_utc: Moment? = none }
+
+// Returns the moment that it means to someone whose clocks are this far ahead of UTC.
+pub fn Boundary.at_offset(self, ahead: Duration) -> Moment {
+  if @as_utc is some(written) { written - ahead } else { @moment }
+}
+
 // Reads the start of a period, which is a time or a whole date.
-pub fn start(row: Row, column: Str, local: Zone) -> Moment {
-  date = time.Date.parse(row.required(column)) else return moment(row, column, local)
-  local.start_of_day(date)
+pub fn start(row: Row, column: Str, local: Zone) -> Boundary {
+  date = time.Date.parse(row.required(column)) else return time_boundary(row, column, local)
+  day_boundary(date, local)
 }
 
 // Reads the last date or minute of a period, and returns the moment that follows it. Returns none
 // if the period doesn't end.
-pub fn end(row: Row, column: Str, local: Zone) -> Moment? {
-  date = time.Date.parse(try row.optional(column))
-    else return moment(row, column, local).round_down(1m) + 1m
-  local.start_of_day(try date.plus_days(1))
+pub fn end(row: Row, column: Str, local: Zone) -> Boundary? {
+  if time.Date.parse(try row.optional(column)) is some(date) {
+    return day_boundary(try date.plus_days(1), local)
+  }
+
+  last = time_boundary(row, column, local)
+  Boundary { moment: next_minute(last.moment), as_utc: last.as_utc.map(next_minute) }
 }
+
+fn day_boundary(date: time.Date, local: Zone) -> Boundary {
+  Boundary { moment: local.start_of_day(date), as_utc: date.start_of_day() }
+}
+
+fn time_boundary(row: Row, column: Str, local: Zone) -> Boundary {
+  Boundary {
+    moment: moment(row, column, local),
+    as_utc: if offset(row, column) is none { moment(row, column, Zone.new_utc()) } else { none },
+  }
+}
+
+fn next_minute(after: Moment) -> Moment { after.round_down(1m) + 1m }

@@ -31,8 +31,25 @@ test "a time that's missing, impossible or ambiguous is refused" {
 }
 
 test "a period includes the whole of its last date or minute" {
-  expect start(row("2027-01-04"), "at", eastern()) == utc("2027-01-04T05:00")
-  expect end(row("2027-01-04"), "at", eastern()) == utc("2027-01-05T05:00")
-  expect end(row("2027-01-04 06:30"), "at", eastern()) == utc("2027-01-04T11:31")
+  expect start(row("2027-01-04"), "at", eastern()).moment == utc("2027-01-04T05:00")
+  expect end(row("2027-01-04"), "at", eastern())?.moment == utc("2027-01-05T05:00")
+  expect end(row("2027-01-04 06:30"), "at", eastern())?.moment == utc("2027-01-04T11:31")
   expect end(row("9999-12-31"), "at", eastern()) is none
+}
+
+test "a time has an offset only if one is written" {
+  expect offset(row("2027-01-04 06:30{each("Z", "z", "+00:00", "-00:00")}"), "at") == 0h
+  expect offset(row("2027-01-04 06:30{each("-08:00", " -08:00", "-0800", "-08")}"), "at") == -8h
+  expect offset(row(each("2027-01-04", "2027-01-04 06:30")), "at") is none
+}
+
+test "a period's end can be read at another offset, unless it has its own" {
+  (cell, expected) = each(
+    ("2026-03-08", "2026-03-09T08:00"),
+    ("2026-03-08 01:59", "2026-03-08T10:00"),  // the last minute before the clocks change
+    ("2026-03-08 06:30:45", "2026-03-08T14:31"),
+    ("2026-03-08 06:30+01:00", "2026-03-08T05:31"),
+  )
+
+  expect end(row(cell), "at", eastern())?.at_offset(-8h) == utc(expected)
 }

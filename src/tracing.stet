@@ -40,11 +40,21 @@ pub fn trace(
       and replay.has_no_other_restriction(result.stock, read, listed)
   }
 
-  // Files that can be read are only refused if the records contradict each other.
+  // No harvest gets a verdict if it would escape a closure by this computer's time zone.
+  claim if succeeds {
+    last records_file.read returned read
+      and last closures_file.read returned listed
+      and every record in read { not escapes_by_zone(record, listed) }
+  }
+
+  // Files that can be read are only refused for that, or if the records contradict each other.
   claim if fails {
     records_file.read failed _
       or closures_file.read failed _
       or (last records_file.read returned read and not replay.is_consistent(read))
+      or (last records_file.read returned read
+        and last closures_file.read returned listed
+        and any record in read { escapes_by_zone(record, listed) })
   }
 
   var names = Spellings {}
@@ -55,6 +65,8 @@ pub fn trace(
   closures = closures_file.read(closures_text, places, local, edit names.beds) catch e {
     fail Invalid.closures(e)
   }
+
+  expect_none_escapes(records, closures) catch e { fail Invalid.records(e) }
 
   var history = History()
   stock = replay.run(records, closures, edit history) catch e {
@@ -69,6 +81,37 @@ pub fn trace(
   }
 
   Findings { stock, history, lot_names: names.lots, doubts }
+}
+
+// It's a harvest that a closure of its bed misses, but would cover at the harvest's own offset.
+spec fn escapes_by_zone(record: Record, closures: ByBed) -> Bool {
+  record.event is :harvest(_, bed)
+    and record.offset is some(offset)
+    and closures.get(bed) is some(listed)
+    and any closure in listed {
+      closure.covers_at_offset(record.time, offset) and not closure.covers(record.time)
+    }
+}
+
+// The files don't say whose day a closure's date is, so a harvest that turns on that is refused.
+// Another closure that covers it is no excuse, since that one may be less strict.
+fn expect_none_escapes(records: [Record], closures: ByBed) {
+  claim fails == any record in records { escapes_by_zone(record, closures) }
+
+  for record in records {
+    :harvest(_, bed) = record.event else continue
+    offset = record.offset else continue
+    for closure in closures.get(bed) else [] {
+      if closure.covers_at_offset(record.time, offset) and not closure.covers(record.time) {
+        fail Problem {
+          line: record.line,
+          message: "closures line {closure.line} covers this harvest at the harvest's own offset, "
+            + "but not in this computer's time zone, so set TZ to the beds' time zone, "
+            + "or write the closure with times and offsets",
+        }
+      }
+    }
+  }
 }
 
 fn spelling_doubts(records: [Record], closures: ByBed, stock: Stock) -> SpellingDoubts {
