@@ -40,3 +40,13 @@ expect_line '11900 cleared, 100 held, 1 barred'
 "$PROGRAM" records.csv closures.csv --lot M0 > out
 expect_line '0 cleared, 0 held, 1 barred'
 [ "$(grep -c 'harvested from Bar' out)" = 50000 ]
+
+# Again, with every name checked against a list, and every harvest at an offset of its own.
+awk 'BEGIN {
+  print "kind,name\nbed,Cove\nbed,Flats\nbed,Bar"
+  for (tank = 0; tank <= 100; tank++) print "tank,T" tank
+}' > places.csv
+sed 's/:00,/:00-08:00,/' records.csv > offsets.csv
+
+"$PROGRAM" offsets.csv closures.csv --places places.csv --brief > out
+expect_line '11900 cleared, 100 held, 1 barred'
