@@ -10,7 +10,7 @@ merges and tanks, and reports it with its history as one of these:
 ## Running it
 
     stet release -o out/lot-tracer
-    out/lot-tracer example/records.csv example/closures.csv --brief
+    out/lot-tracer example/records.csv example/closures.csv --places example/places.csv --brief
 
 ```
 LOT  VERDICT  TANK  NOTE
@@ -30,7 +30,7 @@ Without `--brief`, each lot's own history follows, as in [example/report.txt](ex
 To trace one lot back to its own harvests, and to those of the tank mates that made its restriction
 stricter, name it:
 
-    out/lot-tracer example/records.csv example/closures.csv --lot M2
+    out/lot-tracer example/records.csv example/closures.csv --places example/places.csv --lot M2
 
 Other tank mates aren't traced, so this isn't a list of every closure that the lot was exposed to.
 
@@ -40,7 +40,7 @@ nothing, so to enter a closure late, add its row and run it again.
 
 ## The files
 
-Both are CSV in UTF-8, with a header. Other columns are ignored. Capitals and extra spaces in names
+All are CSV in UTF-8, with a header. Other columns are ignored. Capitals and extra spaces in names
 don't matter, and nor does the style of an apostrophe, a quotation mark or a dash. Times look like
 `2026-11-02 06:00`, in this computer's time zone (or the one in `TZ`) unless they end in an offset
 such as `-05:00`.
@@ -64,6 +64,31 @@ tank. So to clear lots that are still in a tank, add a `check`.
 **Closures** have the columns `bed,from,through,purify_hours`, and may have a `reason`. `from` and
 `through` are dates or times, and both are included. Leave `through` blank while the bed is still
 closed. `purify_hours` is a whole number, or blank if purification can't remedy the closure.
+
+**Places** have the columns `kind,name`, where the kind is `bed` or `tank`. This list is optional,
+but **give it on every run,** by `--places FILE`. A record or a closure is then refused unless its
+bed is listed as a bed, or its tank as a tank, and the report has no warnings about spelling. List
+each place under one name only, since two listed names are taken for two places.
+
+## What can slip through
+
+Each of these can show restricted oysters as cleared.
+
+- **Without a list of places, a bed or a tank that's written another way is taken for another one.**
+  A harvest from `N. Cove` escapes a closure of `North Cove`, and a lot in `T01` shares no water
+  with a barred one in `T1`. There's a warning only if a closed bed has no harvest at all, or if the
+  two names differ just by spacing, punctuation or one letter of a word that has three or more.
+- **Dates, and times without an offset, are read in this computer's time zone.** So set `TZ` to the
+  beds' time zone, or write every record and closure with times and offsets. One mix-up is caught:
+  a harvest with an offset (`Z` is one) is refused if a closure of its bed misses it, but would cover
+  it when read at that offset. That's no help if the harvest has no offset, or one that isn't the
+  beds'. On a computer set to UTC, a harvest on the Pacific evening of November 6 that's written as
+  `2026-11-07 02:00Z` still escapes a closure through `2026-11-06`. If a harvest is refused though
+  `TZ` is right, write the closure with times and offsets.
+- **A tank is taken to be drained and refilled whenever it's emptied, however briefly.** A good lot
+  stays cleared even if it enters in the minute that a barred one left, so change the water.
+- **A file that was cut short may not be noticed.** It's accepted if its last row can still be read,
+  even if `44` hours became `4`. A closures file with only its header clears every lot.
 
 [NOTES.md](NOTES.md) has the choices that were made where the specification is silent.
 
@@ -96,17 +121,18 @@ cells of the report. They hold for any number of records, but say nothing of a r
 - A file that's accepted gives as many records or closures as the CSV reader found rows, and no
   record is in the future. That the reader finds every row is only tested.
 - No report is printed if a file is refused.
+- With a list of places, no report is printed if a record or a closure that was read names a bed or
+  a tank that isn't on it. The list has just the names in its rows, each as the kind that's given.
+- No verdict is given if a closure of a harvest's bed misses it, but would cover it at the harvest's
+  offset. Finding that offset, and reading the closure at it, are only tested.
 - The summary's table has a row for each lot that it's given, with that lot's name and verdict. The
   line of totals, and the verdict above each history, are right for the lots that they're given too.
 
 **Only tested:**
 
 - Reading CSV, what each cell means, time zones, and that rows with the same time keep their order.
-- Matching names, and the warnings about misspellings. A bed or a tank that's spelled differently
-  is taken for another one, so a lot can be cleared that shouldn't be. There's a warning if a closed
-  bed has no harvest at all, or if the two names differ only by spacing, punctuation or one letter
-  of a word that has three or more. Otherwise there's none, as for `N. Cove` and `North Cove`, or
-  `T01` and `T1`.
+- Matching names, and the warnings about misspellings.
+- That a list with every bed and tank on it changes nothing in the report but those warnings.
 - Which lots are reported, putting those parts together and printing them, the summary's tank and
   note columns, the histories with their reasons and hours, the words of each refusal and the exit
   codes.

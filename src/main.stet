@@ -13,7 +13,7 @@ import ./tracing { Findings }
 import ./records_file
 import ./closures_file
 
-// Nothing is printed as a report unless both files were read and traced without a mistake.
+// Nothing is printed as a report unless the files were read and traced without a mistake.
 claim before io.with_stdout(_) { tracing.trace returned _ }
 claim never uses Stdout except [io.with_stdout, cli.read, cli.report]
 

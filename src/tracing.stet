@@ -1,4 +1,4 @@
-// Reads the text of the two files, and finds all that the report has to say.
+// Reads the text of the records and the closures, and finds all that the report has to say.
 import zone { Zone }
 import ./closures { ByBed }
 import ./closures_file
