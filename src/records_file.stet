@@ -47,7 +47,7 @@ pub fn read(
 
   var records = List<Record>()
   for row in sheet.rows(text, ["time", "event", "lot", "from", "tank"]) {
-    time = times.moment(row, "time", local)
+    (time, offset) = times.read(row, "time", local)
 
     // Using such a row could clear a lot early, and skipping it could hide a mistyped merge.
     if time > now { fail row.problem("{row.required("time")} is in the future") }
@@ -55,7 +55,7 @@ pub fn read(
     event = read_event(row, edit names)
     if event is :harvest(_, bed) { places_file.expect_listed(places, :bed, bed, row) }
     if event.tank() is some(tank) { places_file.expect_listed(places, :tank, tank, row) }
-    records.push(Record { line: row.line, time, offset: times.offset(row, "time"), event })
+    records.push(Record { line: row.line, time, offset, event })
   }
 
   records.sort_by(record => record.time)

@@ -3,8 +3,8 @@ import time
 import zone { Zone }
 import ./sheet { Row }
 
-// Reads a date with a time of day, such as 2027-01-04 06:30.
-pub fn moment(row: Row, column: Str, local: Zone) -> Moment {
+// Reads a date with a time of day, such as 2027-01-04 06:30, and any UTC offset that it has.
+pub fn read(row: Row, column: Str, local: Zone) -> (Moment, Duration?) {
   text = row.required(column)
   parsed =
     parse(text) else fail row.problem("\"{text}\" isn't a date and time such as 2027-01-04 06:30")
@@ -12,17 +12,12 @@ pub fn moment(row: Row, column: Str, local: Zone) -> Moment {
   // Guessing wrong by an hour could clear a lot early.
   :unique(found) = parsed.moment_in(local)
     else fail row.problem("the clocks changed at {text}, so add its UTC offset, such as -05:00")
-  found
+  (found, parsed.offset.map(seconds => Duration.from_seconds(seconds)))
 }
 
 // The library's parser would take a missing time of day for midnight.
 fn parse(text: Str) -> zone.ParsedTime? {
   if text.get(13) == ':' { zone.parse_iso8601(text) } else { none }
-}
-
-// Returns the UTC offset that's written in a cell, if it has one.
-pub fn offset(row: Row, column: Str) -> Duration? {
-  Duration.from_seconds(try parse(row.required(column))?.offset)
 }
 
 // The start or the end of a period. Unless it was written with an offset, its `moment` depends on
@@ -56,10 +51,11 @@ fn day_boundary(date: time.Date, local: Zone) -> Boundary {
 }
 
 fn time_boundary(row: Row, column: Str, local: Zone) -> Boundary {
-  Boundary {
-    moment: moment(row, column, local),
-    as_utc: if offset(row, column) is none { moment(row, column, Zone.new_utc()) } else { none },
-  }
+  (moment, offset) = read(row, column, local)
+  if offset is not none { return Boundary { moment } }
+
+  (as_utc, _) = read(row, column, Zone.new_utc())
+  Boundary { moment, as_utc }
 }
 
 fn next_minute(after: Moment) -> Moment { after.round_down(1m) + 1m }

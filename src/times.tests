@@ -4,7 +4,8 @@ fn eastern() -> Zone {
 
 fn row(cell: Str) -> Row { Row { line: 2, cells: Map.of_pairs([("at", "{cell}")]) } }
 fn utc(text: Str) -> Moment { time.parse("{text}:00Z") else panic("that's a time") }
-fn local(text: Str) -> Moment { moment(row(text), "at", eastern()) }
+fn local(text: Str) -> Moment { read(row(text), "at", eastern()).0 }
+fn offset_of(text: Str) -> Duration? { read(row(text), "at", eastern()).1 }
 
 test "a time is local unless it has an offset" {
   text =
@@ -38,9 +39,9 @@ test "a period includes the whole of its last date or minute" {
 }
 
 test "a time has an offset only if one is written" {
-  expect offset(row("2027-01-04 06:30{each("Z", "z", "+00:00", "-00:00")}"), "at") == 0h
-  expect offset(row("2027-01-04 06:30{each("-08:00", " -08:00", "-0800", "-08")}"), "at") == -8h
-  expect offset(row(each("2027-01-04", "2027-01-04 06:30")), "at") is none
+  expect offset_of("2027-01-04 06:30{each("Z", "z", "+00:00", "-00:00")}") == 0h
+  expect offset_of("2027-01-04 06:30{each("-08:00", " -08:00", "-0800", "-08")}") == -8h
+  expect offset_of("2027-01-04 06:30") is none
 }
 
 test "a period's end can be read at another offset, unless it has its own" {
