@@ -40,6 +40,14 @@ pub fn trace(
       and replay.has_no_other_restriction(result.stock, read, listed)
   }
 
+  // With a list of places, they name no other bed or tank.
+  claim if succeeds and places is some(known) {
+    last records_file.read returned read
+      and last closures_file.read returned listed
+      and (every record in read { known.has_all_in(record.event) })
+      and (every bed, _ in listed { known.has(:bed, bed) })
+  }
+
   // No harvest gets a verdict if it would escape a closure by this computer's time zone.
   claim if succeeds {
     last records_file.read returned read
