@@ -6,12 +6,12 @@ import cli
 import io
 import system
 import zone
+import ./closures_file
 import ./places_file { Places }
+import ./records_file
 import ./report
 import ./sheet { Problem }
 import ./tracing { Findings }
-import ./records_file
-import ./closures_file
 
 // Nothing is printed as a report unless the files were read and traced without a mistake.
 claim before io.with_stdout(_) { tracing.trace returned _ }
