@@ -2,7 +2,11 @@
 
 ## Open questions about the spec
 
-None. The owner has decided all ten that were raised, and they're the first of the other rules.
+1. **Should a trace show what was shipped from a lot's parents and tank mates?** It doesn't, since
+   that has no bearing on the verdict, and each explanation in a recall would repeat all the earlier
+   shipments to other customers. `--lot` shows the shipments of the lot and of those merged into it.
+2. **Does "exactly today's output" cover the refusal of an unknown event?** It's taken not to. That
+   message lists the events, and `ship` and `end` are among them.
 
 ## Rules that must always hold
 
@@ -19,6 +23,10 @@ None. The owner has decided all ten that were raised, and they're the first of t
    isn't on it.
 8. Neither the list of places nor the check of a harvest's offset alters a verdict. Files are either
    refused, or get the verdicts that they would without those checks.
+9. The recall list has every shipment that was held or barred when it left, once each, and no other.
+   Its verdict is that of a part that's split off at its row and at once leaves any tank.
+10. Nothing that happens after a shipment leaves changes its verdict, even if the rest of its lot is
+    purified, barred, merged or ended. A closure counts however late it was entered.
 
 ## Other rules
 
@@ -55,7 +63,7 @@ Chosen by the builder:
 - Of two held lots, the one that needs more hours is the stricter. Hours are never added together.
 - A row dated in the future is refused. A closure may be in the future.
 - A time that the clocks skipped or showed twice is refused unless it has an offset.
-- A lot's name is never used again, even after the lot has been merged away.
+- A lot's name is never used again, even after the lot has been merged away or has ended.
 - A merged-away lot has no verdict of its own. Asking for it reports the lot that it's now in.
 - Lots can merge only if they're all in the same tank, or all out of the water. The merged lot has
   the hours of whichever came last. A part split off in a tank stays there, with its parent's hours.
@@ -72,3 +80,7 @@ Chosen by the builder:
   just in a label, which is a number or a word of one or two letters. It names tanks that are as
   alike as that too. The verdicts still treat them as two beds, or two tanks.
 - If a lot's clock restarts several times in a row, its history may show only the last.
+- Two `ship` rows that are just alike are two shipments.
+- A shipment's line in a history has the lot's verdict in its column, and the shipment's in brackets.
+  They differ if the lot has had its hours, but stays in the water with one that hasn't.
+- `--recall` with `--lot` is refused before any file is read.
