@@ -20,8 +20,14 @@ pub data Note {
   sources: List<Past>,
 }
 
-// `cause` names the harvest and the closure behind the lot's latest restriction.
-pub data LotHistory { notes: List<Note> = [], cause: Text = "", ends_with_restart: Bool = false }
+// `cause` names the harvest and the closure behind the lot's latest restriction. `absorbed` are the
+// lots that were merged straight into it.
+pub data LotHistory {
+  notes: List<Note> = [],
+  cause: Text = "",
+  ends_with_restart: Bool = false,
+  absorbed: List<Text> = [],
+}
 
 // The lot that brought a tank its restriction.
 data Carrier { past: Past, restriction: Restriction, cause: Text }
@@ -44,7 +50,7 @@ pub fn History.before(edit self, stock: Stock, record: Record) {
   if tank.is_finished(record.time) { @note_all_purified(name, tank, record) }
 
   match record.event {
-    :leave(lot, _) if tank.entered.has(lot) => {
+    :leave(lot, _) | :end(lot, _) if tank.entered.has(lot) => {
       if tank.is_finished_with(lot, record.time) { @note_purified(lot, name, tank, record) }
       @note(lot, record, @restriction(lot), "left tank {name}{@shortfall(lot, tank, record)}")
     }
@@ -64,16 +70,29 @@ pub fn History.after(edit self, stock: Stock, record: Record, closures: ByBed) {
     }
     :merge(lot, sources) => @note_merge(lot, sources, restriction_in(stock, lot), record)
     :enter(lot, name) => @note_entry(lot, name, stock.tanks[name], record)
-    :leave(_, name) => if stock.tanks[name].restriction is :cleared and @carriers.has(name) {
-      @note_all_purified(name, stock.tanks[name], record)
-    }
+    :leave(_, name) => @note_left_behind(name, stock.tanks[name], record)
     :start(name) => if stock.tanks[name].restriction is :held(hours) {
       for lot, _ in stock.tanks[name].entered {
         @note(lot, record, :held(hours), "tank {name} started running on clean water")
       }
     }
     :stop(_) | :check(_) => {}
+    :end(lot, tank) => {
+      @note(lot, record, @restriction(lot), "ended, with nothing left")
+      if tank is some(name) { @note_left_behind(name, stock.tanks[name], record) }
+    }
   }
+}
+
+// Returns the lot, and all that were merged into it, directly or not.
+pub fn History.with_absorbed(self, lot: Str) -> List<Text> {
+  var found: List<Text> = [lot], done = 0
+  while done < found.size {
+    found.extend(@lots[found[done]].absorbed)
+    done += 1
+  }
+
+  found
 }
 
 // Returns the lot's notes and all that led up to them, in order, each with the lot that it's about.
@@ -169,7 +188,9 @@ fn History.note_merge(
   @note(lot, record, restriction, "merged from {parts}", pasts)
   @lots[lot].cause = cause
   for source in sources {
-    if source != lot { @note(source, record, restriction, "merged into {lot}") }
+    if source == lot { continue }
+    @note(source, record, restriction, "merged into {lot}")
+    @lots[lot].absorbed.push(source)
   }
 }
 
@@ -236,6 +257,11 @@ fn History.note_stop(edit self, name: Str, tank: Tank, record: Record) {
 
     @note(lot, record, tank.restriction, text)
   }
+}
+
+// The lot that has just gone may have been the one that the others were waiting for.
+fn History.note_left_behind(edit self, name: Str, tank: Tank, record: Record) {
+  if tank.restriction is :cleared and @carriers.has(name) { @note_all_purified(name, tank, record) }
 }
 
 fn History.note_all_purified(edit self, name: Str, tank: Tank, record: Record) {

@@ -51,7 +51,7 @@ fn read_places(file: cli.File) -> Places {
 }
 
 fn chosen_lots(findings: Findings, asked: [Text]) -> List<Text> {
-  if asked.is_empty() { return findings.stock.lots.keys() }
+  if asked.is_empty() { return findings.current_lots() }
 
   var lots = Set<Text>()
   for name in asked {

@@ -315,11 +315,33 @@ test "each kind of contradiction is explained, and gives no verdicts" with scena
     ("merge,X,N1;S1,", "lot S1 isn't in the same place as the lots that it's merged with"),
     ("start,,,T1", "tank T1 is already running, so a stop is missing"),
     ("check,,,T2", "tank T2 isn't running, so a start is missing"),
+    ("end,S1,,", "lot S1 is in tank T2, but the tank column is blank"),
+    ("end,N1,,T1", "lot N1 isn't in tank T1"),
   )
 
   with_example(() => {
     write_file("records", "{example_records.utf8_lossy()}2026-11-06 06:00,{cells}\n")
     expect run_command("records closures") == refusal(1, "records:18: {message}")
+  })
+}
+
+test "no row may use an ended lot or its name" with scenarios {
+  (ended, taken) = ("lot N1 has already ended", "there's already a lot named N1")
+  (cells, message) = each(
+    ("harvest,n1,East Bar,", taken),
+    ("split,N1,E1,", taken),
+    ("merge,N1,E1;N2,", taken),
+    ("split,X,N1,", ended),
+    ("merge,N1,E1;N1,", ended),
+    ("enter,N1,,T1", ended),
+    ("leave,N1,,T1", ended),
+    ("end,N1,,", ended),
+  )
+
+  with_example(() => {
+    rows = "2026-11-06 06:00,end,N1,,\n2026-11-06 06:00,{cells}\n"
+    write_file("records", "{example_records.utf8_lossy()}{rows}")
+    expect run_command("records closures") == refusal(1, "records:19: {message}")
   })
 }
 
@@ -361,7 +383,7 @@ test "the printed verdicts and totals match the model's" (seed: u32) with scenar
   with_example(() => {
     write_file("records", stories.records_text(story.hours[..hour + 1]))
     write_file("closures", stories.closures_text(story.closures))
-    expect_report("records closures", model, model.all_lots())
+    expect_report("records closures", model, model.reported_lots())
 
     var lot = asked else return
     var chain: List<Int> = [lot]
@@ -406,7 +428,7 @@ test "listed places get the model's verdicts, and any other is refused by its li
   with_example(() => {
     write_places(story_places)
     for (file, text) in files { write_file(file, text) }
-    expect_report(command, model, model.all_lots())
+    expect_report(command, model, model.reported_lots())
 
     (text, mistake) = misnamed else return
     write_file(changed, text)

@@ -13,7 +13,7 @@ pub spec fn is_in_order(records: [Record]) -> Bool {
   every at in 1..records.size { records[at - 1].time <= records[at].time }
 }
 
-// Each kind of row, and the columns that it fills in.
+// Each kind of row, and the columns that it may fill in.
 table Kind | has_lot: Bool | has_from: Bool | has_tank: Bool {
   harvest  | true          | true           | false
   split    | true          | true           | false
@@ -23,6 +23,7 @@ table Kind | has_lot: Bool | has_from: Bool | has_tank: Bool {
   start    | false         | false          | true
   stop     | false         | false          | true
   check    | false         | false          | true
+  end      | true          | false          | true
 }
 
 pub data Spellings { beds: Names = Names(), lots: Names = Names(), tanks: Names = Names() }
@@ -65,17 +66,23 @@ pub fn read(
 fn read_event(row: Row, edit names: Spellings) -> Event {
   kind = read_kind(row)
   lot = if kind.has_lot { names.lots.add(row.name("lot")) } else { "" }
-  tank = if kind.has_tank { names.tanks.add(row.name("tank")) } else { "" }
   match kind {
     :harvest => :harvest(lot, names.beds.add(row.name("from")))
     :split => :split(lot, names.lots.add(row.name("from")))
     :merge => :merge(lot, read_sources(row, edit names.lots))
-    :enter => :enter(lot, tank)
-    :leave => :leave(lot, tank)
-    :start => :start(tank)
-    :stop => :stop(tank)
-    :check => :check(tank)
+    :enter => :enter(lot, read_tank(row, edit names))
+    :leave => :leave(lot, read_tank(row, edit names))
+    :start => :start(read_tank(row, edit names))
+    :stop => :stop(read_tank(row, edit names))
+    :check => :check(read_tank(row, edit names))
+    :end => :end(lot, read_optional_tank(row, edit names))
   }
+}
+
+fn read_tank(row: Row, edit names: Spellings) -> Text { names.tanks.add(row.name("tank")) }
+
+fn read_optional_tank(row: Row, edit names: Spellings) -> Text? {
+  if row.optional("tank") is none { none } else { read_tank(row, edit names) }
 }
 
 fn read_kind(row: Row) -> Kind {

@@ -53,6 +53,9 @@ test "a record that can't be understood is refused" {
     "enter,A,,",
     "enter,A,T1,T2",
     "stop,A,,T1",
+    "end,,,",
+    "end,A,B,",
+    "end,A,,T1;T2",
   )
 
   expect read_rows("1970-01-01 01:00,{cells}") fails sheet.Problem { line: 2, .. }

@@ -7,7 +7,7 @@ import ./history { History }
 import ./records_file { Record, is_in_order }
 import ./restriction { Hours, Restriction, at_least }
 import ./stock {
-  Conflict, Event, Stock, has_no_repeats, is_absorbed, is_where_it_was_put, has_honest_clock,
+  Conflict, Event, Stock, has_no_repeats, is_used_up, is_where_it_was_put, has_honest_clock,
   has_running_clock, is_released, remaining, is_possible, hands_on, has_cause,
   is_as_strict_as_its_sources, is_no_stricter_than_its_sources, mixes_into,
 }

@@ -7,11 +7,11 @@ pub spec fn is_recorded(records: [Record], lot: Str) -> Bool {
   last.event.makes(lot) or is_recorded(records[..records.size - 1], lot)
 }
 
-// The lot has been recorded, and hasn't been merged into another.
+// The lot has been recorded, and hasn't been merged into another or ended.
 pub spec fn is_present(records: [Record], lot: Str) -> Bool {
   last = records.last() else return false
   last.event.makes(lot)
-    or (is_present(records[..records.size - 1], lot) and not is_absorbed(lot, last.event))
+    or (is_present(records[..records.size - 1], lot) and not is_used_up(lot, last.event))
 }
 
 pub spec fn tank_of(records: [Record], lot: Str) -> Text? {
@@ -23,7 +23,7 @@ pub spec fn tank_of(records: [Record], lot: Str) -> Text? {
     :merge(into, sources) if lot == into => tank_of(earlier, sources[0])
     :merge(_, sources) if sources.has(lot) => none
     :enter(newcomer, tank) if lot == newcomer => tank
-    :leave(leaver, _) if lot == leaver => none
+    :leave(leaver, _) | :end(leaver, _) if lot == leaver => none
     else => tank_of(earlier, lot)
   }
 }
@@ -46,6 +46,7 @@ spec fn can_follow(records: [Record], event: Event) -> Bool {
     :leave(lot, tank) => tank_of(records, lot) == tank
     :start(tank) => not is_running(records, tank)
     :stop(tank) | :check(tank) => is_running(records, tank)
+    :end(lot, tank) => is_present(records, lot) and tank_of(records, lot) == tank
   }
 }
 

@@ -21,7 +21,7 @@ pub fn summary(findings: Findings, lots: [Text]) -> Text {
   "{unicode.format_table(rows, [])}\n{totals(findings.stock, lots)}\n{spelling_warnings(findings.doubts)}"
 }
 
-// The word that a dealer has to see for a lot. A lot that's been merged away has no verdict.
+// The word that a dealer has to see for a lot. One that's merged away or ended has no verdict.
 spec fn word_for(stock: Stock, lot: Str) -> Str {
   match stock.restriction_of(lot) {
     some(:cleared) => "cleared"
@@ -51,8 +51,9 @@ fn summary_row(findings: Findings, lot: Str) -> List<Text> {
   claim result.size == 4 and result[0] == lot and result[1] == word_for(findings.stock, lot)
 
   if findings.stock.lots[lot] is :merged(into) { return [lot, "-", "-", "merged into {into}"] }
+  if findings.stock.lots[lot] is :ended { return [lot, "-", "-", "ended"] }
 
-  restriction = findings.stock.restriction_of(lot) else panic("only a merged lot has no verdict")
+  restriction = findings.stock.restriction_of(lot) else panic("a lot that's in stock has a verdict")
   note = if restriction is :held(hours) { "needs {needs(findings, lot, hours)}" } else { "" }
   [lot, restriction.verdict(), findings.stock.tank_of(lot) else "-", note]
 }
@@ -116,9 +117,10 @@ fn heading(findings: Findings, lot: Str) -> Text {
   }
 
   if findings.stock.lots[lot] is :merged(into) { return "{lot} was merged into {into}.\n" }
+  if findings.stock.lots[lot] is :ended { return "{lot} has ended.\n" }
 
   cause = findings.history.lots[lot].cause
-  match findings.stock.restriction_of(lot) else panic("only a merged lot has no verdict") {
+  match findings.stock.restriction_of(lot) else panic("a lot that's in stock has a verdict") {
     :cleared => "{lot} is cleared.\n"
     :held(hours) => "{lot} is held, because {cause}.\nIt needs {needs(findings, lot, hours)}.\n"
     :barred => "{lot} is barred, because {cause}.\n"

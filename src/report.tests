@@ -107,3 +107,34 @@ test "a lineage has its parent's past as it was at the split" {
     "part: left tank T after 2 h, of the 44 h needed",
   ]
 }
+
+test "a lot that ends in a tank leaves it, and frees the one that waited for it" {
+  findings = findings_of([
+    "01 00:00,start,,,T",
+    "01 00:00,enter,a,,T",
+    "02 00:00,enter,good,,T",
+    "03 01:00,end,good,,T",
+  ])
+
+  expect heading(findings, "a") == "a is cleared.\n"
+  expect notes_after_harvest(findings, "a").last()
+    == "purified by 49 h unbroken in tank T, of the 44 h needed"
+  expect summary_row(findings, "good") == ["good", "-", "-", "ended"]
+  expect notes_after_harvest(findings, "good")[1..]
+    == ["left tank T after 25 h, of the 44 h needed", "ended, with nothing left"]
+}
+
+test "an ended lot is left out with all that was merged into it, but not what was split off" {
+  findings = findings_of([
+    "01 01:00,merge,mix,b;bad,",
+    "01 02:00,merge,a,a;mix,",
+    "01 03:00,split,part,a,",
+    "01 04:00,end,a,,",
+  ])
+
+  expect findings.current_lots() == ["good", "part"]
+
+  traced = lineage(findings, "a", Zone.new_utc())
+  expect traced.starts_with("a has ended.\n") and traced.contains("harvested from Flats")
+  expect traced.ends_with("ended, with nothing left\n")
+}

@@ -7,7 +7,8 @@ import ./tank { Tank }
 
 pub type Sources = List<Text> where it.size >= 2
 
-// A merge's lot is either new or one of its sources. The other sources cease to exist.
+// A merge's lot is either new or one of its sources. The other sources cease to exist. An end names
+// the tank that its lot is in, if any.
 pub type Event =
   | harvest(lot: Text, bed: Text)
   | split(lot: Text, parent: Text)
@@ -17,11 +18,13 @@ pub type Event =
   | start(tank: Text)
   | stop(tank: Text)
   | check(tank: Text)
+  | end(lot: Text, tank: Text?)
 
 pub fn Event.tank(self) -> Text? {
   match self {
     :harvest(_, _) | :split(_, _) | :merge(_, _) => none
     :enter(_, tank) | :leave(_, tank) | :start(tank) | :stop(tank) | :check(tank) => tank
+    :end(_, tank) => tank
   }
 }
 
@@ -30,14 +33,16 @@ pub type Conflict =
   | name_taken(lot: Text)
   | unknown_lot(lot: Text)
   | merged_away(lot: Text, into: Text)
+  | already_ended(lot: Text)
   | still_in_tank(lot: Text, tank: Text)
+  | tank_left_out(lot: Text, tank: Text)
   | not_in_tank(lot: Text, tank: Text)
   | apart(lot: Text, other: Text)
   | already_running(tank: Text)
   | not_running(tank: Text)
 
 // A lot in a tank has no restriction of its own, so it can't differ from the tank's.
-pub type Place = dry(Restriction) | in_tank(Text) | merged(into: Text)
+pub type Place = dry(Restriction) | in_tank(Text) | merged(into: Text) | ended
 
 pub type Stock {
   pub readonly lots: Map<Text, Place> = Map(),
@@ -52,12 +57,12 @@ pub type Stock {
 
 pub fn Stock.new() -> Stock { Stock {} }
 
-// Returns none for a lot that was never recorded, or has been merged into another.
+// Returns none for a lot that was never recorded, has been merged into another, or has ended.
 pub fn Stock.restriction_of(self, lot: Str) -> Restriction? {
   match try @lots.get(lot) {
     :dry(restriction) => restriction
     :in_tank(name) => @tanks[name].restriction
-    :merged(_) => none
+    :merged(_) | :ended => none
   }
 }
 
@@ -98,7 +103,7 @@ pub fn Stock.apply(edit self, event: Event, now: Moment, closures: ByBed) {
   claim if succeeds {
     every lot: Text {
       if (old self).restriction_of(lot) is some(:barred) {
-        @restriction_of(lot) is some(:barred) or is_absorbed(lot, event)
+        @restriction_of(lot) is some(:barred) or is_used_up(lot, event)
       }
     }
   }
@@ -156,12 +161,23 @@ pub fn Stock.apply(edit self, event: Event, now: Moment, closures: ByBed) {
     :start(tank) => @start(tank, now)
     :stop(tank) => @stop(tank, now)
     :check(tank) => @check(tank, now)
+    :end(lot, tank) => @end(lot, tank, now)
   }
 }
 
 fn Stock.expect_lot(self, lot: Str) {
   place = @lots.get(lot) else fail Conflict.unknown_lot(lot)
   if place is :merged(into) { fail Conflict.merged_away(lot, into) }
+  if place is :ended { fail Conflict.already_ended(lot) }
+}
+
+fn Stock.expect_lot_in(self, lot: Str, tank: Text?) {
+  @expect_lot(lot)
+  if tank is some(name) {
+    if @lots[lot] != :in_tank(name) { fail Conflict.not_in_tank(lot, name) }
+  } else if @lots[lot] is :in_tank(name) {
+    fail Conflict.tank_left_out(lot, name)
+  }
 }
 
 fn Stock.harvest(edit self, lot: Str, restriction: Restriction) {
@@ -253,6 +269,7 @@ fn Stock.enter(edit self, lot: Str, tank: Str, now: Moment) {
     :dry(restriction) => restriction
     :in_tank(name) => fail Conflict.still_in_tank(lot, name)
     :merged(into) => fail Conflict.merged_away(lot, into)
+    :ended => fail Conflict.already_ended(lot)
   }
 
   @tanks.get_or_insert(tank, Tank()).admit(lot, brings, now)
@@ -281,4 +298,10 @@ fn Stock.stop(edit self, tank: Str, now: Moment) {
 fn Stock.check(edit self, tank: Str, now: Moment) {
   if not @is_running(tank) { fail Conflict.not_running(tank) }
   @tanks[tank].check(now)
+}
+
+fn Stock.end(edit self, lot: Str, tank: Text?, now: Moment) {
+  @expect_lot_in(lot, tank)
+  if tank is some(name) { _ = @tanks[name].release(lot, now) }
+  @lots[lot] = :ended
 }

@@ -1,14 +1,16 @@
 // The terms that Stock's claims use. Each compares the stock before an event and after it.
 part of stock
 
-pub spec fn is_absorbed(lot: Str, event: Event) -> Bool {
-  event is :merge(into, sources) and lot != into and sources.has(lot)
+// The event merges the lot into another, or ends it.
+pub spec fn is_used_up(lot: Str, event: Event) -> Bool {
+  (event is :merge(into, sources) and lot != into and sources.has(lot))
+    or (event is :end(ended, _) and lot == ended)
 }
 
 pub spec fn Event.makes(self, lot: Str) -> Bool {
   match self {
     :harvest(made, _) | :split(made, _) | :merge(made, _) => made == lot
-    :enter(_, _) | :leave(_, _) | :start(_) | :stop(_) | :check(_) => false
+    :enter(_, _) | :leave(_, _) | :start(_) | :stop(_) | :check(_) | :end(_, _) => false
   }
 }
 
@@ -20,7 +22,7 @@ pub spec fn Event.leaves_running(self, tank: Str, was_running: Bool) -> Bool {
   }
 }
 
-// The lot has been recorded, and hasn't been merged into another.
+// The lot has been recorded, and hasn't been merged into another or ended.
 pub spec fn Stock.has(self, lot: Str) -> Bool { @restriction_of(lot) is not none }
 
 pub spec fn Stock.has_nothing_after(self, time: Moment) -> Bool {
@@ -49,18 +51,19 @@ pub spec fn is_possible(was: Stock, event: Event) -> Bool {
     :leave(lot, tank) => was.tank_of(lot) == tank
     :start(tank) => not was.is_running(tank)
     :stop(tank) | :check(tank) => was.is_running(tank)
+    :end(lot, tank) => was.has(lot) and was.tank_of(lot) == tank
   }
 }
 
 pub spec fn is_where_it_was_put(was: Stock, now: Stock, lot: Str, event: Event) -> Bool {
   now.lots.has(lot) == (was.lots.has(lot) or event.makes(lot))
-    and now.has(lot) == (event.makes(lot) or (was.has(lot) and not is_absorbed(lot, event)))
+    and now.has(lot) == (event.makes(lot) or (was.has(lot) and not is_used_up(lot, event)))
     and match event {
       :split(part, parent) if lot == part => now.tank_of(lot) == was.tank_of(parent)
       :merge(into, sources) if lot == into => now.tank_of(lot) == was.tank_of(sources[0])
       :merge(_, sources) if sources.has(lot) => now.tank_of(lot) is none
       :enter(newcomer, tank) if lot == newcomer => now.tank_of(lot) == tank
-      :leave(leaver, _) if lot == leaver => now.tank_of(lot) is none
+      :leave(leaver, _) | :end(leaver, _) if lot == leaver => now.tank_of(lot) is none
       else => now.tank_of(lot) == was.tank_of(lot)
     }
 }
@@ -88,7 +91,7 @@ pub spec fn hands_on(was: Stock, now: Stock, event: Event, time: Moment, closure
         inherits(was, now, other, lot) and now.restriction_of(other) == now.restriction_of(lot)
       }
     }
-    :leave(_, _) | :start(_) | :stop(_) | :check(_) => true
+    :leave(_, _) | :start(_) | :stop(_) | :check(_) | :end(_, _) => true
   }
 }
 
@@ -99,7 +102,9 @@ pub spec fn is_purified(was: Stock, lot: Str, event: Event, time: Moment) -> Boo
     and tank.has_purified(lot, time)
 }
 
-pub spec fn Event.takes_out(self, lot: Str) -> Bool { self is :leave(leaver, _) and leaver == lot }
+pub spec fn Event.takes_out(self, lot: Str) -> Bool {
+  self is :leave(leaver, _) | :end(leaver, _) and leaver == lot
+}
 
 // The lot has had its hours, and isn't left in the water with one that hasn't.
 pub spec fn is_released(was: Stock, lot: Str, event: Event, time: Moment) -> Bool {
@@ -162,7 +167,7 @@ spec fn is_eased_only_if_purified(
 ) -> Bool {
   was.restriction_of(lot) is none
     or inherits(was, now, lot, lot)
-    or is_absorbed(lot, event)
+    or is_used_up(lot, event)
     or is_purified(was, lot, event, time)
 }
 
@@ -224,7 +229,7 @@ pub spec fn has_cause(
       and any source in sources { was.restriction_of(source) == after }
     :enter(newcomer, tank) => now.tank_of(lot) == tank
       and (was.restriction_of(newcomer) == after or was.tanks.get(tank)?.restriction == after)
-    :leave(_, _) | :start(_) | :stop(_) | :check(_) => false
+    :leave(_, _) | :start(_) | :stop(_) | :check(_) | :end(_, _) => false
   }
 }
 

@@ -6,7 +6,14 @@ import random
 pub const barred_level = 1000
 
 pub data ModelClosure { bed: Int, first_hour: Int, last_hour: Int, level: Int }
-pub data ModelLot { level: Int, tank: Int? = none, clean_hours: Int = 0, merged_into: Int? = none }
+
+pub data ModelLot {
+  level: Int,
+  tank: Int? = none,
+  clean_hours: Int = 0,
+  merged_into: Int? = none,
+  has_ended: Bool = false,
+}
 
 // `last_named` is the hour of each tank's latest row.
 pub data Model {
@@ -84,6 +91,17 @@ fn Model.leave(edit self, lot: Int, tank: Int) -> Text {
   "leave,L{lot},,T{tank}"
 }
 
+fn tank_cell(tank: Int?) -> Text {
+  if tank is some(number) { "T{number}" } else { "" }
+}
+
+fn Model.end(edit self, lot: Int) -> Text {
+  tank = @lots[lot].tank
+  if tank is some(number) { _ = @leave(lot, number) }
+  @lots[lot].has_ended = true
+  "end,L{lot},,{tank_cell(tank)}"
+}
+
 fn Model.tend(edit self, tank: Int, may_stop: Bool) -> Text {
   if not @running[tank] {
     @running[tank] = true
@@ -99,15 +117,16 @@ fn Model.tend(edit self, tank: Int, may_stop: Bool) -> Text {
 }
 
 fn Model.random_step(edit self, edit rng: random.Rng) -> Text {
-  present = @all_lots().filter(at => @lots[at].merged_into is none)
+  present = @all_lots().filter(at => @has(at))
   lot = rng.choice(present) else return @harvest(rng.below(3))
   var beside = present.filter(other => @lots[other].tank == @lots[lot].tank)
   rng.shuffle(edit beside)
-  match rng.below(10) {
+  match rng.below(11) {
     0 => @harvest(rng.below(3))
     1 => @split(lot)
     2 | 3 if beside.size >= 2 => @merge(beside.first_items(2 + rng.below(2)), rng.below(2) == 0)
     4 | 5 => @tend(rng.below(2), rng.below(3) == 0)
+    6 if rng.below(2) == 0 => @end(lot)
     else => if @lots[lot].tank is some(tank) {
       @leave(lot, tank)
     } else {
@@ -116,7 +135,9 @@ fn Model.random_step(edit self, edit rng: random.Rng) -> Text {
   }
 }
 
-fn Model.has(self, lot: Int) -> Bool { lot < @lots.size and @lots[lot].merged_into is none }
+pub fn Model.has(self, lot: Int) -> Bool {
+  lot < @lots.size and @lots[lot].merged_into is none and not @lots[lot].has_ended
+}
 
 // This is usually a lot that's present, so that a row often has only one thing wrong with it.
 fn Model.any_name(self, edit rng: random.Rng) -> Int {
@@ -131,7 +152,8 @@ pub fn Model.wild_row(self, edit rng: random.Rng) -> (Text, Bool) {
   (a, b, c) = (@any_name(edit rng), @any_name(edit rng), @any_name(edit rng))
   tank = rng.below(3)  // The third has never been recorded.
   (is_new, is_running) = (lot >= @lots.size, @running.get(tank) == true)
-  match rng.below(9) {
+  place: Int? = if rng.below(2) == 0 { tank } else { none }
+  match rng.below(10) {
     0 => ("harvest,L{lot},B0,", is_new)
     1 => ("split,L{lot},L{a},", is_new and @has(a))
     2 | 3 => {
@@ -145,6 +167,7 @@ pub fn Model.wild_row(self, edit rng: random.Rng) -> (Text, Bool) {
     5 => ("leave,L{a},,T{tank}", @has(a) and @lots[a].tank == tank)
     6 => ("start,,,T{tank}", not is_running)
     7 => ("stop,,,T{tank}", is_running)
+    8 => ("end,L{a},,{tank_cell(place)}", @has(a) and @lots[a].tank == place)
     else => ("check,,,T{tank}", is_running)
   }
 }
@@ -215,6 +238,7 @@ fn Model.needs(self, lot: ModelLot) -> Text {
 fn Model.summary_line(self, at: Int) -> Text {
   lot = @lots[at]
   if lot.merged_into is some(into) { return "L{at} - - merged into L{into}" }
+  if lot.has_ended { return "L{at} - - ended" }
 
   tank = if lot.tank is some(number) { "T{number}" } else { "-" }
   note = if lot.verdict() == "held" { " needs {@needs(lot)}" } else { "" }
@@ -223,9 +247,15 @@ fn Model.summary_line(self, at: Int) -> Text {
 
 pub fn Model.all_lots(self) -> List<Int> { List.filled_by(@lots.size, at => at) }
 
+fn Model.is_gone(self, at: Int) -> Bool {
+  if @lots[at].merged_into is some(into) { @is_gone(into) } else { @lots[at].has_ended }
+}
+
+pub fn Model.reported_lots(self) -> List<Int> { @all_lots().filter(at => not @is_gone(at)) }
+
 pub fn Model.summary(self, lots: [Int]) -> List<Text> {
   totals = ["cleared", "held", "barred"].map(verdict => {
-    count = lots.count(at => @lots[at].merged_into is none and @lots[at].verdict() == verdict)
+    count = lots.count(at => @has(at) and @lots[at].verdict() == verdict)
     "{count} {verdict}"
   })
 
@@ -237,6 +267,7 @@ pub fn Model.summary(self, lots: [Int]) -> List<Text> {
 // The start of the line above the lot's history.
 pub fn Model.heading(self, at: Int) -> Text {
   if @lots[at].merged_into is some(into) { return "L{at} was merged into L{into}." }
+  if @lots[at].has_ended { return "L{at} has ended." }
   "L{at} is {@lots[at].verdict()}{if @lots[at].level == 0 { "." } else { "," }}"
 }
 

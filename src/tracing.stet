@@ -151,12 +151,26 @@ pub fn Findings.follow(self, asked: Str) -> List<Text>? {
   chain
 }
 
+// Returns every lot but those that have ended, and those that were merged into them.
+pub fn Findings.current_lots(self) -> List<Text> {
+  var gone = Set<Text>()
+  for lot, place in @stock.lots {
+    if place is :ended { gone.extend(@history.with_absorbed(lot)) }
+  }
+
+  var lots = @stock.lots.keys()
+  lots.retain(lot => not gone.has(lot))
+  lots
+}
+
 fn describe(conflict: Conflict) -> Text {
   match conflict {
     :name_taken(lot) => "there's already a lot named {lot}"
     :unknown_lot(lot) => "there's no lot named {lot} at that time"
     :merged_away(lot, into) => "lot {lot} has already been merged into {into}"
+    :already_ended(lot) => "lot {lot} has already ended"
     :still_in_tank(lot, tank) => "lot {lot} is still in tank {tank}"
+    :tank_left_out(lot, tank) => "lot {lot} is in tank {tank}, but the tank column is blank"
     :not_in_tank(lot, tank) => "lot {lot} isn't in tank {tank}"
     :apart(_, other) => "lot {other} isn't in the same place as the lots that it's merged with"
     :already_running(tank) => "tank {tank} is already running, so a stop is missing"

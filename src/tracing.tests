@@ -27,11 +27,11 @@ test "the verdicts match the model's after each hour, in whatever order hours ar
     findings = trace_story(so_far, story.closures)
     expect findings.stock.lots.size == model.lots.size
     for at, lot in model.lots {
-      expect level_of(findings, "L{at}") == if lot.merged_into is none { lot.level } else { none }
+      expect level_of(findings, "L{at}") == if model.has(at) { lot.level } else { none }
     }
 
-    printed = report.summary(findings, findings.stock.lots.keys())
-    expect stories.printed_summary(printed) == model.summary(model.all_lots())
+    printed = report.summary(findings, findings.current_lots())
+    expect stories.printed_summary(printed) == model.summary(model.reported_lots())
   }
 }
 
