@@ -3,6 +3,7 @@
 import ./closures { ByBed }
 import ./records_file { Record }
 import ./restriction { Restriction }
+import ./shipments { Shipment }
 import ./stock { Stock }
 import ./tank { Tank }
 
@@ -21,9 +22,11 @@ pub data Note {
 }
 
 // `cause` names the harvest and the closure behind the lot's latest restriction. `absorbed` are the
-// lots that were merged straight into it.
+// lots that were merged straight into it. Its `shipments` are kept apart from its `notes`, so that
+// they aren't repeated in the trace of all that comes from it later.
 pub data LotHistory {
   notes: List<Note> = [],
+  shipments: List<Note> = [],
   cause: Text = "",
   ends_with_restart: Bool = false,
   absorbed: List<Text> = [],
@@ -76,12 +79,31 @@ pub fn History.after(edit self, stock: Stock, record: Record, closures: ByBed) {
         @note(lot, record, :held(hours), "tank {name} started running on clean water")
       }
     }
-    :stop(_) | :check(_) => {}
+    :stop(_) | :check(_) | :ship(_, _, _, _) => {}
     :end(lot, tank) => {
       @note(lot, record, @restriction(lot), "ended, with nothing left")
       if tank is some(name) { @note_left_behind(name, stock.tanks[name], record) }
     }
   }
+}
+
+// Call this last, if the record is a shipment's.
+pub fn History.note_shipment(edit self, stock: Stock, shipment: Shipment, record: Record) {
+  (lot, verdict) = (shipment.lot, shipment.restriction.verdict())
+  var text = "shipped {shipment.amount else "a part"} to {shipment.customer} ({verdict})"
+  if stock.tank_of(lot) is some(name) {
+    text.add(", from tank {name}{@shortfall(lot, stock.tanks[name], record)}")
+  }
+
+  note = @new_note(record, @restriction(lot), text, [])
+  @lots[lot].shipments.push(note)
+}
+
+// Returns the lot's own notes and shipments, in order.
+pub fn History.own_notes(self, lot: Str) -> List<Note> {
+  var found = @lots[lot].notes + @lots[lot].shipments
+  found.sort_by(note => note.order)
+  found
 }
 
 // Returns the lot, and all that were merged into it, directly or not.
@@ -96,6 +118,7 @@ pub fn History.with_absorbed(self, lot: Str) -> List<Text> {
 }
 
 // Returns the lot's notes and all that led up to them, in order, each with the lot that it's about.
+// The shipments among them are its own, and those of the lots that were merged into it.
 pub fn History.lineage(self, lot: Str) -> List<(Text, Note)> {
   var found = List<(Text, Note)>(), taken = Map<Text, Size>()
   var pending: List<Past> = [Past { lot, note_count: @lots[lot].notes.size }]
@@ -107,6 +130,10 @@ pub fn History.lineage(self, lot: Str) -> List<(Text, Note)> {
       pending.extend(note.sources)
       count += 1
     }
+  }
+
+  for shipper in @with_absorbed(lot) {
+    for note in @lots[shipper].shipments { found.push((shipper, note)) }
   }
 
   found.sort_by(((_, note)) => note.order)
@@ -128,6 +155,18 @@ fn History.past(edit self, lot: Str) -> Past {
   Past { lot, note_count: @lots[lot].notes.size }
 }
 
+fn History.new_note(
+  edit self,
+  record: Record,
+  restriction: Restriction,
+  text: Str,
+  take sources: List<Past>,
+) -> Note {
+  order = @next_order
+  @next_order += 1
+  Note { order, line: record.line, time: record.time, restriction, text, sources }
+}
+
 fn History.note(
   edit self,
   lot: Str,
@@ -136,17 +175,7 @@ fn History.note(
   text: Str,
   take sources: List<Past> = [],
 ) {
-  note = Note {
-    order: @next_order,
-    line: record.line,
-    time: record.time,
-    restriction,
-    text,
-    sources,
-  }
-
-  @next_order += 1
-
+  note = @new_note(record, restriction, text, sources)
   edit history = @lots.get_or_insert(lot, LotHistory {})
   history.notes.push(note)
   history.ends_with_restart = false

@@ -23,10 +23,16 @@ table Kind | has_lot: Bool | has_from: Bool | has_tank: Bool {
   start    | false         | false          | true
   stop     | false         | false          | true
   check    | false         | false          | true
+  ship     | true          | false          | true
   end      | true          | false          | true
 }
 
-pub data Spellings { beds: Names = Names(), lots: Names = Names(), tanks: Names = Names() }
+pub data Spellings {
+  beds: Names = Names(),
+  lots: Names = Names(),
+  tanks: Names = Names(),
+  customers: Names = Names(),
+}
 
 // Returns the records in order of time. Those with the same time stay in the file's order.
 pub fn read(
@@ -75,6 +81,10 @@ fn read_event(row: Row, edit names: Spellings) -> Event {
     :start => :start(read_tank(row, edit names))
     :stop => :stop(read_tank(row, edit names))
     :check => :check(read_tank(row, edit names))
+    :ship => {
+      tank = read_optional_tank(row, edit names)
+      :ship(lot, tank, names.customers.add(row.name("customer")), row.optional("amount"))
+    }
     :end => :end(lot, read_optional_tank(row, edit names))
   }
 }
@@ -97,6 +107,7 @@ fn read_kind(row: Row) -> Kind {
     ("lot", kind.has_lot),
     ("from", kind.has_from),
     ("tank", kind.has_tank),
+    ("customer", kind is :ship),
   ] {
     if not is_used and row.optional(column) is not none {
       fail row.problem("the {column} column has to be blank for {kind.name}")

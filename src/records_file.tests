@@ -1,7 +1,8 @@
 // Reads the rows at noon on the first day of 1970.
-fn read_rows(rows: Str) -> List<Record> {
+fn read_rows(rows: Str, more_columns: Str = "") -> List<Record> {
   var names = Spellings {}
-  read("time,event,lot,from,tank\n{rows}", none, Zone.new_utc(), Moment.epoch() + 12h, edit names)
+  text = "time,event,lot,from,tank{more_columns}\n{rows}"
+  read(text, none, Zone.new_utc(), Moment.epoch() + 12h, edit names)
 }
 
 test "each kind of event is read, with one spelling for each name" {
@@ -41,6 +42,7 @@ test "records are put in order of time, and ties keep the file's order" {
 
 test "a record that can't be understood is refused" {
   cells = each(
+    "sell,A,,",
     "ship,A,,",
     "harvest,,Cove,",
     "harvest,A,,",
@@ -64,4 +66,36 @@ test "a record that can't be understood is refused" {
 expect read_rows("1970-01-01 12:01,check,,,T1") fails sheet.Problem {
   line: 2,
   message: "1970-01-01 12:01 is in the future",
+}
+
+test "a customer is spelled as on its first row, and an amount matters only to a shipment" {
+  rows = """
+    1970-01-01 02:00,ship,A,,T1,Tom's Bar,3 bags; iced
+    1970-01-01 01:00,Ship,a,,,tom’s  BAR,
+    1970-01-01 03:00,end,a,,t1,,2 bags
+    1970-01-01 03:00,end,B,,,,
+    """
+
+  expect read_rows(rows, ",customer,amount").map(record => record.event) == [
+    :ship("A", none, "Tom's Bar", none),
+    :ship("A", "T1", "Tom's Bar", "3 bags; iced"),
+    :end("A", "T1"),
+    :end("B", none),
+  ]
+  expect read_rows("1970-01-01 01:00,ship,A,,,Inn", ",customer")[0].event
+    == :ship("A", none, "Inn", none)
+}
+
+test "a shipment has one customer, and no other row has any" {
+  cells = each(
+    "ship,A,,,",
+    "ship,A,,,Inn;Pier",
+    "ship,A,B,,Inn",
+    "ship,,,,Inn",
+    "end,A,,,Inn",
+    "harvest,A,Cove,,Inn",
+    "leave,A,,T1,Inn",
+  )
+
+  expect read_rows("1970-01-01 01:00,{cells}", ",customer") fails sheet.Problem { line: 2, .. }
 }

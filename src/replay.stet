@@ -6,6 +6,7 @@ import ./closures { ByBed }
 import ./history { History }
 import ./records_file { Record, is_in_order }
 import ./restriction { Hours, Restriction, at_least }
+import ./shipments { Shipment }
 import ./stock {
   Conflict, Event, Stock, has_no_repeats, is_used_up, is_where_it_was_put, has_honest_clock,
   has_running_clock, is_released, remaining, is_possible, hands_on, has_cause,
@@ -15,8 +16,11 @@ import ./stock {
 // The record on this line contradicts the ones before it.
 pub data Contradiction { line: Size, conflict: Conflict }
 
-// Returns the stock after the last record, and notes what each one meant in `history`.
-pub fn run(records: [Record], closures: ByBed, edit history: History) -> Stock {
+// The stock after the last record, and the shipments in the order that they left.
+pub data Outcome { stock: Stock, shipments: List<Shipment> }
+
+// Applies the records, and notes what each one meant in `history`.
+pub fn run(records: [Record], closures: ByBed, edit history: History) -> Outcome {
   proved require is_in_order(records)
 
   // The records are accepted if each could have followed those before it, and otherwise the first
@@ -25,14 +29,14 @@ pub fn run(records: [Record], closures: ByBed, edit history: History) -> Stock {
   claim if fails Contradiction(found) { is_first_contradiction(records, found.line) }
 
   // The stock has every lot that's in the records and no other, each where they left it.
-  claim if succeeds { has_places(result, records) }
+  claim if succeeds { has_places(result.stock, records) }
 
   // Each lot has the strictest of the restrictions that it still carries from a closed bed, and is
   // cleared if it carries none.
-  claim if succeeds { has_every_restriction(result, records, closures) }
-  claim if succeeds { has_no_other_restriction(result, records, closures) }
+  claim if succeeds { has_every_restriction(result.stock, records, closures) }
+  claim if succeeds { has_no_other_restriction(result.stock, records, closures) }
 
-  var stock = Stock()
+  var stock = Stock(), shipments = List<Shipment>()
   for at, record in records {
     invariant at == records.size or stock.has_nothing_after(records[at].time)
     invariant is_consistent(records[..at])
@@ -51,7 +55,15 @@ pub fn run(records: [Record], closures: ByBed, edit history: History) -> Stock {
 
     proof agreement_follows(was, stock, records[..at + 1], records[..at], record, closures)
     history.after(stock, record, closures)
+
+    if record.event is :ship(lot, _, customer, amount) {
+      restriction = stock.shipping_restriction(lot, record.time)
+        else panic("the rest of a shipment's lot is still in stock")
+      shipment = Shipment { time: record.time, lot, customer, amount, restriction }
+      history.note_shipment(stock, shipment, record)
+      shipments.push(shipment)
+    }
   }
 
-  stock
+  Outcome { stock, shipments }
 }

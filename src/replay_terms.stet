@@ -46,7 +46,8 @@ spec fn can_follow(records: [Record], event: Event) -> Bool {
     :leave(lot, tank) => tank_of(records, lot) == tank
     :start(tank) => not is_running(records, tank)
     :stop(tank) | :check(tank) => is_running(records, tank)
-    :end(lot, tank) => is_present(records, lot) and tank_of(records, lot) == tank
+    :ship(lot, tank, _, _) | :end(lot, tank) =>
+      is_present(records, lot) and tank_of(records, lot) == tank
   }
 }
 

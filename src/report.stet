@@ -93,7 +93,7 @@ fn spelling_warnings(doubts: SpellingDoubts) -> Text {
 
 // Returns the lot's verdict, and what happened to it under its own name.
 pub fn lot_history(findings: Findings, lot: Str, local: Zone) -> Text {
-  rows = findings.history.lots[lot].notes.map(note => note_row(note, local))
+  rows = findings.history.own_notes(lot).map(note => note_row(note, local))
   "{heading(findings, lot)}{indented_table(rows)}"
 }
 

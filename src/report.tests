@@ -1,3 +1,5 @@
+import ./stories
+
 // Traces rows whose times are in January 1970, and begin with the day. Lots a and b need 44 hours,
 // lot good needs none, and lot bad is barred.
 fn findings_of(rows: [Str]) -> Findings {
@@ -8,10 +10,10 @@ fn findings_of(rows: [Str]) -> Findings {
     "01 00:00,harvest,bad,Flats,",
   ]
 
-  records = (harvests + rows).map(row => "1970-01-{row}\n").join("")
+  records = stories.records_text((harvests + rows).map(row => stories.padded_row("1970-01-{row}")))
   closures = "bed,from,through,purify_hours\nCove,1970-01-01,,44\nFlats,1970-01-01,,\n"
   now = Moment.epoch() + 1000h
-  tracing.trace("time,event,lot,from,tank\n{records}", closures, none, Zone.new_utc(), now)
+  tracing.trace(records, closures, none, Zone.new_utc(), now)
 }
 
 fn notes_after_harvest(findings: Findings, lot: Str) -> List<Text> {
@@ -137,4 +139,42 @@ test "an ended lot is left out with all that was merged into it, but not what wa
   traced = lineage(findings, "a", Zone.new_utc())
   expect traced.starts_with("a has ended.\n") and traced.contains("harvested from Flats")
   expect traced.ends_with("ended, with nothing left\n")
+}
+
+test "a history has each shipment, whose verdict may be better than its lot's" {
+  findings = findings_of([
+    "01 00:00,ship,a,,,Inn",
+    "01 00:00,start,,,T",
+    "01 00:00,enter,a,,T",
+    "02 00:00,enter,good,,T",
+    "02 19:59,ship,a,,T,Pier,1 bag",
+    "02 20:00,ship,a,,T,Pier,2 bags",
+    "03 20:00,ship,a,,T,inn,3 bags",
+  ])
+
+  expect findings.history.own_notes("a")[1..].map(it => "{it.restriction.verdict()}: {it.text}")
+    == [
+      "held: shipped a part to Inn (held)",
+      "held: entered tank T on clean water",
+      "held: shipped 1 bag to Pier (held), from tank T after 43 h 59 min, of the 44 h needed",
+      "held: shipped 2 bags to Pier (cleared), from tank T after 44 h, of the 44 h needed",
+      "cleared: purified by 68 h unbroken in tank T, of the 44 h needed",
+      "cleared: shipped 3 bags to Inn (cleared), from tank T",
+    ]
+  expect lot_history(findings, "a", Zone.new_utc()).count("shipped") == 4
+  expect heading(findings, "good") == "good is cleared.\n"
+}
+
+test "a lineage has the shipments of the lots that were merged in, but not a parent's" {
+  findings = findings_of([
+    "01 01:00,ship,a,,,Inn",
+    "01 02:00,split,part,a,",
+    "01 03:00,ship,good,,,Pier",
+    "01 04:00,merge,part,part;good,",
+    "01 05:00,ship,part,,,Cafe",
+  ])
+
+  notes = findings.history.lineage("part").map(((lot, note)) => "{lot}: {note.text}")
+  expect notes.filter(note => note.contains("shipped"))
+    == ["good: shipped a part to Pier (cleared)", "part: shipped a part to Cafe (held)"]
 }

@@ -7,8 +7,8 @@ import ./tank { Tank }
 
 pub type Sources = List<Text> where it.size >= 2
 
-// A merge's lot is either new or one of its sources. The other sources cease to exist. An end names
-// the tank that its lot is in, if any.
+// A merge's lot is either new or one of its sources. The other sources cease to exist. A shipment
+// or an end names the tank that its lot is in, if any.
 pub type Event =
   | harvest(lot: Text, bed: Text)
   | split(lot: Text, parent: Text)
@@ -18,13 +18,14 @@ pub type Event =
   | start(tank: Text)
   | stop(tank: Text)
   | check(tank: Text)
+  | ship(lot: Text, tank: Text?, customer: Text, amount: Text?)
   | end(lot: Text, tank: Text?)
 
 pub fn Event.tank(self) -> Text? {
   match self {
     :harvest(_, _) | :split(_, _) | :merge(_, _) => none
     :enter(_, tank) | :leave(_, tank) | :start(tank) | :stop(tank) | :check(tank) => tank
-    :end(_, tank) => tank
+    :ship(_, tank, _, _) | :end(_, tank) => tank
   }
 }
 
@@ -75,6 +76,12 @@ pub fn Stock.is_running(self, tank: Str) -> Bool { @tanks.get(tank)?.clock is no
 
 pub fn Stock.purifying_since(self, lot: Str) -> Moment? {
   @tanks[try @tank_of(lot)].purifying_since(lot)
+}
+
+// Returns the restriction on a part of the lot that's split off now, and at once leaves any tank.
+pub fn Stock.shipping_restriction(self, lot: Str, now: Moment) -> Restriction? {
+  name = @tank_of(lot) else return @restriction_of(lot)
+  @tanks[name].leaving_restriction(lot, now)
 }
 
 pub fn Stock.apply(edit self, event: Event, now: Moment, closures: ByBed) {
@@ -161,6 +168,7 @@ pub fn Stock.apply(edit self, event: Event, now: Moment, closures: ByBed) {
     :start(tank) => @start(tank, now)
     :stop(tank) => @stop(tank, now)
     :check(tank) => @check(tank, now)
+    :ship(lot, tank, _, _) => @ship(lot, tank, now)
     :end(lot, tank) => @end(lot, tank, now)
   }
 }
@@ -298,6 +306,12 @@ fn Stock.stop(edit self, tank: Str, now: Moment) {
 fn Stock.check(edit self, tank: Str, now: Moment) {
   if not @is_running(tank) { fail Conflict.not_running(tank) }
   @tanks[tank].check(now)
+}
+
+// The rest of the lot stays, so to its tank this is only a record that it has run until now.
+fn Stock.ship(edit self, lot: Str, tank: Text?, now: Moment) {
+  @expect_lot_in(lot, tank)
+  if tank is some(name) { @tanks[name].check(now) }
 }
 
 fn Stock.end(edit self, lot: Str, tank: Text?, now: Moment) {

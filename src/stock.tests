@@ -82,4 +82,10 @@ test "events that contradict earlier ones are refused" {
   expect stock_after([(1, wet), (2, merged)]) fails :apart("bad", "good")
   expect stock_after([(1, wet), (2, :enter("good", "u"))]) fails :still_in_tank("good", "t")
   expect stock_after([(1, wet), (2, :check("t"))]) fails :not_running("t")
+
+  shipped = Event.ship("good", none, "Inn", none)
+  expect stock_after([(1, merged), (2, shipped)]) fails :merged_away("good", "bad")
+  expect stock_after([(1, wet), (2, shipped)]) fails :tank_left_out("good", "t")
+  expect stock_after([(1, :end("good", none)), (1, shipped)]) fails :already_ended("good")
+  expect stock_after([(1, :ship("good", "t", "Inn", none))]) fails :not_in_tank("good", "t")
 }

@@ -10,7 +10,8 @@ pub spec fn is_used_up(lot: Str, event: Event) -> Bool {
 pub spec fn Event.makes(self, lot: Str) -> Bool {
   match self {
     :harvest(made, _) | :split(made, _) | :merge(made, _) => made == lot
-    :enter(_, _) | :leave(_, _) | :start(_) | :stop(_) | :check(_) | :end(_, _) => false
+    :enter(_, _) | :leave(_, _) | :start(_) | :stop(_) | :check(_) => false
+    :ship(_, _, _, _) | :end(_, _) => false
   }
 }
 
@@ -51,7 +52,7 @@ pub spec fn is_possible(was: Stock, event: Event) -> Bool {
     :leave(lot, tank) => was.tank_of(lot) == tank
     :start(tank) => not was.is_running(tank)
     :stop(tank) | :check(tank) => was.is_running(tank)
-    :end(lot, tank) => was.has(lot) and was.tank_of(lot) == tank
+    :ship(lot, tank, _, _) | :end(lot, tank) => was.has(lot) and was.tank_of(lot) == tank
   }
 }
 
@@ -91,7 +92,7 @@ pub spec fn hands_on(was: Stock, now: Stock, event: Event, time: Moment, closure
         inherits(was, now, other, lot) and now.restriction_of(other) == now.restriction_of(lot)
       }
     }
-    :leave(_, _) | :start(_) | :stop(_) | :check(_) | :end(_, _) => true
+    :leave(_, _) | :start(_) | :stop(_) | :check(_) | :ship(_, _, _, _) | :end(_, _) => true
   }
 }
 
@@ -229,7 +230,7 @@ pub spec fn has_cause(
       and any source in sources { was.restriction_of(source) == after }
     :enter(newcomer, tank) => now.tank_of(lot) == tank
       and (was.restriction_of(newcomer) == after or was.tanks.get(tank)?.restriction == after)
-    :leave(_, _) | :start(_) | :stop(_) | :check(_) | :end(_, _) => false
+    :leave(_, _) | :start(_) | :stop(_) | :check(_) | :ship(_, _, _, _) | :end(_, _) => false
   }
 }
 

@@ -15,10 +15,14 @@ pub data ModelLot {
   has_ended: Bool = false,
 }
 
+// `number` counts the shipments before it, and is written as its amount.
+pub data ModelShipment { number: Int, hour: Int, lot: Int, customer: Int, level: Int }
+
 // `last_named` is the hour of each tank's latest row.
 pub data Model {
   closures: List<ModelClosure>,
   lots: List<ModelLot> = [],
+  shipments: List<ModelShipment> = [],
   running: [Bool; 2] = [false, false],
   last_named: [Int; 2] = [0, 0],
   hour: Int = 0,
@@ -95,6 +99,16 @@ fn tank_cell(tank: Int?) -> Text {
   if tank is some(number) { "T{number}" } else { "" }
 }
 
+// A part is split off, leaves any tank, and is then forgotten.
+fn Model.ship(edit self, lot: Int, customer: Int) -> Text {
+  (part, tank, number) = (@lots.size, @lots[lot].tank, @shipments.size)
+  _ = @split(lot)
+  if tank is some(its_tank) { _ = @leave(part, its_tank) }
+  @shipments.push(ModelShipment { number, hour: @hour, lot, customer, level: @lots[part].level })
+  @lots.truncate(part)
+  "ship,L{lot},,{tank_cell(tank)},C{customer},{number}"
+}
+
 fn Model.end(edit self, lot: Int) -> Text {
   tank = @lots[lot].tank
   if tank is some(number) { _ = @leave(lot, number) }
@@ -121,12 +135,13 @@ fn Model.random_step(edit self, edit rng: random.Rng) -> Text {
   lot = rng.choice(present) else return @harvest(rng.below(3))
   var beside = present.filter(other => @lots[other].tank == @lots[lot].tank)
   rng.shuffle(edit beside)
-  match rng.below(11) {
+  match rng.below(13) {
     0 => @harvest(rng.below(3))
     1 => @split(lot)
     2 | 3 if beside.size >= 2 => @merge(beside.first_items(2 + rng.below(2)), rng.below(2) == 0)
     4 | 5 => @tend(rng.below(2), rng.below(3) == 0)
     6 if rng.below(2) == 0 => @end(lot)
+    7 | 8 => @ship(lot, rng.below(3))
     else => if @lots[lot].tank is some(tank) {
       @leave(lot, tank)
     } else {
@@ -153,7 +168,7 @@ pub fn Model.wild_row(self, edit rng: random.Rng) -> (Text, Bool) {
   tank = rng.below(3)  // The third has never been recorded.
   (is_new, is_running) = (lot >= @lots.size, @running.get(tank) == true)
   place: Int? = if rng.below(2) == 0 { tank } else { none }
-  match rng.below(10) {
+  match rng.below(11) {
     0 => ("harvest,L{lot},B0,", is_new)
     1 => ("split,L{lot},L{a},", is_new and @has(a))
     2 | 3 => {
@@ -168,6 +183,7 @@ pub fn Model.wild_row(self, edit rng: random.Rng) -> (Text, Bool) {
     6 => ("start,,,T{tank}", not is_running)
     7 => ("stop,,,T{tank}", is_running)
     8 => ("end,L{a},,{tank_cell(place)}", @has(a) and @lots[a].tank == place)
+    9 => ("ship,L{a},,{tank_cell(place)},C0", @has(a) and @lots[a].tank == place)
     else => ("check,,,T{tank}", is_running)
   }
 }
@@ -175,6 +191,9 @@ pub fn Model.wild_row(self, edit rng: random.Rng) -> (Text, Bool) {
 pub fn time_text(hour: Int) -> Text {
   "1970-01-{(1 + hour / 24).zero_pad(2)} {(hour % 24).zero_pad(2)}:00"
 }
+
+// Any cells that are missing at the end are left blank.
+pub fn padded_row(cells: Str) -> Text { "{cells}{",".repeat(6 - cells.count(","))}\n" }
 
 pub fn random_closure(edit rng: random.Rng) -> ModelClosure {
   first_hour = rng.below(30)
@@ -193,7 +212,7 @@ pub fn random_story(edit rng: random.Rng) -> Story {
   for _ in 0..60 {
     var rows = ""
     for _ in 0..rng.below(4) {
-      rows.add("{time_text(model.hour)},{model.random_step(edit rng)}\n")
+      rows.add(padded_row("{time_text(model.hour)},{model.random_step(edit rng)}"))
     }
 
     story.hours.push(rows)
@@ -204,7 +223,9 @@ pub fn random_story(edit rng: random.Rng) -> Story {
   story
 }
 
-pub fn records_text(hours: [Text]) -> Text { "time,event,lot,from,tank\n{hours.join("")}" }
+pub fn records_text(hours: [Text]) -> Text {
+  "time,event,lot,from,tank,customer,amount\n{hours.join("")}"
+}
 
 pub fn closures_text(closures: [ModelClosure]) -> Text {
   var text = "bed,from,through,purify_hours\n"

@@ -81,11 +81,16 @@ pub fn Tank.admit(edit self, lot: Str, brings: Restriction, now: Moment) {
   @entered[lot] = now
 }
 
+// Returns the restriction on any of the lot's oysters that are taken out now.
+pub fn Tank.leaving_restriction(self, lot: Str, now: Moment) -> Restriction {
+  if @is_finished_with(lot, now) { :cleared } else { @restriction }
+}
+
 // Takes the lot out, and returns the restriction that it leaves with.
 pub fn Tank.release(edit self, lot: Str, now: Moment) -> Restriction {
   claim result == if (old self).has_purified(lot, now) { :cleared } else { old @restriction }
 
-  leaves_with = if @is_finished_with(lot, now) { Restriction.cleared } else { @restriction }
+  leaves_with = @leaving_restriction(lot, now)
   @entered.swap_remove(lot)
   if @entered.is_empty() { @restriction = :cleared }
 

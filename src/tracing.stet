@@ -7,8 +7,9 @@ import ./misspellings { Lookalike }
 import ./names { Names }
 import ./places_file { Places }
 import ./records_file { Record, Spellings }
-import ./replay
+import ./replay { Outcome }
 import ./sheet { Problem }
+import ./shipments { Shipment }
 import ./stock { Conflict, Stock }
 
 pub type Invalid = records(Problem) | closures(Problem)
@@ -21,7 +22,13 @@ pub data SpellingDoubts {
   tank_lookalikes: List<Lookalike> = [],
 }
 
-pub data Findings { stock: Stock, history: History, lot_names: Names, doubts: SpellingDoubts }
+pub data Findings {
+  stock: Stock,
+  shipments: List<Shipment>,
+  history: History,
+  lot_names: Names,
+  doubts: SpellingDoubts,
+}
 
 pub fn trace(
   records_text: Str,
@@ -77,7 +84,7 @@ pub fn trace(
   expect_none_escapes(records, closures) catch e { fail Invalid.records(e) }
 
   var history = History()
-  stock = replay.run(records, closures, edit history) catch e {
+  Outcome { stock, shipments } = replay.run(records, closures, edit history) catch e {
     fail Invalid.records(Problem { line: e.line, message: describe(e.conflict) })
   }
 
@@ -88,7 +95,7 @@ pub fn trace(
     SpellingDoubts {}
   }
 
-  Findings { stock, history, lot_names: names.lots, doubts }
+  Findings { stock, shipments, history, lot_names: names.lots, doubts }
 }
 
 // It's a harvest that a closure of its bed misses, but would cover at the harvest's own offset.

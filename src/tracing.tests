@@ -1,6 +1,7 @@
 // Compares the whole tracer, from the text of the files, with the model in stories.tests.
 import random
 import ./report
+import ./restriction { Restriction }
 import ./stories { ModelClosure, barred_level, random_closure, random_story }
 
 fn trace_story(hours: [Text], listed: [ModelClosure]) -> Findings {
@@ -9,7 +10,11 @@ fn trace_story(hours: [Text], listed: [ModelClosure]) -> Findings {
 }
 
 fn level_of(findings: Findings, lot: Str) -> Int? {
-  match try findings.stock.restriction_of(lot) {
+  findings.stock.restriction_of(lot).map(as_level)
+}
+
+fn as_level(restriction: Restriction) -> Int {
+  match restriction {
     :cleared => 0
     :held(hours) => hours
     :barred => barred_level
@@ -30,6 +35,9 @@ test "the verdicts match the model's after each hour, in whatever order hours ar
       expect level_of(findings, "L{at}") == if model.has(at) { lot.level } else { none }
     }
 
+    expect findings.shipments.map(it => as_level(it.restriction))
+      == model.shipments.map(it => it.level)
+
     printed = report.summary(findings, findings.current_lots())
     expect stories.printed_summary(printed) == model.summary(model.reported_lots())
   }
@@ -42,7 +50,7 @@ test "a made-up row is accepted if it could be true, and otherwise refused by it
   story = random_story(edit rng)
   for hour in 0..story.hours.size by 3 {
     (cells, could_be) = story.models[hour].wild_row(edit rng)
-    so_far = story.hours[..hour + 1] + ["{stories.time_text(hour)},{cells}\n"]
+    so_far = story.hours[..hour + 1] + [stories.padded_row("{stories.time_text(hour)},{cells}")]
     if could_be {
       expect trace_story(so_far, story.closures) succeeds
     } else {
@@ -166,7 +174,7 @@ test "a harvest is refused just if a closure reaches it only at its own offset" 
 }
 
 fn trace_harvest(harvest: Written, listed: [WrittenClosure], computer: Int) -> Findings {
-  records = stories.records_text(["{harvest.cell()},harvest,A,b0,\n"])
+  records = stories.records_text([stories.padded_row("{harvest.cell()},harvest,A,b0,")])
   closures = "bed,from,through,purify_hours\n{listed.map(it => it.row()).join("")}"
   local = Zone.from_changes(zone.Offset { seconds: computer * 60, name: "local" }, [])
   trace(records, closures, none, local, Moment.epoch() + 999h)
