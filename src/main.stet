@@ -1,16 +1,17 @@
-// lot-tracer RECORDS CLOSURES [--places FILE] [--lot NAME]... [--brief]
+// lot-tracer RECORDS CLOSURES [--places FILE] [--recall | --lot NAME...] [--brief]
 //
-// Reads the dealer's files, and prints which lots of oysters are fit to ship. Only this module uses
-// ports.
+// Reads the dealer's files, and prints which lots of oysters are fit to ship, or which shipments to
+// recall. Only this module uses ports.
 import cli
 import io
 import system
-import zone
+import zone { Zone }
 import ./closures_file
 import ./places_file { Places }
 import ./records_file
 import ./report
 import ./sheet { Problem }
+import ./shipments
 import ./tracing { Findings }
 
 // Nothing is printed as a report unless the files were read and traced without a mistake.
@@ -23,12 +24,13 @@ claim before report.summary(findings, _) {
 
 // Reports each lot of oysters as cleared, held or barred.
 data Options {
-  records: cli.File,   // CSV with the columns time,event,lot,from,tank
+  records: cli.File,   // CSV with the columns time,event,lot,from,tank[,customer,amount]
   closures: cli.File,  // CSV with the columns bed,from,through,purify_hours
   places: cli.File?,   // refuse beds and tanks that aren't in this CSV, with the columns kind,name
   lots: List<Text>,    // report just this lot, and trace what led to its verdict
+  recall: Bool,        // list the shipments that were held or barred, in place of the lots
   brief: Bool,         // leave out the histories
-}
+} where not recall or lots.is_empty(), "--recall can't be used with --lot"
 
 Options is cli.Cli {
   records as "RECORDS", closures as "CLOSURES", places as "--places FILE", lots as "--lot NAME"
@@ -84,6 +86,18 @@ fn run(options: Options) {
     }
   }
 
+  {
+    if options.recall {
+      print_recall(findings, local)
+    } else {
+      print_lots(findings, options, local)
+    }
+  } catch io.Error(e) {
+    fail Failure.write_failed("the report is incomplete: {e.text()}")
+  }
+}
+
+fn print_lots(findings: Findings, options: Options, local: Zone) {
   lots = chosen_lots(findings, options.lots)
   io.with_stdout(add => {
     add(report.summary(findings, lots))
@@ -96,9 +110,12 @@ fn run(options: Options) {
         add(report.lineage(findings, lot, local))
       }
     }
-  }) catch e {
-    fail Failure.write_failed("the report is incomplete: {e.text()}")
-  }
+  })
+}
+
+fn print_recall(findings: Findings, local: Zone) {
+  recalled = shipments.to_recall(findings.shipments)
+  io.with_stdout(add => add(report.recall_list(findings, recalled, local)))
 }
 
 // Prints the message on standard error, with any control characters escaped, and returns the code.

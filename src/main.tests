@@ -362,6 +362,177 @@ test "a reader that goes away ends the tool with 141" with scenarios {
   })
 }
 
+fn write_shipments(rows: Str) { write_file("records", stories.records_text([rows])) }
+
+const rain_closure = "North Cove,2026-11-02,2026-11-06,44"
+
+// A is held and then purified. B is merged with S, which is barred, and the mix is sold out.
+fn write_week_of_sales() {
+  write_closures("{rain_closure}\nSouth Flats,2026-11-03,,")
+  write_shipments("""
+    2026-11-06 12:00,ship,M,,,Pier 9,1 bag
+    2026-11-03 06:00,harvest,A,North Cove,,,
+    2026-11-03 06:30,harvest,B,East Bar,,,
+    2026-11-03 07:00,harvest,S,South Flats,,,
+    2026-11-03 09:00,ship,B,,,Anchor Inn,5 bags
+    2026-11-03 10:00,ship,A,,,pier 9,3 bags
+    2026-11-03 11:00,start,,,T1,,
+    2026-11-03 11:00,enter,A,,T1,,
+    2026-11-03 12:00,ship,S,,,Anchor Inn,
+    2026-11-05 07:00,leave,A,,T1,,
+    2026-11-05 08:00,ship,A,,,Anchor Inn,2 bags
+    2026-11-06 09:00,merge,M,B;S,,,
+    2026-11-06 13:00,end,M,,,,
+    """)
+}
+
+test "a recall has what was restricted when it left, by customer" with scenarios {
+  listed = """
+    CUSTOMER    SHIPPED               LOT  VERDICT  AMOUNT
+    Pier 9      2026-11-03 10:00 UTC  A    held     3 bags
+    Pier 9      2026-11-06 12:00 UTC  M    barred   1 bag
+    Anchor Inn  2026-11-03 12:00 UTC  S    barred   -
+
+    3 of 5 shipments to recall
+
+    """
+
+  with_example(() => {
+    write_week_of_sales()
+    expect run_command("records closures --recall --brief") == CommandResult { stdout: listed }
+    expect run_command("records closures --recall --brief --places places")
+      == CommandResult { stdout: listed }
+  })
+}
+
+test "the usual report counts the recalls, and has an ended lot only if asked" with scenarios {
+  usual = """
+    LOT  VERDICT  TANK  NOTE
+    A    cleared  -
+
+    1 cleared, 0 held, 0 barred
+    Shipments to recall: 3. List them with --recall.
+
+    """
+  asked = """
+    LOT  VERDICT  TANK  NOTE
+    S    -        -     merged into M
+    M    -        -     ended
+
+    0 cleared, 0 held, 0 barred
+    Shipments to recall: 3. List them with --recall.
+
+    """
+
+  with_example(() => {
+    write_week_of_sales()
+    expect run_command("records closures --brief") == CommandResult { stdout: usual }
+    expect run_command("records closures --brief --lot S") == CommandResult { stdout: asked }
+
+    write_closures("{rain_closure}\nS. Flats,2026-11-03,,")
+    expect run_command("records closures --brief").stdout.lines().last_items(3) == [
+      "1 cleared, 0 held, 0 barred",
+      "Shipments to recall: 1. List them with --recall.",
+      "No harvest is from these closed beds, so check how they're spelled: S. Flats",
+    ]
+  })
+}
+
+test "a shipment from a tank is recalled unless its own lot has had its hours" with scenarios {
+  listed = """
+    CUSTOMER    SHIPPED               LOT  VERDICT  AMOUNT
+    Pier 9      2026-11-05 03:59 UTC  A    held     100
+    Anchor Inn  2026-11-05 04:00 UTC  B    held     300
+    Anchor Inn  2026-11-05 04:00 UTC  B    held     300
+
+    3 of 5 shipments to recall
+
+    """
+
+  with_example(() => {
+    write_closures(rain_closure)
+    write_shipments("""
+      2026-11-03 06:00,harvest,A,North Cove,,,
+      2026-11-03 08:00,start,,,T1,,
+      2026-11-03 08:00,enter,A,,T1,,
+      2026-11-04 06:00,harvest,B,East Bar,,,
+      2026-11-04 08:00,enter,B,,T1,,
+      2026-11-05 03:59,ship,A,,T1,Pier 9,100
+      2026-11-05 04:00,ship,A,,T1,Pier 9,200
+      2026-11-05 04:00,ship,B,,T1,Anchor Inn,300
+      2026-11-05 04:00,ship,B,,T1,Anchor Inn,300
+      2026-11-05 05:00,end,A,,T1,,
+      2026-11-06 04:00,ship,B,,T1,Anchor Inn,400
+      """)
+
+    expect run_command("records closures --recall --brief") == CommandResult { stdout: listed }
+  })
+}
+
+test "an empty recall has its headings, its count and any warnings about spelling" with scenarios {
+  listed = """
+    CUSTOMER  SHIPPED  LOT  VERDICT  AMOUNT
+
+    0 of 1 shipments to recall
+    No harvest is from these closed beds, so check how they're spelled: North Cove
+
+    """
+
+  with_example(() => {
+    write_closures(rain_closure)
+    write_shipments("""
+      2026-11-03 06:00,harvest,A,N. Cove,,,
+      2026-11-03 10:00,ship,A,,,Pier 9,3 bags
+      """)
+
+    expect run_command("records closures --recall --brief") == CommandResult { stdout: listed }
+    expect run_command("records closures --recall") == CommandResult { stdout: listed }
+  })
+}
+
+test "a wrong shipment or end is refused, with --recall or without" with scenarios {
+  options = each("--brief", "--recall --brief")
+  (rows, message) = each(
+    (
+      ["08:00,enter,A,,T1,,", "10:00,ship,A,,,Pier 9,3 bags"],
+      "4: lot A is in tank T1, but the tank column is blank",
+    ),
+    (["10:00,end,A,,,,", "10:00,ship,A,,,Pier 9,3 bags"], "4: lot A has already ended"),
+    (
+      ["10:00,end,A,,,Pier 9,20 bags", "11:00,start,,,T1,,"],
+      "3: the customer column has to be blank for end",
+    ),
+  )
+
+  with_example(() => {
+    write_closures(rain_closure)
+    write_shipments("""
+      2026-11-03 06:00,harvest,A,North Cove,,,20 bags
+      2026-11-03 {rows[0]}
+      2026-11-03 {rows[1]}
+      """)
+
+    expect run_command("records closures {options}") == refusal(1, "records:{message}")
+  })
+}
+
+test "the tank of a shipment or an end has to be listed" with scenarios {
+  cells = each("ship,A,,T01,Pier 9,", "end,A,,T01,,")
+  with_example(() => {
+    write_shipments("2026-11-03 06:00,{cells}")
+    expect run_command("records closures --recall --places places")
+      == refusal(1, "records:2: the list of places has no tank named T01")
+  })
+}
+
+test "--recall can't be given with --lot" with scenarios {
+  with_example(() => {
+    outcome = run_command("records closures --recall --lot N1")
+    expect outcome.exit_code == 2 and outcome.stdout == ""
+    expect outcome.stderr.contains("--recall can't be used with --lot")
+  })
+}
+
 // Runs the command, and expects the model's verdicts on these lots, in the summary and again above
 // each history.
 fn expect_report(arguments: Str, model: Model, lots: [Int]) {
@@ -393,6 +564,21 @@ test "the printed verdicts and totals match the model's" (seed: u32) with scenar
     }
 
     expect_report("records closures --lot l{chain[0]}", model, chain)
+  })
+}
+
+test "the printed recall matches the model's" (seed: u32) with scenarios {
+  var rng = random.new(seed)
+  story = stories.random_story(edit rng)
+  hour = rng.below(story.hours.size)
+  var so_far = copy story.hours[..hour + 1]
+  rng.shuffle(edit so_far)
+  with_example(() => {
+    write_file("records", stories.records_text(so_far))
+    write_file("closures", stories.closures_text(story.closures))
+    outcome = run_command("records closures --recall")
+    expect outcome.exit_code == 0 and outcome.stderr == ""
+    expect stories.printed_summary(outcome.stdout) == story.models[hour].recall_list()
   })
 }
 

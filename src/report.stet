@@ -3,6 +3,7 @@ import unicode
 import zone { Zone }
 import ./history { Note }
 import ./restriction { Hours }
+import ./shipments { Shipment }
 import ./stock { Stock }
 import ./tracing { Findings, SpellingDoubts }
 
@@ -18,7 +19,27 @@ pub fn summary(findings: Findings, lots: [Text]) -> Text {
   var rows: List<List<Text>> = [["LOT", "VERDICT", "TANK", "NOTE"]]
   for lot in lots { rows.push(summary_row(findings, lot)) }
 
-  "{unicode.format_table(rows, [])}\n{totals(findings.stock, lots)}\n{spelling_warnings(findings.doubts)}"
+  warnings = recall_warning(findings.shipments) + spelling_warnings(findings.doubts)
+  "{unicode.format_table(rows, [])}\n{totals(findings.stock, lots)}\n{warnings}"
+}
+
+fn recall_warning(shipped: [Shipment]) -> Text {
+  count = shipped.count(shipment => shipment.is_to_recall())
+  if count == 0 { "" } else { "Shipments to recall: {count}. List them with --recall.\n" }
+}
+
+// Returns one line for each of these shipments, and then their count.
+pub fn recall_list(findings: Findings, recalled: [Shipment], local: Zone) -> Text {
+  var rows: List<List<Text>> = [["CUSTOMER", "SHIPPED", "LOT", "VERDICT", "AMOUNT"]]
+  for shipment in recalled { rows.push(recall_row(shipment, local)) }
+
+  count = "{recalled.size} of {findings.shipments.size} shipments to recall"
+  "{unicode.format_table(rows, [])}\n{count}\n{spelling_warnings(findings.doubts)}"
+}
+
+fn recall_row(shipment: Shipment, local: Zone) -> List<Text> {
+  (time, verdict) = (time_text(shipment.time, local), shipment.restriction.verdict())
+  [shipment.customer, time, shipment.lot, verdict, shipment.amount else "-"]
 }
 
 // The word that a dealer has to see for a lot. One that's merged away or ended has no verdict.
@@ -134,8 +155,10 @@ fn note_row(note: Note, local: Zone) -> List<Text> {
     note.restriction.verdict()
   }
 
-  [local.format("%F %H:%M %Z", note.time), "line {note.line}", state, note.text]
+  [time_text(note.time, local), "line {note.line}", state, note.text]
 }
+
+fn time_text(time: Moment, local: Zone) -> Text { local.format("%F %H:%M %Z", time) }
 
 fn indented_table(rows: [List<Text>]) -> Text {
   unicode.format_table(rows, []).lines().map(line => "  {line}\n").join("")

@@ -285,6 +285,19 @@ pub fn Model.summary(self, lots: [Int]) -> List<Text> {
   lines + ["", totals.join(", ")]
 }
 
+pub fn Model.recall_list(self) -> List<Text> {
+  recalled = @shipments.filter(it => it.level > 0)
+  var lines: List<Text> = ["CUSTOMER SHIPPED LOT VERDICT AMOUNT"]
+  for customer, own in recalled.group_by(it => it.customer) {
+    for it in own {
+      verdict = if it.level == barred_level { "barred" } else { "held" }
+      lines.push("C{customer} {time_text(it.hour)} UTC L{it.lot} {verdict} {it.number}")
+    }
+  }
+
+  lines + ["", "{recalled.size} of {@shipments.size} shipments to recall"]
+}
+
 // The start of the line above the lot's history.
 pub fn Model.heading(self, at: Int) -> Text {
   if @lots[at].merged_into is some(into) { return "L{at} was merged into L{into}." }
