@@ -35,10 +35,15 @@ pub data LotHistory {
 // The lot that brought a tank its restriction.
 data Carrier { past: Past, restriction: Restriction, cause: Text }
 
-// `shown_until` has the time of each tank's latest record.
+// A shipment's note, and its lot's past and cause as they were when it left.
+pub data Departure { note: Note, past: Past, cause: Text }
+
+// `shown_until` has the time of each tank's latest record. `departures` are those of the shipments
+// to recall, by their lines.
 pub type History {
   pub readonly lots: Map<Text, LotHistory> = Map(),
   pub readonly shown_until: Map<Text, Moment> = Map(),
+  pub readonly departures: Map<Size, Departure> = Map(),
   carriers: Map<Text, Carrier> = Map(),
   next_order: Int = 0,
 }
@@ -96,6 +101,11 @@ pub fn History.note_shipment(edit self, stock: Stock, shipment: Shipment, record
   }
 
   note = @new_note(record, @restriction(lot), text, [])
+  if shipment.is_to_recall() {
+    past = @past(lot)
+    @departures[shipment.line] = Departure { note, past, cause: @lots[lot].cause }
+  }
+
   @lots[lot].shipments.push(note)
 }
 
@@ -120,8 +130,27 @@ pub fn History.with_absorbed(self, lot: Str) -> List<Text> {
 // Returns the lot's notes and all that led up to them, in order, each with the lot that it's about.
 // The shipments among them are its own, and those of the lots that were merged into it.
 pub fn History.lineage(self, lot: Str) -> List<(Text, Note)> {
+  var found = @notes_behind(Past { lot, note_count: @lots[lot].notes.size })
+  for shipper in @with_absorbed(lot) {
+    for note in @lots[shipper].shipments { found.push((shipper, note)) }
+  }
+
+  found.sort_by(((_, note)) => note.order)
+  found
+}
+
+// Returns the same for a shipment to recall, as far as the moment that it left.
+pub fn History.shipment_lineage(self, shipment: Shipment) -> List<(Text, Note)> {
+  departure = @departures[shipment.line]
+  var found = @notes_behind(departure.past)
+  found.sort_by(((_, note)) => note.order)
+  found.push((shipment.lot, departure.note))
+  found
+}
+
+fn History.notes_behind(self, start: Past) -> List<(Text, Note)> {
   var found = List<(Text, Note)>(), taken = Map<Text, Size>()
-  var pending: List<Past> = [Past { lot, note_count: @lots[lot].notes.size }]
+  var pending: List<Past> = [start]
   while pending.pop() is some(past) {
     edit count = taken.get_or_insert(past.lot, 0)
     while count < past.note_count {
@@ -132,11 +161,6 @@ pub fn History.lineage(self, lot: Str) -> List<(Text, Note)> {
     }
   }
 
-  for shipper in @with_absorbed(lot) {
-    for note in @lots[shipper].shipments { found.push((shipper, note)) }
-  }
-
-  found.sort_by(((_, note)) => note.order)
   found
 }
 

@@ -88,7 +88,7 @@ fn run(options: Options) {
 
   {
     if options.recall {
-      print_recall(findings, local)
+      print_recall(findings, options, local)
     } else {
       print_lots(findings, options, local)
     }
@@ -113,9 +113,16 @@ fn print_lots(findings: Findings, options: Options, local: Zone) {
   })
 }
 
-fn print_recall(findings: Findings, local: Zone) {
+fn print_recall(findings: Findings, options: Options, local: Zone) {
   recalled = shipments.to_recall(findings.shipments)
-  io.with_stdout(add => add(report.recall_list(findings, recalled, local)))
+  io.with_stdout(add => {
+    add(report.recall_list(findings, recalled, local))
+    if options.brief { return }
+    for shipment in recalled {
+      add("\n")
+      add(report.explanation(findings, shipment, local))
+    }
+  })
 }
 
 // Prints the message on standard error, with any control characters escaped, and returns the code.

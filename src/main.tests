@@ -7,6 +7,8 @@ const example_records: [u8] = embed "../example/records.csv"
 const example_closures: [u8] = embed "../example/closures.csv"
 const example_places: [u8] = embed "../example/places.csv"
 const example_report: [u8] = embed "../example/report.txt"
+const example_sales: [u8] = embed "../example/sales.csv"
+const example_recall: [u8] = embed "../example/recall.txt"
 
 // Runs a test's commands on a machine that has the example's files, some time after its records.
 fn with_example(scene: fn()) {
@@ -57,6 +59,18 @@ test "the example's list of places leaves its report as it is" with scenarios {
   with_example(() => {
     expect run_command("records closures --places places")
       == CommandResult { stdout: example_report.utf8_lossy() }
+  })
+}
+
+test "the example's sales are recalled and explained once its closures are entered" with scenarios {
+  with_example(() => {
+    write_file("records", example_sales)
+    write_closures("")
+    expect run_command("records closures --brief").stdout.ends_with("1 cleared, 0 held, 0 barred\n")
+
+    write_file("closures", example_closures)
+    expect run_command("records closures --places places --recall")
+      == CommandResult { stdout: example_recall.utf8_lossy() }
   })
 }
 
@@ -579,6 +593,18 @@ test "the printed recall matches the model's" (seed: u32) with scenarios {
     outcome = run_command("records closures --recall")
     expect outcome.exit_code == 0 and outcome.stderr == ""
     expect stories.printed_summary(outcome.stdout) == story.models[hour].recall_list()
+
+    // Each row is then explained, in the same order.
+    parts = outcome.stdout.split_text("\n\n").list()
+    rows = parts[0].lines()[1..]
+    expect parts.size == 2 + rows.size
+    for at, row in rows {
+      [customer, date, time, _, lot, verdict, amount] = row.words().list() else panic("7 words")
+      expect parts[2 + at].starts_with(
+        "The shipment from {lot} to {customer} at {date} {time} UTC was {verdict},"
+      )
+      expect parts[2 + at].contains("shipped {amount} to {customer} ({verdict})")
+    }
   })
 }
 

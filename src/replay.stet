@@ -59,7 +59,15 @@ pub fn run(records: [Record], closures: ByBed, edit history: History) -> Outcome
     if record.event is :ship(lot, _, customer, amount) {
       restriction = stock.shipping_restriction(lot, record.time)
         else panic("the rest of a shipment's lot is still in stock")
-      shipment = Shipment { time: record.time, lot, customer, amount, restriction }
+      shipment = Shipment {
+        line: record.line,
+        time: record.time,
+        lot,
+        customer,
+        amount,
+        restriction,
+      }
+
       history.note_shipment(stock, shipment, record)
       shipments.push(shipment)
     }

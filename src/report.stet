@@ -123,13 +123,25 @@ pub fn lineage(findings: Findings, lot: Str, local: Zone) -> Text {
   // The lot that this one went into has these notes in its own lineage.
   if findings.stock.lots[lot] is :merged(_) { return heading(findings, lot) }
 
-  rows = findings.history.lineage(lot).map(((about, note)) => {
+  "{heading(findings, lot)}{lineage_table(findings.history.lineage(lot), local)}"
+}
+
+// Returns why a shipment is to be recalled, and all that led up to it.
+pub fn explanation(findings: Findings, shipment: Shipment, local: Zone) -> Text {
+  (lot, customer, verdict) = (shipment.lot, shipment.customer, shipment.restriction.verdict())
+  cause = findings.history.departures[shipment.line].cause
+  "The shipment from {lot} to {customer} at {time_text(shipment.time, local)} was {verdict}, "
+    + "because {cause}.\n{lineage_table(findings.history.shipment_lineage(shipment), local)}"
+}
+
+fn lineage_table(notes: [(Text, Note)], local: Zone) -> Text {
+  rows = notes.map(((about, note)) => {
     var row = note_row(note, local)
     row.insert(2, about)
     row
   })
 
-  "{heading(findings, lot)}{indented_table(rows)}"
+  indented_table(rows)
 }
 
 fn heading(findings: Findings, lot: Str) -> Text {

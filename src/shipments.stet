@@ -3,6 +3,7 @@ import ./restriction { Restriction }
 
 // `restriction` is the one that it left with.
 pub data Shipment {
+  line: Size,
   time: Moment,
   lot: Text,
   customer: Text,

@@ -89,6 +89,29 @@ test "a history ends in its lot's verdict, and leads back to a harvest that expl
   }
 }
 
+// The records for the part stop at the shipment's row, so nothing later can be in either trace.
+test "a shipment has the verdict, cause and trace of a part that left in its place" (seed: u32) {
+  var rng = random.new(seed)
+  story = random_story(edit rng)
+  findings = trace_story(story.hours, story.closures)
+  rows = story.hours.join("").lines()
+  for shipment in findings.shipments {
+    [time, _, lot, _, tank, ..] = rows[shipment.line - 2].split(',').list() else panic("7 cells")
+    var instead = rows[..shipment.line - 2].map(row => "{row}\n")
+    instead.push("{time},split,part,{lot},,,\n")
+    if tank != "" { instead.push("{time},leave,part,,{tank},,\n") }
+
+    parted = trace_story(instead, story.closures)
+    expect parted.stock.restriction_of("part") == shipment.restriction
+    if shipment.restriction is :cleared { continue }
+
+    expect findings.history.departures[shipment.line].cause == parted.history.lots["part"].cause
+    var traced = findings.history.shipment_lineage(shipment)
+    expect traced.pop() is some((_, last)) and last.line == shipment.line
+    expect traced == parted.history.lineage("part").filter(((about, _)) => about != "part")
+  }
+}
+
 // A date or a time in a file, as minutes of 1970 on the writer's clock. `length` is a day or a
 // minute, and `offset` is in minutes too.
 data Written { minute: Int, length: Int = 1, offset: Int? = none }
