@@ -50,3 +50,23 @@ sed 's/:00,/:00-08:00,/' records.csv > offsets.csv
 
 "$PROGRAM" offsets.csv closures.csv --places places.csv --brief > out
 expect_line '11900 cleared, 100 held, 1 barred'
+
+# One held lot goes out in 50,000 shipments, half of them once it's purified. Then the barred line
+# is shipped, and ends along with all its generations.
+awk 'NR == 1 { print $0 ",customer,amount"; next } { print $0 ",," } END {
+  for (i = 0; i < 50000; i++) {
+    print "2020-01-03 0" (i % 2 ? "3:00,ship,P0-0,,T0" : "5:00,ship,P0-0,,") ",C" (i % 999) "," i
+  }
+  print "2020-01-04 06:00,ship,M50000,,,C0,"
+  print "2020-01-04 06:00,end,M50000,,,,"
+}' records.csv > sales.csv
+
+"$PROGRAM" sales.csv closures.csv > out
+expect_line '11900 cleared, 100 held, 0 barred'
+expect_line 'Shipments to recall: 25001. List them with --recall.'
+[ "$(grep -c 'merged' out)" = 0 ]
+
+"$PROGRAM" sales.csv closures.csv --recall > out
+expect_line '25001 of 50001 shipments to recall'
+[ "$(grep -c ' shipped ' out)" = 25001 ]
+[ "$(grep -c 'harvested from Bar' out)" = 50000 ]

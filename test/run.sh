@@ -37,6 +37,8 @@ expect_text out '0 cleared, 1 held'
 if [ -c /dev/full ]; then
   expect_exit 3 sh -c '"$PROGRAM" records.csv closures.csv > /dev/full'
   expect_text err 'the report is incomplete'
+  expect_exit 3 sh -c '"$PROGRAM" records.csv closures.csv --recall > /dev/full'
+  expect_text err 'the report is incomplete'
 fi
 
 echo '9000-01-01 00:00,stop,,,T1' >> records.csv
