@@ -110,8 +110,11 @@ pub fn History.note_shipment(edit self, stock: Stock, shipment: Shipment, record
 }
 
 // Returns the lot's own notes and shipments, in order.
-pub fn History.own_notes(self, lot: Str) -> List<Note> {
-  var found = @lots[lot].notes + @lots[lot].shipments
+pub fn History.own_notes(self, lot: Str) -> List<read Note> {
+  own = @lots[lot]
+  var found = List<read Note>()
+  for note in own.notes { found.push(note) }
+  for note in own.shipments { found.push(note) }
   found.sort_by(note => note.order)
   found
 }
