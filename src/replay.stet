@@ -36,6 +36,9 @@ pub fn run(records: [Record], closures: ByBed, edit history: History) -> Outcome
   claim if succeeds { has_every_restriction(result.stock, records, closures) }
   claim if succeeds { has_no_other_restriction(result.stock, records, closures) }
 
+  // Each shipment is there once, with the restriction that it had when it left.
+  claim if succeeds { has_shipments(result.shipments, records, closures) }
+
   var stock = Stock(), shipments = List<Shipment>()
   for at, record in records {
     invariant at == records.size or stock.has_nothing_after(records[at].time)
@@ -46,6 +49,8 @@ pub fn run(records: [Record], closures: ByBed, edit history: History) -> Outcome
       has_clocks(stock, records[..at], closures),
       has_every_restriction(stock, records[..at], closures),
       has_no_other_restriction(stock, records[..at], closures)
+
+    invariant has_shipments(shipments, records[..at], closures)
 
     spec was = stock
     history.before(stock, record)
@@ -68,6 +73,7 @@ pub fn run(records: [Record], closures: ByBed, edit history: History) -> Outcome
         restriction,
       }
 
+      proof shipment_agrees(was, records[..at], record, closures, shipment)
       history.note_shipment(stock, shipment, record)
       shipments.push(shipment)
     }

@@ -228,3 +228,21 @@ proof fn verdicts_agree(stock: Stock, records: [Record], closures: ByBed) {
   claim has_every_restriction(stock, records, closures)
   claim has_no_other_restriction(stock, records, closures)
 }
+
+// A shipment that's judged by the stock gets the verdict that the records give it.
+proof fn shipment_agrees(
+  was: Stock,
+  earlier: [Record],
+  next: Record,
+  closures: ByBed,
+  shipment: Shipment,
+) {
+  require has_clocks(was, earlier, closures)
+  require has_every_restriction(was, earlier, closures)
+  require has_no_other_restriction(was, earlier, closures)
+  require next.event is :ship(lot, _, customer, amount)
+    and (shipment.lot, shipment.customer, shipment.amount) == (lot, customer, amount)
+  require shipment.line == next.line, shipment.time == next.time
+  require was.shipping_restriction(shipment.lot, next.time) == shipment.restriction
+  claim is_shipment_of(shipment, earlier, next, closures)
+}

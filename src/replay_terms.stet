@@ -157,6 +157,60 @@ spec fn has_had(records: [Record], closures: ByBed, lot: Str, hours: Hours, unti
   }
 }
 
+pub spec fn is_shipment(record: Record) -> Bool { record.event is :ship(_, _, _, _) }
+
+pub spec fn shipment_count(records: [Record]) -> Int {
+  records.count(record => is_shipment(record))
+}
+
+// Oysters that are taken from the lot at this time go with this restriction. They leave any tank,
+// so they needn't wait for their tank mates' hours.
+spec fn goes_with(
+  records: [Record],
+  closures: ByBed,
+  lot: Str,
+  restriction: Restriction,
+  time: Moment,
+) -> Bool {
+  carries(records, closures, lot, restriction)
+    and not (restriction is :held(hours) and has_had(records, closures, lot, hours, time))
+}
+
+// It's the shipment that `next` records, with the strictest restriction that its oysters went with.
+// No later record comes into it.
+pub spec fn is_shipment_of(
+  shipment: Shipment,
+  earlier: [Record],
+  next: Record,
+  closures: ByBed,
+) -> Bool {
+  opaque
+
+  :ship(lot, _, customer, amount) = next.event else return false
+  verdict = shipment.restriction
+  shipment.line == next.line
+    and shipment.time == next.time
+    and shipment.lot == lot
+    and shipment.customer == customer
+    and shipment.amount == amount
+    and (verdict is :cleared or goes_with(earlier, closures, lot, verdict, next.time))
+    and every restriction: Restriction {
+      if goes_with(earlier, closures, lot, restriction, next.time) {
+        at_least(verdict, restriction)
+      }
+    }
+}
+
+// There's one shipment for each record of one, in the same order.
+pub spec fn has_shipments(shipments: [Shipment], records: [Record], closures: ByBed) -> Bool {
+  shipments.size == shipment_count(records) and every at, record in records {
+    if is_shipment(record) {
+      shipments.get(shipment_count(records[..at])) is some(shipment)
+        and is_shipment_of(shipment, records[..at], record, closures)
+    }
+  }
+}
+
 // These say that a stock agrees with the records.
 
 pub spec fn has_places(stock: Stock, records: [Record]) -> Bool {

@@ -129,7 +129,9 @@ pub fn Stock.apply(edit self, event: Event, now: Moment, closures: ByBed) {
   // an entry, which may bring a new restriction.
   claim if succeeds and event is not :enter(_, _) {
     every lot: Text {
-      if is_released(old self, lot, event, now) { @restriction_of(lot) is some(:cleared) }
+      if is_released(old self, lot, event, now) and not is_used_up(lot, event) {
+        @restriction_of(lot) is some(:cleared)
+      }
     }
   }
 
@@ -157,6 +159,11 @@ pub fn Stock.apply(edit self, event: Event, now: Moment, closures: ByBed) {
   // Nor does any lose the hours that it has had.
   claim if succeeds {
     every lot: Text { has_running_clock(old self, self, lot, event, now) }
+  }
+
+  // A shipment's own record doesn't change what it leaves with.
+  claim if succeeds and event is :ship(lot, _, _, _) {
+    @shipping_restriction(lot, now) == (old self).shipping_restriction(lot, now)
   }
 
   match event {

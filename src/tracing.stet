@@ -45,6 +45,7 @@ pub fn trace(
       and replay.has_places(result.stock, read)
       and replay.has_every_restriction(result.stock, read, listed)
       and replay.has_no_other_restriction(result.stock, read, listed)
+      and replay.has_shipments(result.shipments, read, listed)
   }
 
   // With a list of places, they name no other bed or tank.
