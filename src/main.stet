@@ -22,6 +22,16 @@ claim before report.summary(findings, _) {
   last tracing.trace returned traced and identical(findings, traced)
 }
 
+// A recall has each shipment that was held or barred, once, and no other.
+claim before report.recall_list(findings, recalled, _) {
+  last tracing.trace returned traced
+    and identical(findings, traced)
+    and is_permutation(
+      recalled,
+      traced.shipments.filter(it => it.restriction is :held(_) | :barred),
+    )
+}
+
 // Reports each lot of oysters as cleared, held or barred.
 data Options {
   records: cli.File,   // CSV with the columns time,event,lot,from,tank[,customer,amount]

@@ -2,7 +2,7 @@
 import unicode
 import zone { Zone }
 import ./history { Note }
-import ./restriction { Hours }
+import ./restriction { Hours, Restriction }
 import ./shipments { Shipment }
 import ./stock { Stock }
 import ./tracing { Findings, SpellingDoubts }
@@ -30,6 +30,12 @@ fn recall_warning(shipped: [Shipment]) -> Text {
 
 // Returns one line for each of these shipments, and then their count.
 pub fn recall_list(findings: Findings, recalled: [Shipment], local: Zone) -> Text {
+  // Each shipment gets a row, with its own customer, lot and verdict.
+  claim before unicode.format_table(rows, _) {
+    rows.size == recalled.size + 1
+      and every at, shipment in recalled { is_row_for(rows[at + 1], shipment) }
+  }
+
   var rows: List<List<Text>> = [["CUSTOMER", "SHIPPED", "LOT", "VERDICT", "AMOUNT"]]
   for shipment in recalled { rows.push(recall_row(shipment, local)) }
 
@@ -37,18 +43,29 @@ pub fn recall_list(findings: Findings, recalled: [Shipment], local: Zone) -> Tex
   "{unicode.format_table(rows, [])}\n{count}\n{spelling_warnings(findings.doubts)}"
 }
 
+spec fn is_row_for(row: [Text], shipment: Shipment) -> Bool {
+  row.get(0) == shipment.customer
+    and row.get(2) == shipment.lot
+    and row.get(3) == word_for_verdict(shipment.restriction)
+}
+
 fn recall_row(shipment: Shipment, local: Zone) -> List<Text> {
+  claim is_row_for(result, shipment)
+
   (time, verdict) = (time_text(shipment.time, local), shipment.restriction.verdict())
   [shipment.customer, time, shipment.lot, verdict, shipment.amount else "-"]
 }
 
 // The word that a dealer has to see for a lot. One that's merged away or ended has no verdict.
 spec fn word_for(stock: Stock, lot: Str) -> Str {
-  match stock.restriction_of(lot) {
-    some(:cleared) => "cleared"
-    some(:held(_)) => "held"
-    some(:barred) => "barred"
-    none => "-"
+  if stock.restriction_of(lot) is some(verdict) { word_for_verdict(verdict) } else { "-" }
+}
+
+spec fn word_for_verdict(verdict: Restriction) -> Str {
+  match verdict {
+    :cleared => "cleared"
+    :held(_) => "held"
+    :barred => "barred"
   }
 }
 
