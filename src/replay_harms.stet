@@ -1,5 +1,5 @@
 // What must never happen to a dealer, worded without the rules for tanks and their clocks. Each
-// public lemma is about any stock that meets the claims of `run`.
+// public lemma is about any stock, or any shipments, that meet the claims of `run`.
 part of replay
 
 // Some of the lot's oysters were harvested by the record at this position.
@@ -95,6 +95,74 @@ pub spec fn has_all_of(more: ByBed, known: ByBed) -> Bool {
       }
     }
   }
+}
+
+// The verdict on the shipment that's recorded at this position.
+pub spec fn verdict_at(shipments: [Shipment], records: [Record], at: Int) -> Restriction? {
+  if records.get(at) is some(record) and is_shipment(record) {
+    shipments.get(shipment_count(records[..at]))?.restriction
+  } else {
+    none
+  }
+}
+
+// Whatever is recorded after a shipment, it keeps the verdict that it had.
+pub proof fn nothing_later_changes_a_shipment(
+  before: [Shipment],
+  after: [Shipment],
+  records: [Record],
+  known_count: Int,
+  closures: ByBed,
+  at: Int,
+) {
+  require 0 <= at < known_count <= records.size, is_shipment(records[at])
+  require has_shipments(before, records[..known_count], closures)
+  require has_shipments(after, records, closures)
+  claim verdict_at(before, records[..known_count], at) is some(verdict)
+    and verdict_at(after, records, at) == verdict
+}
+
+// Oysters from a closed bed are recalled, unless the closure has a remedy and they left at least
+// its hours after their harvest.
+pub proof fn a_closure_reaches_every_shipment(
+  shipments: [Shipment],
+  records: [Record],
+  closures: ByBed,
+  harvest: Int,
+  at: Int,
+  restriction: Restriction,
+) {
+  require is_in_order(records), has_shipments(shipments, records, closures)
+  require 0 <= harvest < at < records.size
+  require records[at].event is :ship(lot, _, _, _) and descends_from(records[..at], harvest, lot)
+  require records[harvest].event is :harvest(_, bed)
+    and imposes(closures, bed, records[harvest].time, restriction)
+  claim verdict_at(shipments, records, at) is some(verdict)
+    and (at_least(verdict, restriction)
+      or (restriction is :held(hours)
+        and is_hours_before(records[harvest].time, hours, records[at].time)))
+
+  spec time = records[harvest].time
+  descendants_carry(records[..at], closures, harvest, time, restriction)
+  if restriction is :held(hours) {
+    hours_follow_harvest(records[..at], closures, harvest, time, hours, records[at].time)
+  }
+}
+
+// A shipment is only recalled if something had been harvested during a closure with its
+// restriction.
+pub proof fn nothing_is_recalled_without_a_closure(
+  shipments: [Shipment],
+  records: [Record],
+  closures: ByBed,
+  at: Int,
+  verdict: Restriction,
+) {
+  require has_shipments(shipments, records, closures), 0 <= at < records.size
+  require verdict_at(shipments, records, at) == verdict, verdict is not :cleared
+  claim was_imposed(records[..at], closures, verdict)
+
+  carried_was_imposed(records[..at], closures, verdict)
 }
 
 // The rest are steps on the way to those.

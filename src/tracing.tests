@@ -61,7 +61,7 @@ test "a made-up row is accepted if it could be true, and otherwise refused by it
   }
 }
 
-test "entering one more closure never eases any lot" (seed: u32) {
+test "entering one more closure never eases any lot or shipment" (seed: u32) {
   var rng = random.new(seed)
   story = random_story(edit rng)
   before = trace_story(story.hours, story.closures)
@@ -69,6 +69,10 @@ test "entering one more closure never eases any lot" (seed: u32) {
   for lot, _ in before.stock.lots {
     level = level_of(before, lot) else continue
     expect level_of(after, lot) is some(new_level) and new_level >= level
+  }
+
+  for at, shipment in before.shipments {
+    expect as_level(after.shipments[at].restriction) >= as_level(shipment.restriction)
   }
 }
 
