@@ -7,6 +7,8 @@ merges and tanks, and reports it with its history as one of these:
 - **held:** it needs some unbroken hours of purification first.
 - **barred:** a closure that purification can't remedy reaches it.
 
+When a closure comes late, it also lists the shipments to recall.
+
 ## Running it
 
     stet release -o out/lot-tracer
@@ -34,9 +36,75 @@ stricter, name it:
 
 Other tank mates aren't traced, so this isn't a list of every closure that the lot was exposed to.
 
+A lot that has ended is left out of the report, and so are those that were merged into it. `--lot`
+still traces them.
+
 It exits with 0 after a report, whatever the verdicts, with 1 for a mistake in a file or an unknown
 lot, with 2 if it can't start or read a file, and with 3 if it can't write the report. It saves
 nothing, so to enter a closure late, add its row and run it again.
+
+## A recall, from start to end
+
+Record each shipment as it leaves, and end a lot when nothing is left of it, as
+[example/sales.csv](example/sales.csv) does:
+
+```
+time,event,lot,from,tank,customer,amount
+2026-11-03 06:00,harvest,A,North Cove,,,
+2026-11-03 06:30,harvest,B,East Bar,,,
+2026-11-03 07:00,harvest,S,South Flats,,,
+2026-11-03 09:00,ship,B,,,Anchor Inn,5 bags
+2026-11-03 10:00,ship,A,,,Pier 9,3 bags
+2026-11-03 11:00,start,,,T1,,
+2026-11-03 11:00,enter,A,,T1,,
+2026-11-04 12:00,ship,A,,T1,Anchor Inn,
+2026-11-05 08:00,ship,A,,T1,Anchor Inn,2 bags
+2026-11-06 09:00,merge,M,B;S,,,
+2026-11-06 12:00,ship,M,,,Pier 9,1 bag
+2026-11-06 13:00,end,M,,,,
+```
+
+Word then comes that two of those beds were closed. Add the closures to their file:
+
+```
+bed,from,through,purify_hours,reason
+North Cove,2026-11-02,2026-11-06,44,heavy rain
+South Flats,2026-11-03,,,a fuel spill
+```
+
+The usual report now says so, straight after its totals:
+
+    out/lot-tracer example/sales.csv example/closures.csv --places example/places.csv --brief
+
+```
+LOT  VERDICT  TANK  NOTE
+A    cleared  T1
+
+1 cleared, 0 held, 0 barred
+Shipments to recall: 3. List them with --recall.
+```
+
+List them, and phone each customer:
+
+    out/lot-tracer example/sales.csv example/closures.csv --places example/places.csv --recall --brief
+
+```
+CUSTOMER    SHIPPED               LOT  VERDICT  AMOUNT
+Pier 9      2026-11-03 10:00 UTC  A    held     3 bags
+Pier 9      2026-11-06 12:00 UTC  M    barred   1 bag
+Anchor Inn  2026-11-04 12:00 UTC  A    held     -
+
+3 of 5 shipments to recall
+```
+
+A shipment is listed if it was held or barred when it left, whatever became of its lot afterward. It
+has the verdict of a part that's split off at that row and at once leaves any tank. So A is cleared
+today, but the two shipments that left before it had its 44 hours are recalled.
+
+Without `--brief`, each is then traced back to its harvest and closure, as in
+[example/recall.txt](example/recall.txt). Giving `--lot` too is refused, with exit code 2.
+
+**A shipment that was never recorded can't be listed.**
 
 ## The files
 
@@ -45,8 +113,8 @@ don't matter, and nor does the style of an apostrophe, a quotation mark or a das
 `2026-11-02 06:00`, in this computer's time zone (or the one in `TZ`) unless they end in an offset
 such as `-05:00`.
 
-**Records** have the columns `time,event,lot,from,tank`. Rows may be in any order, but those with
-the same time happen in the order that they're written.
+**Records** have the columns `time,event,lot,from,tank`, and may have `customer` and `amount`. Rows
+may be in any order, but those with the same time happen in the order that they're written.
 
 | event | lot | from | tank | What happened |
 |-|-|-|-|-|
@@ -57,6 +125,12 @@ the same time happen in the order that they're written.
 | `start` | | | a tank | The tank began running on clean water. |
 | `stop` | | | a tank | It stopped, or its water was no longer clean. |
 | `check` | | | a tank | It was still running. |
+| `ship` | a lot | | its tank, if any | Part went to a customer. The rest stays. |
+| `end` | a lot | | its tank, if any | Nothing is left of it. In a tank, this is a `leave` too. |
+
+A `ship` names its `customer`, and may give an `amount` in any words. On other rows the customer has
+to be blank, and the amount is ignored. An `end` isn't a shipment, so if the last of a lot is sold,
+write a `ship` and then an `end`.
 
 A stay only purifies between a `start` and a `stop`, and only up to the latest row that names the
 tank. So to clear lots that are still in a tank, add a `check`.
@@ -72,7 +146,7 @@ each place under one name only, since two listed names are taken for two places.
 
 ## What can slip through
 
-Each of these can show restricted oysters as cleared.
+Each of these can show restricted oysters as cleared, or keep a shipment off the recall list.
 
 - **Without a list of places, a bed or a tank that's written another way is taken for another one.**
   A harvest from `N. Cove` escapes a closure of `North Cove`, and a lot in `T01` shares no water
@@ -107,6 +181,8 @@ cells of the report. They hold for any number of records, but say nothing of a r
 - A lot stops carrying a restriction just when a record of its tank shows that it has had the full
   hours in clean water, with no break and no restricted oysters joining, and it either leaves then
   or every lot that stays has had those hours too. A bar is never lifted.
+- Each `ship` record gives one shipment. Its verdict is the strictest restriction that its lot
+  carried at that row, apart from those whose full hours the lot had had by then.
 
 **Proved again in simpler terms,** in case those rules are themselves wrong
 ([src/replay_harms.stet](src/replay_harms.stet)):
@@ -115,6 +191,10 @@ cells of the report. They hold for any number of records, but say nothing of a r
   harvest is eased, unless some tank is on record as running at least the closure's hours later.
 - Entering another closure, or making one longer, never eases any lot.
 - No lot is restricted unless something was harvested during a closure with that restriction.
+  Nor is any shipment.
+- Every shipment with oysters from a barred harvest is barred. One with oysters from a held harvest
+  is held or barred, unless it left at least the closure's hours after the harvest.
+- Nothing that happens after a shipment changes its verdict.
 
 **Proved of the files and the report:**
 
@@ -127,6 +207,8 @@ cells of the report. They hold for any number of records, but say nothing of a r
   offset. Finding that offset, and reading the closure at it, are only tested.
 - The summary's table has a row for each lot that it's given, with that lot's name and verdict. The
   line of totals, and the verdict above each history, are right for the lots that they're given too.
+- The recall's table has one row for each shipment that was held or barred, and no other, with that
+  shipment's customer, lot and verdict.
 
 **Only tested:**
 
@@ -136,8 +218,11 @@ cells of the report. They hold for any number of records, but say nothing of a r
 - Which lots are reported, putting those parts together and printing them, the summary's tank and
   note columns, the histories with their reasons and hours, the words of each refusal and the exit
   codes.
+- The recall's order, times, amounts, count and explanations, the usual report's count of shipments
+  to recall, and that entering another closure never eases a shipment.
 - That it doesn't crash.
 
-The tests compare the printed summary and headings with an hour-by-hour model on random records,
-and add made-up rows to see that just the impossible ones are refused. One runs the built program
-on 136,000 records, which takes about a second.
+The tests compare the printed summary, headings and recall with an hour-by-hour model on random
+records, and add made-up rows to see that just the impossible ones are refused. They also put a
+`split` and a `leave` in place of each shipment, and compare the verdicts and traces. One runs the
+built program on 136,000 records, and again with 50,000 shipments. Each run takes about a second.
