@@ -2,11 +2,13 @@
 
 ## Open questions about the spec
 
-1. **Should a trace show what was shipped from a lot's parents and tank mates?** It doesn't, since
-   that has no bearing on the verdict, and each explanation in a recall would repeat all the earlier
-   shipments to other customers. `--lot` shows the shipments of the lot and of those merged into it.
-2. **Does "exactly today's output" cover the refusal of an unknown event?** It's taken not to. That
-   message lists the events, and `ship` and `end` are among them.
+1. **Do returned oysters bring back the restriction that they left with?** The ticket calls them the
+   lot's own oysters, and gives no verdict. But those that left held have missed any purification
+   since, so by rules 1, 2 and 4 they do. The lot and its tank mates take it on, and the tank's clock
+   restarts. A row doesn't say which shipment came back, so it counts as the strictest that the
+   customer has had from that lot, every time.
+2. **Does a cleared return cost a purifying lot its hours?** It's taken to, by rule 4, just as if a
+   cleared lot had entered the tank and been merged into it. The others' clock doesn't restart.
 
 ## Rules that must always hold
 
@@ -27,6 +29,8 @@
    Its verdict is that of a part that's split off at its row and at once leaves any tank.
 10. Nothing that happens after a shipment leaves changes its verdict, even if the rest of its lot is
     purified, barred, merged or ended. A closure counts however late it was entered.
+11. A return is accepted only from a customer who had an earlier shipment from that lot.
+12. A return never takes a shipment off the recall list.
 
 ## Other rules
 
@@ -57,6 +61,11 @@ Decided by the owner:
    named, but not traced.
 10. **A file needn't show that it's complete.** One that's cut short is accepted if its last row can
     still be read.
+11. **A trace leaves out what was shipped from a lot's parents and tank mates.** `--lot` shows the
+    shipments of the lot and of those merged into it.
+12. **The refusal of an unknown event lists every event.**
+13. **A return goes back into the lot of the name that it was shipped under,** which stays where it
+    is. Amounts aren't compared, and a customer may return oysters several times.
 
 Chosen by the builder:
 
@@ -84,3 +93,5 @@ Chosen by the builder:
 - A shipment's line in a history has the lot's verdict in its column, and the shipment's in brackets.
   They differ if the lot has had its hours, but stays in the water with one that hasn't.
 - `--recall` with `--lot` is refused before any file is read.
+- A trace has a return from a lot's parent or tank mate only if it made that lot stricter, or
+  restarted its hours. Other returns are shown where shipments are.
