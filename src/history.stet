@@ -22,11 +22,12 @@ pub data Note {
 }
 
 // `cause` names the harvest and the closure behind the lot's latest restriction. `absorbed` are the
-// lots that were merged straight into it. Its `shipments` are kept apart from its `notes`, so that
-// they aren't repeated in the trace of all that comes from it later.
+// lots that were merged straight into it. Its `sales`, which are shipments and returns, are kept
+// apart from its `notes`, so that they aren't repeated in the trace of all that comes from it
+// later.
 pub data LotHistory {
   notes: List<Note> = [],
-  shipments: List<Note> = [],
+  sales: List<Note> = [],
   cause: Text = "",
   ends_with_restart: Bool = false,
   absorbed: List<Text> = [],
@@ -89,6 +90,7 @@ pub fn History.after(edit self, stock: Stock, record: Record, closures: ByBed) {
       @note(lot, record, @restriction(lot), "ended, with nothing left")
       if tank is some(name) { @note_left_behind(name, stock.tanks[name], record) }
     }
+    :return(lot, _, customer, amount) => @note_return(stock, lot, customer, amount, record)
   }
 }
 
@@ -106,15 +108,15 @@ pub fn History.note_shipment(edit self, stock: Stock, shipment: Shipment, record
     @departures[shipment.line] = Departure { note, past, cause: @lots[lot].cause }
   }
 
-  @lots[lot].shipments.push(note)
+  @lots[lot].sales.push(note)
 }
 
-// Returns the lot's own notes and shipments, in order.
+// Returns the lot's own notes and sales, in order.
 pub fn History.own_notes(self, lot: Str) -> List<read Note> {
   own = @lots[lot]
   var found = List<read Note>()
   for note in own.notes { found.push(note) }
-  for note in own.shipments { found.push(note) }
+  for note in own.sales { found.push(note) }
   found.sort_by(note => note.order)
   found
 }
@@ -131,11 +133,11 @@ pub fn History.with_absorbed(self, lot: Str) -> List<Text> {
 }
 
 // Returns the lot's notes and all that led up to them, in order, each with the lot that it's about.
-// The shipments among them are its own, and those of the lots that were merged into it.
+// The sales among them are its own, and those of the lots that were merged into it.
 pub fn History.lineage(self, lot: Str) -> List<(Text, Note)> {
   var found = @notes_behind(Past { lot, note_count: @lots[lot].notes.size })
   for shipper in @with_absorbed(lot) {
-    for note in @lots[shipper].shipments { found.push((shipper, note)) }
+    for note in @lots[shipper].sales { found.push((shipper, note)) }
   }
 
   found.sort_by(((_, note)) => note.order)
@@ -297,6 +299,21 @@ fn History.note_restricted_newcomer(
       @lots[lot].ends_with_restart = true
     }
   }
+}
+
+fn History.note_return(
+  edit self,
+  stock: Stock,
+  lot: Text,
+  customer: Text,
+  amount: Text?,
+  record: Record,
+) {
+  var text = "{customer} returned {amount else "a part"}"
+  if stock.tank_of(lot) is some(name) { text.add(", into tank {name}") }
+
+  note = @new_note(record, @restriction(lot), text, [])
+  @lots[lot].sales.push(note)
 }
 
 // A lot that has had its hours stays held if it's left in the water with one that hasn't.

@@ -71,7 +71,7 @@ pub spec fn Places.has_all_in(self, event: Event) -> Bool {
     :harvest(_, bed) => @has(:bed, bed)
     :enter(_, tank) | :leave(_, tank) | :start(tank) | :stop(tank) | :check(tank) =>
       @has(:tank, tank)
-    :ship(_, tank, _, _) | :end(_, tank) => if tank is some(name) {
+    :ship(_, tank, _, _) | :end(_, tank) | :return(_, tank, _, _) => if tank is some(name) {
       @has(:tank, name)
     } else {
       true

@@ -25,6 +25,7 @@ table Kind | has_lot: Bool | has_from: Bool | has_tank: Bool {
   check    | false         | false          | true
   ship     | true          | false          | true
   end      | true          | false          | true
+  return   | true          | false          | true
 }
 
 pub data Spellings {
@@ -81,9 +82,14 @@ fn read_event(row: Row, edit names: Spellings) -> Event {
     :start => :start(read_tank(row, edit names))
     :stop => :stop(read_tank(row, edit names))
     :check => :check(read_tank(row, edit names))
-    :ship => {
+    :ship | :return => {
       tank = read_optional_tank(row, edit names)
-      :ship(lot, tank, names.customers.add(row.name("customer")), row.optional("amount"))
+      (customer, amount) = (names.customers.add(row.name("customer")), row.optional("amount"))
+      if kind is :ship {
+        :ship(lot, tank, customer, amount)
+      } else {
+        :return(lot, tank, customer, amount)
+      }
     }
     :end => :end(lot, read_optional_tank(row, edit names))
   }
@@ -107,7 +113,7 @@ fn read_kind(row: Row) -> Kind {
     ("lot", kind.has_lot),
     ("from", kind.has_from),
     ("tank", kind.has_tank),
-    ("customer", kind is :ship),
+    ("customer", kind is :ship | :return),
   ] {
     if not is_used and row.optional(column) is not none {
       fail row.problem("the {column} column has to be blank for {kind.name}")

@@ -86,12 +86,31 @@ test "a customer is spelled as on its first row, and an amount matters only to a
     == :ship("A", none, "Inn", none)
 }
 
-test "a shipment has one customer, and no other row has any" {
+test "a return has the cells of a shipment" {
+  rows = """
+    1970-01-01 01:00,Return,A,,T1,Tom's Bar,3 bags; iced
+    1970-01-01 02:00,return,a,,,tom’s  BAR,
+    """
+
+  expect read_rows(rows, ",customer,amount").map(record => record.event)
+    == [:return("A", "T1", "Tom's Bar", "3 bags; iced"), :return("A", none, "Tom's Bar", none)]
+}
+
+expect read_rows("1970-01-01 01:00,sell,A,,") fails sheet.Problem {
+  line: 2,
+  message: "\"sell\" isn't an event, which is one of harvest, split, merge, enter, leave, start, stop, check, ship, end, return",
+}
+
+test "a shipment or a return has one customer, and no other row has any" {
   cells = each(
     "ship,A,,,",
     "ship,A,,,Inn;Pier",
     "ship,A,B,,Inn",
     "ship,,,,Inn",
+    "return,A,,,",
+    "return,A,,,Inn;Pier",
+    "return,A,B,,Inn",
+    "return,,,,Inn",
     "end,A,,,Inn",
     "harvest,A,Cove,,Inn",
     "leave,A,,T1,Inn",

@@ -33,6 +33,12 @@ spec fn is_running(records: [Record], tank: Str) -> Bool {
   last.event.leaves_running(tank, is_running(records[..records.size - 1], tank))
 }
 
+// Some of the lot has gone to the customer, under this name.
+spec fn was_shipped(records: [Record], lot: Str, customer: Str) -> Bool {
+  last = records.last() else return false
+  last.event.ships(lot, customer) or was_shipped(records[..records.size - 1], lot, customer)
+}
+
 spec fn can_follow(records: [Record], event: Event) -> Bool {
   match event {
     :harvest(lot, _) => not is_recorded(records, lot)
@@ -48,6 +54,9 @@ spec fn can_follow(records: [Record], event: Event) -> Bool {
     :stop(tank) | :check(tank) => is_running(records, tank)
     :ship(lot, tank, _, _) | :end(lot, tank) =>
       is_present(records, lot) and tank_of(records, lot) == tank
+    :return(lot, tank, customer, _) => is_present(records, lot)
+      and tank_of(records, lot) == tank
+      and was_shipped(records, lot, customer)
   }
 }
 

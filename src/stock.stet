@@ -7,8 +7,8 @@ import ./tank { Tank }
 
 pub type Sources = List<Text> where it.size >= 2
 
-// A merge's lot is either new or one of its sources. The other sources cease to exist. A shipment
-// or an end names the tank that its lot is in, if any.
+// A merge's lot is either new or one of its sources. The other sources cease to exist. A shipment,
+// an end or a return names the tank that its lot is in, if any.
 pub type Event =
   | harvest(lot: Text, bed: Text)
   | split(lot: Text, parent: Text)
@@ -20,12 +20,13 @@ pub type Event =
   | check(tank: Text)
   | ship(lot: Text, tank: Text?, customer: Text, amount: Text?)
   | end(lot: Text, tank: Text?)
+  | return(lot: Text, tank: Text?, customer: Text, amount: Text?)
 
 pub fn Event.tank(self) -> Text? {
   match self {
     :harvest(_, _) | :split(_, _) | :merge(_, _) => none
     :enter(_, tank) | :leave(_, tank) | :start(tank) | :stop(tank) | :check(tank) => tank
-    :ship(_, tank, _, _) | :end(_, tank) => tank
+    :ship(_, tank, _, _) | :end(_, tank) | :return(_, tank, _, _) => tank
   }
 }
 
@@ -41,13 +42,16 @@ pub type Conflict =
   | apart(lot: Text, other: Text)
   | already_running(tank: Text)
   | not_running(tank: Text)
+  | never_shipped(lot: Text, customer: Text)
 
 // A lot in a tank has no restriction of its own, so it can't differ from the tank's.
 pub type Place = dry(Restriction) | in_tank(Text) | merged(into: Text) | ended
 
+// `shipped` has the strictest restriction that each lot has gone to each customer with.
 pub type Stock {
   pub readonly lots: Map<Text, Place> = Map(),
   pub readonly tanks: Map<Text, Tank> = Map(),
+  pub readonly shipped: Map<(Text, Text), Restriction> = Map(),
 }
   claim every lot, place in @lots {
     if place is :in_tank(name) { @tanks.has(name) and @tanks[name].entered.has(lot) }
@@ -82,6 +86,12 @@ pub fn Stock.purifying_since(self, lot: Str) -> Moment? {
 pub fn Stock.shipping_restriction(self, lot: Str, now: Moment) -> Restriction? {
   name = @tank_of(lot) else return @restriction_of(lot)
   @tanks[name].leaving_restriction(lot, now)
+}
+
+// Returns the strictest restriction that the customer's oysters from this lot may have, or none if
+// the customer has had none.
+pub fn Stock.returning_restriction(self, lot: Text, customer: Text) -> Restriction? {
+  @shipped.get((lot, customer))
 }
 
 pub fn Stock.apply(edit self, event: Event, now: Moment, closures: ByBed) {
@@ -175,8 +185,9 @@ pub fn Stock.apply(edit self, event: Event, now: Moment, closures: ByBed) {
     :start(tank) => @start(tank, now)
     :stop(tank) => @stop(tank, now)
     :check(tank) => @check(tank, now)
-    :ship(lot, tank, _, _) => @ship(lot, tank, now)
+    :ship(lot, tank, customer, _) => @ship(lot, tank, customer, now)
     :end(lot, tank) => @end(lot, tank, now)
+    :return(lot, tank, customer, _) => @take_back(lot, tank, customer, now)
   }
 }
 
@@ -316,8 +327,12 @@ fn Stock.check(edit self, tank: Str, now: Moment) {
 }
 
 // The rest of the lot stays, so to its tank this is only a record that it has run until now.
-fn Stock.ship(edit self, lot: Str, tank: Text?, now: Moment) {
+fn Stock.ship(edit self, lot: Text, tank: Text?, customer: Text, now: Moment) {
   @expect_lot_in(lot, tank)
+
+  leaves_with = @shipping_restriction(lot, now) else panic("a lot that's in stock has a verdict")
+  edit so_far = @shipped.get_or_insert((lot, customer), :cleared)
+  so_far = strictest(so_far, leaves_with)
   if tank is some(name) { @tanks[name].check(now) }
 }
 
@@ -325,4 +340,10 @@ fn Stock.end(edit self, lot: Str, tank: Text?, now: Moment) {
   @expect_lot_in(lot, tank)
   if tank is some(name) { _ = @tanks[name].release(lot, now) }
   @lots[lot] = :ended
+}
+
+fn Stock.take_back(edit self, lot: Text, tank: Text?, customer: Text, now: Moment) {
+  @expect_lot_in(lot, tank)
+  _ = @returning_restriction(lot, customer) else fail Conflict.never_shipped(lot, customer)
+  if tank is some(name) { @tanks[name].check(now) }
 }

@@ -11,8 +11,12 @@ pub spec fn Event.makes(self, lot: Str) -> Bool {
   match self {
     :harvest(made, _) | :split(made, _) | :merge(made, _) => made == lot
     :enter(_, _) | :leave(_, _) | :start(_) | :stop(_) | :check(_) => false
-    :ship(_, _, _, _) | :end(_, _) => false
+    :ship(_, _, _, _) | :end(_, _) | :return(_, _, _, _) => false
   }
+}
+
+pub spec fn Event.ships(self, lot: Str, customer: Str) -> Bool {
+  self is :ship(shipped, _, buyer, _) and shipped == lot and buyer == customer
 }
 
 pub spec fn Event.leaves_running(self, tank: Str, was_running: Bool) -> Bool {
@@ -53,6 +57,9 @@ pub spec fn is_possible(was: Stock, event: Event) -> Bool {
     :start(tank) => not was.is_running(tank)
     :stop(tank) | :check(tank) => was.is_running(tank)
     :ship(lot, tank, _, _) | :end(lot, tank) => was.has(lot) and was.tank_of(lot) == tank
+    :return(lot, tank, customer, _) => was.has(lot)
+      and was.tank_of(lot) == tank
+      and was.returning_restriction(lot, customer) is not none
   }
 }
 
@@ -93,6 +100,7 @@ pub spec fn hands_on(was: Stock, now: Stock, event: Event, time: Moment, closure
       }
     }
     :leave(_, _) | :start(_) | :stop(_) | :check(_) | :ship(_, _, _, _) | :end(_, _) => true
+    :return(_, _, _, _) => true
   }
 }
 
@@ -231,6 +239,7 @@ pub spec fn has_cause(
     :enter(newcomer, tank) => now.tank_of(lot) == tank
       and (was.restriction_of(newcomer) == after or was.tanks.get(tank)?.restriction == after)
     :leave(_, _) | :start(_) | :stop(_) | :check(_) | :ship(_, _, _, _) | :end(_, _) => false
+    :return(_, _, _, _) => false
   }
 }
 

@@ -168,7 +168,8 @@ pub fn Model.wild_row(self, edit rng: random.Rng) -> (Text, Bool) {
   tank = rng.below(3)  // The third has never been recorded.
   (is_new, is_running) = (lot >= @lots.size, @running.get(tank) == true)
   place: Int? = if rng.below(2) == 0 { tank } else { none }
-  match rng.below(11) {
+  customer = rng.below(3)
+  match rng.below(13) {
     0 => ("harvest,L{lot},B0,", is_new)
     1 => ("split,L{lot},L{a},", is_new and @has(a))
     2 | 3 => {
@@ -184,6 +185,11 @@ pub fn Model.wild_row(self, edit rng: random.Rng) -> (Text, Bool) {
     7 => ("stop,,,T{tank}", is_running)
     8 => ("end,L{a},,{tank_cell(place)}", @has(a) and @lots[a].tank == place)
     9 => ("ship,L{a},,{tank_cell(place)},C0", @has(a) and @lots[a].tank == place)
+    10 | 11 => {
+      was_shipped = @shipments.any(it => it.lot == a and it.customer == customer)
+      could_be = @has(a) and @lots[a].tank == place and was_shipped
+      ("return,L{a},,{tank_cell(place)},C{customer}", could_be)
+    }
     else => ("check,,,T{tank}", is_running)
   }
 }

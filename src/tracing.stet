@@ -183,5 +183,6 @@ fn describe(conflict: Conflict) -> Text {
     :apart(_, other) => "lot {other} isn't in the same place as the lots that it's merged with"
     :already_running(tank) => "tank {tank} is already running, so a stop is missing"
     :not_running(tank) => "tank {tank} isn't running, so a start is missing"
+    :never_shipped(lot, customer) => "{customer} had no earlier shipment from lot {lot}"
   }
 }
