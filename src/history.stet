@@ -22,9 +22,9 @@ pub data Note {
 }
 
 // `cause` names the harvest and the closure behind the lot's latest restriction. `absorbed` are the
-// lots that were merged straight into it. Its `sales`, which are shipments and returns, are kept
-// apart from its `notes`, so that they aren't repeated in the trace of all that comes from it
-// later.
+// lots that were merged straight into it. Its `sales` are its shipments, and the returns that
+// changed nothing. They're kept apart from its `notes`, so that they aren't repeated in the trace
+// of all that comes from it later.
 pub data LotHistory {
   notes: List<Note> = [],
   sales: List<Note> = [],
@@ -40,11 +40,13 @@ data Carrier { past: Past, restriction: Restriction, cause: Text }
 pub data Departure { note: Note, past: Past, cause: Text }
 
 // `shown_until` has the time of each tank's latest record. `departures` are those of the shipments
-// to recall, by their lines.
+// to recall, by their lines. `strictest_lines` has the line of the strictest of those, for each lot
+// and customer.
 pub type History {
   pub readonly lots: Map<Text, LotHistory> = Map(),
   pub readonly shown_until: Map<Text, Moment> = Map(),
   pub readonly departures: Map<Size, Departure> = Map(),
+  strictest_lines: Map<(Text, Text), Size> = Map(),
   carriers: Map<Text, Carrier> = Map(),
   next_order: Int = 0,
 }
@@ -106,6 +108,9 @@ pub fn History.note_shipment(edit self, stock: Stock, shipment: Shipment, record
   if shipment.is_to_recall() {
     past = @past(lot)
     @departures[shipment.line] = Departure { note, past, cause: @lots[lot].cause }
+    if stock.returning_restriction(lot, shipment.customer) == shipment.restriction {
+      @strictest_lines[(lot, shipment.customer)] = shipment.line
+    }
   }
 
   @lots[lot].sales.push(note)
@@ -264,12 +269,16 @@ fn History.note_entry(edit self, lot: Str, name: Str, tank: Tank, record: Record
     @note(lot, record, brings, "entered tank {name} {water}")
   }
 
-  if brings is not :cleared { @note_restricted_newcomer(lot, name, tank, record) }
+  if brings is not :cleared {
+    @note_restricted_newcomer(lot, "restricted lot {lot}", name, tank, record)
+  }
 }
 
+// `what` names the oysters that have come, which are the newcomer or a part of it.
 fn History.note_restricted_newcomer(
   edit self,
   newcomer: Str,
+  what: Str,
   name: Str,
   tank: Tank,
   record: Record,
@@ -284,7 +293,7 @@ fn History.note_restricted_newcomer(
   restarts = tank.restriction is :held(_) and tank.clock is not none
   if not is_carrier and not restarts { return }
 
-  var text = "restricted lot {newcomer} joined it in tank {name}"
+  var text = "{what} joined it in tank {name}"
   if is_carrier { text.add(", and passed on its restriction") }
   if restarts { text.add(", so the clock restarted") }
   for lot, _ in tank.entered {
@@ -309,11 +318,31 @@ fn History.note_return(
   amount: Text?,
   record: Record,
 ) {
-  var text = "{customer} returned {amount else "a part"}"
-  if stock.tank_of(lot) is some(name) { text.add(", into tank {name}") }
+  brings = stock.returning_restriction(lot, customer) else panic("a return follows a shipment")
+  restriction = restriction_in(stock, lot)
+  is_stricter = restriction != @restriction(lot)
+  restarts = restriction is :held(_) and stock.purifying_since(lot) is not none
 
-  note = @new_note(record, @restriction(lot), text, [])
-  @lots[lot].sales.push(note)
+  var text = "{customer} returned {amount else "a part"}"
+  if stock.tank_of(lot) is some(name) { text.add(" to tank {name}") }
+  if brings is not :cleared {
+    line = @strictest_lines[(lot, customer)]
+    text.add(", counted as {brings.verdict()} like the shipment on line {line}")
+    if is_stricter { @lots[lot].cause = @departures[line].cause }
+  }
+
+  if restarts { text.add(", so the lot's hours count from now") }
+  if is_stricter or restarts {
+    @note(lot, record, restriction, text)
+  } else {
+    note = @new_note(record, restriction, text, [])
+    @lots[lot].sales.push(note)
+  }
+
+  if brings is not :cleared and stock.tank_of(lot) is some(name) {
+    what = "restricted oysters returned to lot {lot}"
+    @note_restricted_newcomer(lot, what, name, stock.tanks[name], record)
+  }
 }
 
 // A lot that has had its hours stays held if it's left in the water with one that hasn't.

@@ -342,8 +342,15 @@ fn Stock.end(edit self, lot: Str, tank: Text?, now: Moment) {
   @lots[lot] = :ended
 }
 
+// The oysters have missed any purification since they left. So they come back like another lot
+// that enters the tank, if any, and is then merged into this one.
 fn Stock.take_back(edit self, lot: Text, tank: Text?, customer: Text, now: Moment) {
   @expect_lot_in(lot, tank)
-  _ = @returning_restriction(lot, customer) else fail Conflict.never_shipped(lot, customer)
-  if tank is some(name) { @tanks[name].check(now) }
+  brings = @returning_restriction(lot, customer) else fail Conflict.never_shipped(lot, customer)
+
+  if tank is some(name) {
+    @tanks[name].admit(lot, brings, now)
+  } else if @lots[lot] is :dry(own) {
+    @lots[lot] = :dry(strictest(own, brings))
+  }
 }

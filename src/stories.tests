@@ -109,6 +109,18 @@ fn Model.ship(edit self, lot: Int, customer: Int) -> Text {
   "ship,L{lot},,{tank_cell(tank)},C{customer},{number}"
 }
 
+// The strictest that the customer has had comes back as a lot of its own, which enters any tank, is
+// merged into this one, and is then forgotten.
+fn Model.take_back(edit self, lot: Int, customer: Int) -> Text {
+  (part, tank) = (@lots.size, @lots[lot].tank)
+  had = @shipments.filter(it => it.lot == lot and it.customer == customer)
+  @lots.push(ModelLot { level: had.map(it => it.level).max() else panic("it had a shipment") })
+  if tank is some(its_tank) { _ = @enter(part, its_tank) }
+  _ = @merge([part, lot], true)
+  @lots.truncate(part)
+  "return,L{lot},,{tank_cell(tank)},C{customer}"
+}
+
 fn Model.end(edit self, lot: Int) -> Text {
   tank = @lots[lot].tank
   if tank is some(number) { _ = @leave(lot, number) }
@@ -135,13 +147,15 @@ fn Model.random_step(edit self, edit rng: random.Rng) -> Text {
   lot = rng.choice(present) else return @harvest(rng.below(3))
   var beside = present.filter(other => @lots[other].tank == @lots[lot].tank)
   rng.shuffle(edit beside)
-  match rng.below(13) {
+  returnable = rng.choice(@shipments.filter(it => @has(it.lot)))
+  match rng.below(15) {
     0 => @harvest(rng.below(3))
     1 => @split(lot)
     2 | 3 if beside.size >= 2 => @merge(beside.first_items(2 + rng.below(2)), rng.below(2) == 0)
     4 | 5 => @tend(rng.below(2), rng.below(3) == 0)
     6 if rng.below(2) == 0 => @end(lot)
     7 | 8 => @ship(lot, rng.below(3))
+    9 | 10 if returnable is some(shipment) => @take_back(shipment.lot, shipment.customer)
     else => if @lots[lot].tank is some(tank) {
       @leave(lot, tank)
     } else {

@@ -71,6 +71,7 @@ pub fn Tank.stop(edit self, now: Moment) {
   @clock = none
 }
 
+// If the lot is here already, more of its oysters are joining it, so its own hours start again.
 pub fn Tank.admit(edit self, lot: Str, brings: Restriction, now: Moment) {
   claim at_least(@restriction, brings)
   claim at_least(@restriction, old @restriction) or (old self).has_purified_all(now)

@@ -116,6 +116,26 @@ test "a shipment has the verdict, cause and trace of a part that left in its pla
   }
 }
 
+test "without its returns, a story has the same shipments and none is stricter" (seed: u32) {
+  var rng = random.new(seed)
+  story = random_story(edit rng)
+  rows = story.hours.join("").lines().map(row => "{row}\n")
+  all = trace_story(rows, story.closures).shipments
+
+  // Either every return is left out, or about half of them are.
+  odds = each(1, 2)
+  var kept = List<Text>()
+  for row in rows {
+    if not row.contains(",return,") or rng.below(odds) > 0 { kept.push(row) }
+  }
+
+  without = trace_story(kept, story.closures).shipments
+  expect without.map(it => it.amount) == all.map(it => it.amount)
+  for at, shipment in without {
+    expect as_level(all[at].restriction) >= as_level(shipment.restriction)
+  }
+}
+
 // A date or a time in a file, as minutes of 1970 on the writer's clock. `length` is a day or a
 // minute, and `offset` is in minutes too.
 data Written { minute: Int, length: Int = 1, offset: Int? = none }
