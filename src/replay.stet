@@ -10,7 +10,8 @@ import ./shipments { Shipment }
 import ./stock {
   Conflict, Event, Stock, has_no_repeats, is_used_up, is_where_it_was_put, has_honest_clock,
   has_running_clock, is_released, remaining, is_possible, hands_on, has_cause,
-  is_as_strict_as_its_sources, is_no_stricter_than_its_sources, mixes_into,
+  is_as_strict_as_its_sources, is_no_stricter_than_its_sources, mixes_into, brought_back,
+  is_joined_by_return, remembers,
 }
 
 // The record on this line contradicts the ones before it.
@@ -47,18 +48,21 @@ pub fn run(records: [Record], closures: ByBed, edit history: History) -> Outcome
     // The stock agrees with the records so far.
     invariant has_places(stock, records[..at]),
       has_clocks(stock, records[..at], closures),
+      has_sales(stock, records[..at], closures),
       has_every_restriction(stock, records[..at], closures),
       has_no_other_restriction(stock, records[..at], closures)
 
     invariant has_shipments(shipments, records[..at], closures)
 
     spec was = stock
+    proof possible_agrees(was, records[..at], closures, record.event)
     history.before(stock, record)
     stock.apply(record.event, record.time, closures) catch conflict {
       fail Contradiction { line: record.line, conflict }
     }
 
     proof agreement_follows(was, stock, records[..at + 1], records[..at], record, closures)
+    proof sales_follow(was, stock, records[..at + 1], records[..at], record, closures)
     history.after(stock, record, closures)
 
     if record.event is :ship(lot, _, customer, amount) {

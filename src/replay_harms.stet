@@ -172,6 +172,12 @@ proof fn carried_was_imposed(records: [Record], closures: ByBed, restriction: Re
     if carries(records, closures, lot, restriction) { was_imposed(records, closures, restriction) }
   }
 
+  claim every lot: Text, customer: Text {
+    if was_sent(records, closures, lot, customer, restriction) {
+      was_imposed(records, closures, restriction)
+    }
+  }
+
   if records.size > 0 {
     carried_was_imposed(records[..records.size - 1], closures, restriction)
   }
@@ -263,6 +269,12 @@ proof fn more_is_carried(records: [Record], known: ByBed, more: ByBed) {
   claim every lot: Text {
     every restriction: Restriction {
       if carries(records, known, lot, restriction) { carries(records, more, lot, restriction) }
+    }
+  }
+
+  claim every lot: Text, customer: Text, restriction: Restriction {
+    if was_sent(records, known, lot, customer, restriction) {
+      was_sent(records, more, lot, customer, restriction)
     }
   }
 

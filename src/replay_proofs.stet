@@ -18,8 +18,34 @@ proof fn restricted_agrees(stock: Stock, records: [Record], closures: ByBed, lot
   never_carries_cleared(records, closures)
 }
 
+// They agree on whether a return does.
+proof fn returned_agrees(
+  stock: Stock,
+  records: [Record],
+  closures: ByBed,
+  lot: Text,
+  customer: Text,
+) {
+  require knows_sales(stock, records, closures, lot, customer)
+  claim was_sent_restricted(records, closures, lot, customer)
+    == ((stock.returning_restriction(lot, customer) else :cleared) != :cleared)
+
+  never_carries_cleared(records, closures)
+}
+
+// They agree on whether an event could come next.
+proof fn possible_agrees(stock: Stock, records: [Record], closures: ByBed, event: Event) {
+  require has_places(stock, records), has_sales(stock, records, closures)
+  claim is_possible(stock, event) == can_follow(records, event)
+
+  if event is :return(lot, _, customer, _) {
+    prove knows_sales(stock, records, closures, lot, customer)
+  }
+}
+
 proof fn never_carries_cleared(records: [Record], closures: ByBed) {
   claim every lot: Text { not carries(records, closures, lot, :cleared) }
+  claim every lot: Text, customer: Text { not was_sent(records, closures, lot, customer, :cleared) }
 
   if records.size > 0 { never_carries_cleared(records[..records.size - 1], closures) }
 }
@@ -39,6 +65,11 @@ proof fn clock_follows(
   require has_places(was, earlier), has_places(now, records), has_clocks(was, earlier, closures)
   require if last.event is :enter(newcomer, _) {
     is_restricted(earlier, closures, newcomer) == (was.restriction_of(newcomer) != :cleared)
+  }
+
+  require if last.event is :return(into, _, customer, _) {
+    was_sent_restricted(earlier, closures, into, customer)
+      == (brought_back(was, last.event) != :cleared)
   }
 
   require has_honest_clock(was, now, lot, last.event, last.time)
@@ -106,6 +137,34 @@ proof fn remaining_agrees(
   }
 }
 
+// What a return brings is the strictest of the restrictions that come back.
+proof fn brought_back_agrees(
+  was: Stock,
+  now: Stock,
+  earlier: [Record],
+  closures: ByBed,
+  lot: Text,
+  restriction: Restriction,
+  next: Record,
+) {
+  require has_places(was, earlier), has_sales(was, earlier, closures)
+  require is_where_it_was_put(was, now, lot, next.event)
+
+  spec brought = brought_back(was, next.event)
+  spec is_joined = is_joined_by_return(now, lot, next.event)
+  claim if comes_back(earlier, closures, lot, restriction, next) {
+    is_joined and at_least(brought, restriction)
+  }
+
+  claim if is_joined and brought == restriction and brought is not :cleared {
+    comes_back(earlier, closures, lot, restriction, next)
+  }
+
+  if next.event is :return(into, _, customer, _) {
+    prove knows_sales(was, earlier, closures, into, customer)
+  }
+}
+
 spec fn agrees_on(
   stock: Stock,
   records: [Record],
@@ -137,7 +196,7 @@ proof fn verdict_follows(
   require has_places(was, earlier), has_places(now, records), has_clocks(was, earlier, closures)
   require has_every_restriction(was, earlier, closures)
   require has_no_other_restriction(was, earlier, closures)
-  require is_possible(was, last.event)
+  require has_sales(was, earlier, closures), is_possible(was, last.event)
   require every other: Text { is_where_it_was_put(was, now, other, last.event) }
   require hands_on(was, now, last.event, last.time, closures)
   require has_cause(was, now, lot, last.event, last.time, closures)
@@ -145,6 +204,7 @@ proof fn verdict_follows(
   require is_no_stricter_than_its_sources(was, now, lot, last.event, last.time)
   claim agrees_on(now, records, closures, lot, restriction)
 
+  brought_back_agrees(was, now, earlier, closures, lot, restriction, last)
   prove every source: Text {
     flows_into(records, source, lot) == mixes_into(now, source, lot, last.event)
   }
@@ -173,7 +233,7 @@ proof fn agreement_follows(
   require ends_with(records, earlier, last)
   require has_places(was, earlier), has_clocks(was, earlier, closures)
   require has_every_restriction(was, earlier, closures)
-  require has_no_other_restriction(was, earlier, closures)
+  require has_no_other_restriction(was, earlier, closures), has_sales(was, earlier, closures)
 
   // These are the claims of Stock.apply.
   require is_possible(was, last.event), hands_on(was, now, last.event, last.time, closures)
@@ -201,6 +261,10 @@ proof fn agreement_follows(
   prove has_places(now, records)
 
   if last.event is :enter(newcomer, _) { restricted_agrees(was, earlier, closures, newcomer) }
+  if last.event is :return(into, _, customer, _) {
+    returned_agrees(was, earlier, closures, into, customer)
+  }
+
   prove every lot: Text {
     every hours: Hours {
       every until: Moment {
@@ -245,4 +309,54 @@ proof fn shipment_agrees(
   require shipment.line == next.line, shipment.time == next.time
   require was.shipping_restriction(shipment.lot, next.time) == shipment.restriction
   claim is_shipment_of(shipment, earlier, next, closures)
+}
+
+proof fn sale_follows(
+  was: Stock,
+  now: Stock,
+  records: [Record],
+  earlier: [Record],
+  last: Record,
+  closures: ByBed,
+  lot: Text,
+  customer: Text,
+) {
+  require ends_with(records, earlier, last), has_clocks(was, earlier, closures)
+  require has_every_restriction(was, earlier, closures)
+  require has_no_other_restriction(was, earlier, closures)
+  require knows_sales(was, earlier, closures, lot, customer)
+  require remembers(was, now, lot, customer, last.event, last.time)
+  claim knows_sales(now, records, closures, lot, customer)
+
+  if was.shipping_restriction(lot, last.time) is some(verdict) {
+    prove verdict is :cleared or goes_with(earlier, closures, lot, verdict, last.time)
+    prove every restriction: Restriction {
+      if goes_with(earlier, closures, lot, restriction, last.time) {
+        at_least(verdict, restriction)
+      }
+    }
+  }
+}
+
+// The stock goes on knowing what each customer may send back.
+proof fn sales_follow(
+  was: Stock,
+  now: Stock,
+  records: [Record],
+  earlier: [Record],
+  last: Record,
+  closures: ByBed,
+) {
+  require ends_with(records, earlier, last), has_clocks(was, earlier, closures)
+  require has_every_restriction(was, earlier, closures)
+  require has_no_other_restriction(was, earlier, closures), has_sales(was, earlier, closures)
+  require every lot: Text, customer: Text {
+    remembers(was, now, lot, customer, last.event, last.time)
+  }
+
+  claim has_sales(now, records, closures)
+
+  prove every lot: Text, customer: Text { knows_sales(now, records, closures, lot, customer) } by {
+    sale_follows(was, now, records, earlier, last, closures, lot, customer)
+  }
 }

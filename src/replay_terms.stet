@@ -107,11 +107,50 @@ pub spec fn carries(
     return imposes(closures, bed, last.time, restriction)
   }
 
+  if comes_back(earlier, closures, lot, restriction, last) { return true }
+
   any source: Text {
     flows_into(records, source, lot)
       and carries(earlier, closures, source, restriction)
       and not is_rid_of(earlier, closures, source, restriction, last)
   }
+}
+
+// The next record returns oysters that may have this restriction, to the lot or to a tank mate.
+spec fn comes_back(
+  records: [Record],
+  closures: ByBed,
+  lot: Str,
+  restriction: Restriction,
+  next: Record,
+) -> Bool {
+  decreases (records.size, 1)
+
+  next.event is :return(into, tank, customer, _)
+    and (lot == into or (tank is not none and tank_of(records, lot) == tank))
+    and was_sent(records, closures, into, customer, restriction)
+}
+
+// Some shipment from the lot to the customer went with this restriction.
+spec fn was_sent(
+  records: [Record],
+  closures: ByBed,
+  lot: Str,
+  customer: Str,
+  restriction: Restriction,
+) -> Bool {
+  decreases (records.size, 0)
+
+  last = records.last() else return false
+  earlier = records[..records.size - 1]
+  (last.event.ships(lot, customer) and goes_with(earlier, closures, lot, restriction, last.time))
+    or was_sent(earlier, closures, lot, customer, restriction)
+}
+
+spec fn was_sent_restricted(records: [Record], closures: ByBed, lot: Str, customer: Str) -> Bool {
+  decreases (records.size, 1)
+
+  any restriction: Restriction { was_sent(records, closures, lot, customer, restriction) }
 }
 
 // The next record names the lot's tank, and shows that the lot has had these hours. Either it's
@@ -158,6 +197,9 @@ spec fn has_had(records: [Record], closures: ByBed, lot: Str, hours: Hours, unti
     :enter(newcomer, name)
       if name == tank and (lot == newcomer or is_restricted(earlier, closures, newcomer)) =>
         is_hours_before(last.time, hours, until)
+    :return(into, name, customer, _)
+      if name == tank and (lot == into or was_sent_restricted(earlier, closures, into, customer)) =>
+        is_hours_before(last.time, hours, until)
     :split(part, parent) if lot == part => has_had(earlier, closures, parent, hours, until)
     :merge(into, sources) if lot == into => every source in sources {
       has_had(earlier, closures, source, hours, until)
@@ -181,6 +223,8 @@ spec fn goes_with(
   restriction: Restriction,
   time: Moment,
 ) -> Bool {
+  decreases (records.size, 1)
+
   carries(records, closures, lot, restriction)
     and not (restriction is :held(hours) and has_had(records, closures, lot, hours, time))
 }
@@ -227,6 +271,31 @@ pub spec fn has_places(stock: Stock, records: [Record]) -> Bool {
     and (every lot: Text { stock.has(lot) == is_present(records, lot) })
     and (every lot: Text { stock.tank_of(lot) == tank_of(records, lot) })
     and every tank: Text { stock.is_running(tank) == is_running(records, tank) }
+}
+
+// The stock has the strictest restriction that the lot was sent to the customer with, if it was.
+spec fn knows_sales(
+  stock: Stock,
+  records: [Record],
+  closures: ByBed,
+  lot: Text,
+  customer: Text,
+) -> Bool {
+  opaque
+
+  known = stock.returning_restriction(lot, customer)
+  strictest = known else :cleared
+  (known is not none) == was_shipped(records, lot, customer)
+    and (strictest is :cleared or was_sent(records, closures, lot, customer, strictest))
+    and every restriction: Restriction {
+      if was_sent(records, closures, lot, customer, restriction) {
+        at_least(strictest, restriction)
+      }
+    }
+}
+
+spec fn has_sales(stock: Stock, records: [Record], closures: ByBed) -> Bool {
+  every lot: Text, customer: Text { knows_sales(stock, records, closures, lot, customer) }
 }
 
 spec fn clock_shows(stock: Stock, lot: Str, hours: Hours, until: Moment) -> Bool {

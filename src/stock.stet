@@ -136,16 +136,12 @@ pub fn Stock.apply(edit self, event: Event, now: Moment, closures: ByBed) {
   }
 
   // So is one that stays, once its tank mates have had their hours too. The next two claims cover
-  // an entry, which may bring a new restriction.
-  claim if succeeds and event is not :enter(_, _) {
-    every lot: Text {
-      if is_released(old self, lot, event, now) and not is_used_up(lot, event) {
-        @restriction_of(lot) is some(:cleared)
-      }
-    }
+  // an entry and a restricted return, which may bring a new restriction.
+  claim if succeeds {
+    every lot: Text { is_cleared_if_released(old self, self, lot, event, now) }
   }
 
-  // A lot ends up with exactly the strictest restriction among the lots that mix into it.
+  // A lot ends up with exactly the strictest restriction among the oysters that mix into it.
   claim if succeeds {
     every lot: Text { is_as_strict_as_its_sources(old self, self, lot, event, now) }
   }
@@ -156,7 +152,8 @@ pub fn Stock.apply(edit self, event: Event, now: Moment, closures: ByBed) {
     }
   }
 
-  // Every restriction comes from a closure, or from a lot that this one was part of or mixed with.
+  // Every restriction comes from a closure, from a lot that this one was part of or mixed with, or
+  // from a return.
   claim if succeeds {
     every lot: Text { has_cause(old self, self, lot, event, now, closures) }
   }
@@ -176,6 +173,11 @@ pub fn Stock.apply(edit self, event: Event, now: Moment, closures: ByBed) {
     @shipping_restriction(lot, now) == (old self).shipping_restriction(lot, now)
   }
 
+  // Each shipment is remembered, in case it comes back, and none is ever forgotten.
+  claim if succeeds {
+    every lot: Text, customer: Text { remembers(old self, self, lot, customer, event, now) }
+  }
+
   match event {
     :harvest(lot, bed) => @harvest(lot, harvest_restriction(closures.get(bed) else [], now))
     :split(lot, parent) => @split(lot, parent)
@@ -187,8 +189,13 @@ pub fn Stock.apply(edit self, event: Event, now: Moment, closures: ByBed) {
     :check(tank) => @check(tank, now)
     :ship(lot, tank, customer, _) => @ship(lot, tank, customer, now)
     :end(lot, tank) => @end(lot, tank, now)
-    :return(lot, tank, customer, _) => @take_back(lot, tank, customer, now)
+    :return(lot, tank, customer, amount) => {
+      @take_back(lot, tank, customer, now)
+      prove obeys_rules(old self, self, :return(lot, tank, customer, amount), now)
+    }
   }
+
+  prove obeys_rules(old self, self, event, now)
 }
 
 fn Stock.expect_lot(self, lot: Str) {
@@ -207,11 +214,19 @@ fn Stock.expect_lot_in(self, lot: Str, tank: Text?) {
 }
 
 fn Stock.harvest(edit self, lot: Str, restriction: Restriction) {
+  claim if succeeds {
+    every bed: Text, now: Moment { obeys_rules(old self, self, :harvest(lot, bed), now) }
+  }
+
   if @lots.has(lot) { fail Conflict.name_taken(lot) }
   @lots[lot] = :dry(restriction)
 }
 
 fn Stock.split(edit self, lot: Str, parent: Str) {
+  claim if succeeds {
+    every now: Moment { obeys_rules(old self, self, :split(lot, parent), now) }
+  }
+
   @expect_lot(parent)
   if @lots.has(lot) { fail Conflict.name_taken(lot) }
 
@@ -226,6 +241,9 @@ fn Stock.merge(edit self, lot: Str, sources: Sources) {
   claim if succeeds { has_gathered(old self, self, lot, sources, sources) }
   claim if succeeds { has_a_sources_clock(old self, self, lot, sources) }
   claim if succeeds { has_no_later_times(old self, self) }
+  claim if succeeds {
+    every now: Moment { obeys_rules(old self, self, :merge(lot, sources), now) }
+  }
 
   for source in sources { @expect_lot(source) }
   if not sources.has(lot) { @split(lot, sources[0]) }
@@ -291,6 +309,8 @@ fn Stock.absorb(edit self, lot: Str, source: Str) {
 }
 
 fn Stock.enter(edit self, lot: Str, tank: Str, now: Moment) {
+  claim if succeeds { obeys_rules(old self, self, :enter(lot, tank), now) }
+
   brings = match @lots.get(lot) else fail Conflict.unknown_lot(lot) {
     :dry(restriction) => restriction
     :in_tank(name) => fail Conflict.still_in_tank(lot, name)
@@ -303,6 +323,8 @@ fn Stock.enter(edit self, lot: Str, tank: Str, now: Moment) {
 }
 
 fn Stock.leave(edit self, lot: Str, tank: Str, now: Moment) {
+  claim if succeeds { obeys_rules(old self, self, :leave(lot, tank), now) }
+
   @expect_lot(lot)
   if @lots[lot] != :in_tank(tank) { fail Conflict.not_in_tank(lot, tank) }
 
@@ -312,22 +334,34 @@ fn Stock.leave(edit self, lot: Str, tank: Str, now: Moment) {
 
 // A second start means that a stop went unrecorded, so nobody knows how long the first run lasted.
 fn Stock.start(edit self, tank: Str, now: Moment) {
+  claim if succeeds { obeys_rules(old self, self, :start(tank), now) }
+
   if @is_running(tank) { fail Conflict.already_running(tank) }
   @tanks.get_or_insert(tank, Tank()).start(now)
 }
 
 fn Stock.stop(edit self, tank: Str, now: Moment) {
+  claim if succeeds { obeys_rules(old self, self, :stop(tank), now) }
+
   if not @is_running(tank) { fail Conflict.not_running(tank) }
   @tanks[tank].stop(now)
 }
 
 fn Stock.check(edit self, tank: Str, now: Moment) {
+  claim if succeeds { obeys_rules(old self, self, :check(tank), now) }
+
   if not @is_running(tank) { fail Conflict.not_running(tank) }
   @tanks[tank].check(now)
 }
 
 // The rest of the lot stays, so to its tank this is only a record that it has run until now.
 fn Stock.ship(edit self, lot: Text, tank: Text?, customer: Text, now: Moment) {
+  claim if succeeds {
+    every amount: Text? {
+      obeys_rules(old self, self, :ship(lot, tank, customer, amount), now)
+    }
+  }
+
   @expect_lot_in(lot, tank)
 
   leaves_with = @shipping_restriction(lot, now) else panic("a lot that's in stock has a verdict")
@@ -337,6 +371,8 @@ fn Stock.ship(edit self, lot: Text, tank: Text?, customer: Text, now: Moment) {
 }
 
 fn Stock.end(edit self, lot: Str, tank: Text?, now: Moment) {
+  claim if succeeds { obeys_rules(old self, self, :end(lot, tank), now) }
+
   @expect_lot_in(lot, tank)
   if tank is some(name) { _ = @tanks[name].release(lot, now) }
   @lots[lot] = :ended
@@ -345,6 +381,12 @@ fn Stock.end(edit self, lot: Str, tank: Text?, now: Moment) {
 // The oysters have missed any purification since they left. So they come back like another lot
 // that enters the tank, if any, and is then merged into this one.
 fn Stock.take_back(edit self, lot: Text, tank: Text?, customer: Text, now: Moment) {
+  claim if succeeds {
+    every amount: Text? {
+      obeys_rules(old self, self, :return(lot, tank, customer, amount), now)
+    }
+  }
+
   @expect_lot_in(lot, tank)
   brings = @returning_restriction(lot, customer) else fail Conflict.never_shipped(lot, customer)
 

@@ -82,6 +82,37 @@ spec fn inherits(was: Stock, now: Stock, heir: Str, source: Str) -> Bool {
     and at_least(after, before)
 }
 
+// The event returns oysters to the lot, or to another in its tank.
+pub spec fn is_joined_by_return(now: Stock, lot: Str, event: Event) -> Bool {
+  event is :return(into, tank, _, _)
+    and (lot == into or (tank is not none and now.tank_of(lot) == tank))
+}
+
+// The restriction that comes with the event, if it's a return.
+pub spec fn brought_back(was: Stock, event: Event) -> Restriction {
+  :return(lot, _, customer, _) = event else return :cleared
+  was.returning_restriction(lot, customer) else :cleared
+}
+
+pub spec fn remembers(
+  was: Stock,
+  now: Stock,
+  lot: Text,
+  customer: Text,
+  event: Event,
+  time: Moment,
+) -> Bool {
+  before = was.returning_restriction(lot, customer)
+  after = now.returning_restriction(lot, customer)
+  if not event.ships(lot, customer) { return after == before }
+
+  was.shipping_restriction(lot, time) is some(latest)
+    and after is some(kept)
+    and at_least(kept, latest)
+    and at_least(kept, before else :cleared)
+    and (kept == latest or after == before)
+}
+
 pub spec fn hands_on(was: Stock, now: Stock, event: Event, time: Moment, closures: ByBed) -> Bool {
   match event {
     :harvest(lot, bed) => now.restriction_of(lot) is some(after)
@@ -100,7 +131,11 @@ pub spec fn hands_on(was: Stock, now: Stock, event: Event, time: Moment, closure
       }
     }
     :leave(_, _) | :start(_) | :stop(_) | :check(_) | :ship(_, _, _, _) | :end(_, _) => true
-    :return(_, _, _, _) => true
+    :return(_, _, _, _) => every lot: Text {
+      if is_joined_by_return(now, lot, event) {
+        now.restriction_of(lot) is some(after) and at_least(after, brought_back(was, event))
+      }
+    }
   }
 }
 
@@ -162,6 +197,8 @@ pub spec fn is_no_stricter_than_its_sources(
   time: Moment,
 ) -> Bool {
   after = now.restriction_of(lot) else return true
+  if is_joined_by_return(now, lot, event) and after == brought_back(was, event) { return true }
+
   (event is :harvest(made, _) and lot == made) or any source: Text {
     mixes_into(now, source, lot, event) and after == remaining(was, source, event, time)
   }
@@ -180,6 +217,20 @@ spec fn is_eased_only_if_purified(
     or is_purified(was, lot, event, time)
 }
 
+spec fn is_cleared_if_released(
+  was: Stock,
+  now: Stock,
+  lot: Str,
+  event: Event,
+  time: Moment,
+) -> Bool {
+  if event is :enter(_, _) or brought_back(was, event) is not :cleared { return true }
+
+  if is_released(was, lot, event, time) and not is_used_up(lot, event) {
+    now.restriction_of(lot) is some(:cleared)
+  }
+}
+
 spec fn counts_from_no_earlier(was: Stock, source: Str, since: Moment) -> Bool {
   was.purifying_since(source) is some(before) and before <= since
 }
@@ -192,6 +243,8 @@ pub spec fn has_honest_clock(was: Stock, now: Stock, lot: Str, event: Event, tim
     :start(_) if is_here => since >= time
     :enter(newcomer, _)
       if is_here and (lot == newcomer or was.restriction_of(newcomer) != :cleared) => since >= time
+    :return(into, _, _, _) if is_here and (lot == into or brought_back(was, event) != :cleared) =>
+      since >= time
     :split(part, parent) if lot == part => counts_from_no_earlier(was, parent, since)
     :merge(into, sources) if lot == into => every source in sources {
       counts_from_no_earlier(was, source, since)
@@ -239,8 +292,35 @@ pub spec fn has_cause(
     :enter(newcomer, tank) => now.tank_of(lot) == tank
       and (was.restriction_of(newcomer) == after or was.tanks.get(tank)?.restriction == after)
     :leave(_, _) | :start(_) | :stop(_) | :check(_) | :ship(_, _, _, _) | :end(_, _) => false
-    :return(_, _, _, _) => false
+    :return(_, _, _, _) =>
+      is_joined_by_return(now, lot, event) and after == brought_back(was, event)
   }
+}
+
+// Most of what `apply` claims. It's too much to prove of all events at once, so each event's method
+// proves it of that one.
+spec fn obeys_rules(was: Stock, now: Stock, event: Event, time: Moment) -> Bool {
+  opaque
+
+  if not was.has_nothing_after(time) { return true }
+
+  now.has_nothing_after(time)
+    and is_possible(was, event)
+    and (every lot: Text { is_where_it_was_put(was, now, lot, event) })
+    and (every tank: Text {
+      now.is_running(tank) == event.leaves_running(tank, was.is_running(tank))
+    })
+    and (event is :harvest(_, _) or every closures: ByBed {
+      hands_on(was, now, event, time, closures)
+        and every lot: Text { has_cause(was, now, lot, event, time, closures) }
+    })
+    and (every lot: Text { is_eased_only_if_purified(was, now, lot, event, time) })
+    and (every lot: Text { is_cleared_if_released(was, now, lot, event, time) })
+    and (every lot: Text { is_as_strict_as_its_sources(was, now, lot, event, time) })
+    and (every lot: Text { is_no_stricter_than_its_sources(was, now, lot, event, time) })
+    and (every lot: Text { has_honest_clock(was, now, lot, event, time) })
+    and (every lot: Text { has_running_clock(was, now, lot, event, time) })
+    and every lot: Text, customer: Text { remembers(was, now, lot, customer, event, time) }
 }
 
 // These describe a merge that's partway through its sources.
