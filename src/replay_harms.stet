@@ -2,17 +2,19 @@
 // public lemma is about any stock, or any shipments, that meet the claims of `run`.
 part of replay
 
-// Some of the lot's oysters were harvested by the record at this position.
-pub spec fn descends_from(records: [Record], harvest: Int, lot: Str) -> Bool {
+// Some of the lot's oysters were harvested or returned by the record at this position.
+pub spec fn descends_from(records: [Record], arrival: Int, lot: Str) -> Bool {
   last = records.last() else return false
   earlier = records[..records.size - 1]
   match last.event {
-    :harvest(made, _) if lot == made => harvest == earlier.size
-    :split(part, parent) if lot == part => descends_from(earlier, harvest, parent)
+    :harvest(made, _) if lot == made => arrival == earlier.size
+    :split(part, parent) if lot == part => descends_from(earlier, arrival, parent)
     :merge(into, sources) if lot == into => any source in sources {
-      descends_from(earlier, harvest, source)
+      descends_from(earlier, arrival, source)
     }
-    else => descends_from(earlier, harvest, lot)
+    :return(into, _, _, _) if lot == into =>
+      arrival == earlier.size or descends_from(earlier, arrival, lot)
+    else => descends_from(earlier, arrival, lot)
   }
 }
 
@@ -145,7 +147,7 @@ pub proof fn a_closure_reaches_every_shipment(
   spec time = records[harvest].time
   descendants_carry(records[..at], closures, harvest, time, restriction)
   if restriction is :held(hours) {
-    hours_follow_harvest(records[..at], closures, harvest, time, hours, records[at].time)
+    hours_follow_arrival(records[..at], closures, harvest, time, hours, records[at].time)
   }
 }
 
@@ -165,7 +167,140 @@ pub proof fn nothing_is_recalled_without_a_closure(
   carried_was_imposed(records[..at], closures, verdict)
 }
 
+// A return is accepted only from a customer who had an earlier shipment from that lot.
+pub proof fn nothing_is_returned_without_a_shipment(records: [Record], returned: Int) {
+  require is_consistent(records), 0 <= returned < records.size
+  require records[returned].event is :return(_, _, _, _)
+  claim any record in records[..returned] { may_come_back_in(record, records[returned]) }
+
+  if records[returned].event is :return(lot, _, customer, _) {
+    shipped_is_recorded(records[..returned], lot, customer)
+  }
+}
+
+// One is a shipment and the other a return, with the same lot and the same customer.
+pub spec fn may_come_back_in(shipped: Record, returned: Record) -> Bool {
+  shipped.event is :ship(from, _, buyer, _)
+    and returned.event is :return(into, _, sender, _)
+    and from == into
+    and buyer == sender
+}
+
+// A shipment that may have come back restricts every lot that it would then be in, however the lot
+// was purified meanwhile. None is eased sooner than the shipment's hours after the return.
+pub proof fn a_return_reaches_every_descendant(
+  stock: Stock,
+  shipments: [Shipment],
+  records: [Record],
+  closures: ByBed,
+  shipped: Int,
+  returned: Int,
+  lot: Text,
+  restriction: Restriction,
+) {
+  require is_in_order(records), has_every_restriction(stock, records, closures)
+  require has_shipments(shipments, records, closures), 0 <= shipped < returned < records.size
+  require may_come_back_in(records[shipped], records[returned])
+  require verdict_at(shipments, records, shipped) == restriction, restriction is not :cleared
+  require descends_from(records, returned, lot)
+  claim if stock.restriction_of(lot) is some(verdict) {
+    at_least(verdict, restriction)
+      or (restriction is :held(hours) and has_run_since(records, records[returned].time, hours))
+  }
+
+  verdict_comes_back(shipments, records, closures, shipped, returned, restriction)
+  descendants_carry(records, closures, returned, records[returned].time, restriction)
+}
+
+// If those oysters are shipped again, they're recalled again, unless they leave at least their
+// hours after the return.
+pub proof fn a_return_reaches_every_shipment(
+  shipments: [Shipment],
+  records: [Record],
+  closures: ByBed,
+  shipped: Int,
+  returned: Int,
+  at: Int,
+  restriction: Restriction,
+) {
+  require is_in_order(records), has_shipments(shipments, records, closures)
+  require 0 <= shipped < returned < at < records.size
+  require may_come_back_in(records[shipped], records[returned])
+  require verdict_at(shipments, records, shipped) == restriction, restriction is not :cleared
+  require records[at].event is :ship(lot, _, _, _) and descends_from(records[..at], returned, lot)
+  claim verdict_at(shipments, records, at) is some(verdict)
+    and (at_least(verdict, restriction)
+      or (restriction is :held(hours)
+        and is_hours_before(records[returned].time, hours, records[at].time)))
+
+  spec time = records[returned].time
+  verdict_comes_back(shipments, records, closures, shipped, returned, restriction)
+  descendants_carry(records[..at], closures, returned, time, restriction)
+  if restriction is :held(hours) {
+    hours_follow_arrival(records[..at], closures, returned, time, hours, records[at].time)
+  }
+}
+
 // The rest are steps on the way to those.
+
+// The next record is a harvest or a return, of oysters that may have this restriction.
+spec fn arrives_with(
+  records: [Record],
+  closures: ByBed,
+  next: Record,
+  restriction: Restriction,
+) -> Bool {
+  match next.event {
+    :harvest(_, bed) => imposes(closures, bed, next.time, restriction)
+    :return(lot, _, customer, _) => was_sent(records, closures, lot, customer, restriction)
+    else => false
+  }
+}
+
+proof fn shipped_is_recorded(records: [Record], lot: Text, customer: Text) {
+  claim if was_shipped(records, lot, customer) {
+    any record in records { record.event.ships(lot, customer) }
+  }
+
+  if records.size > 0 {
+    shipped_is_recorded(records[..records.size - 1], lot, customer)
+  }
+}
+
+proof fn stays_sent(
+  records: [Record],
+  closures: ByBed,
+  shipped: Int,
+  lot: Text,
+  customer: Text,
+  restriction: Restriction,
+) {
+  require 0 <= shipped < records.size, records[shipped].event.ships(lot, customer)
+  require goes_with(records[..shipped], closures, lot, restriction, records[shipped].time)
+  claim was_sent(records, closures, lot, customer, restriction)
+
+  if shipped < records.size - 1 {
+    stays_sent(records[..records.size - 1], closures, shipped, lot, customer, restriction)
+  }
+}
+
+proof fn verdict_comes_back(
+  shipments: [Shipment],
+  records: [Record],
+  closures: ByBed,
+  shipped: Int,
+  returned: Int,
+  restriction: Restriction,
+) {
+  require has_shipments(shipments, records, closures), 0 <= shipped < returned < records.size
+  require may_come_back_in(records[shipped], records[returned])
+  require verdict_at(shipments, records, shipped) == restriction, restriction is not :cleared
+  claim arrives_with(records[..returned], closures, records[returned], restriction)
+
+  if records[shipped].event is :ship(lot, _, customer, _) {
+    stays_sent(records[..returned], closures, shipped, lot, customer, restriction)
+  }
+}
 
 proof fn carried_was_imposed(records: [Record], closures: ByBed, restriction: Restriction) {
   claim every lot: Text {
@@ -183,51 +318,50 @@ proof fn carried_was_imposed(records: [Record], closures: ByBed, restriction: Re
   }
 }
 
-proof fn hours_follow_harvest(
+proof fn hours_follow_arrival(
   records: [Record],
   closures: ByBed,
-  harvest: Int,
+  arrival: Int,
   time: Moment,
   hours: Hours,
   until: Moment,
 ) {
   require every at, record in records {
-    if at >= harvest { time <= record.time }
+    if at >= arrival { time <= record.time }
   }
 
   claim every lot: Text {
-    if descends_from(records, harvest, lot) { harvest < records.size }
+    if descends_from(records, arrival, lot) { arrival < records.size }
   }
 
   claim every lot: Text {
-    if descends_from(records, harvest, lot) and has_had(records, closures, lot, hours, until) {
+    if descends_from(records, arrival, lot) and has_had(records, closures, lot, hours, until) {
       is_hours_before(time, hours, until)
     }
   }
 
   if records.size > 0 {
-    hours_follow_harvest(records[..records.size - 1], closures, harvest, time, hours, until)
+    hours_follow_arrival(records[..records.size - 1], closures, arrival, time, hours, until)
   }
 }
 
 proof fn descendants_carry(
   records: [Record],
   closures: ByBed,
-  harvest: Int,
+  arrival: Int,
   time: Moment,
   restriction: Restriction,
 ) {
   require every at, record in records {
-    if at >= harvest { time <= record.time }
+    if at >= arrival { time <= record.time }
   }
 
-  require if 0 <= harvest < records.size {
-    records[harvest].event is :harvest(_, bed)
-      and imposes(closures, bed, records[harvest].time, restriction)
+  require if 0 <= arrival < records.size {
+    arrives_with(records[..arrival], closures, records[arrival], restriction)
   }
 
   claim every lot: Text {
-    if descends_from(records, harvest, lot) {
+    if descends_from(records, arrival, lot) {
       carries(records, closures, lot, restriction)
         or (restriction is :held(hours) and has_run_since(records, time, hours))
     }
@@ -235,9 +369,9 @@ proof fn descendants_carry(
 
   if records.last() is some(last) {
     spec earlier = records[..records.size - 1]
-    descendants_carry(earlier, closures, harvest, time, restriction)
+    descendants_carry(earlier, closures, arrival, time, restriction)
     if restriction is :held(hours) {
-      hours_follow_harvest(earlier, closures, harvest, time, hours, last.time)
+      hours_follow_arrival(earlier, closures, arrival, time, hours, last.time)
     }
   }
 }

@@ -198,7 +198,7 @@ spec fn has_had(records: [Record], closures: ByBed, lot: Str, hours: Hours, unti
       if name == tank and (lot == newcomer or is_restricted(earlier, closures, newcomer)) =>
         is_hours_before(last.time, hours, until)
     :return(into, name, customer, _)
-      if name == tank and (lot == into or was_sent_restricted(earlier, closures, into, customer)) =>
+      if lot == into or (name == tank and was_sent_restricted(earlier, closures, into, customer)) =>
         is_hours_before(last.time, hours, until)
     :split(part, parent) if lot == part => has_had(earlier, closures, parent, hours, until)
     :merge(into, sources) if lot == into => every source in sources {

@@ -243,7 +243,7 @@ pub spec fn has_honest_clock(was: Stock, now: Stock, lot: Str, event: Event, tim
     :start(_) if is_here => since >= time
     :enter(newcomer, _)
       if is_here and (lot == newcomer or was.restriction_of(newcomer) != :cleared) => since >= time
-    :return(into, _, _, _) if is_here and (lot == into or brought_back(was, event) != :cleared) =>
+    :return(into, _, _, _) if lot == into or (is_here and brought_back(was, event) != :cleared) =>
       since >= time
     :split(part, parent) if lot == part => counts_from_no_earlier(was, parent, since)
     :merge(into, sources) if lot == into => every source in sources {
