@@ -172,10 +172,6 @@ pub proof fn nothing_is_returned_without_a_shipment(records: [Record], returned:
   require is_consistent(records), 0 <= returned < records.size
   require records[returned].event is :return(_, _, _, _)
   claim any record in records[..returned] { may_come_back_in(record, records[returned]) }
-
-  if records[returned].event is :return(lot, _, customer, _) {
-    shipped_is_recorded(records[..returned], lot, customer)
-  }
 }
 
 // One is a shipment and the other a return, with the same lot and the same customer.
@@ -254,16 +250,6 @@ spec fn arrives_with(
     :harvest(_, bed) => imposes(closures, bed, next.time, restriction)
     :return(lot, _, customer, _) => was_sent(records, closures, lot, customer, restriction)
     else => false
-  }
-}
-
-proof fn shipped_is_recorded(records: [Record], lot: Text, customer: Text) {
-  claim if was_shipped(records, lot, customer) {
-    any record in records { record.event.ships(lot, customer) }
-  }
-
-  if records.size > 0 {
-    shipped_is_recorded(records[..records.size - 1], lot, customer)
   }
 }
 

@@ -37,10 +37,6 @@ proof fn returned_agrees(
 proof fn possible_agrees(stock: Stock, records: [Record], closures: ByBed, event: Event) {
   require has_places(stock, records), has_sales(stock, records, closures)
   claim is_possible(stock, event) == can_follow(records, event)
-
-  if event is :return(lot, _, customer, _) {
-    prove knows_sales(stock, records, closures, lot, customer)
-  }
 }
 
 proof fn never_carries_cleared(records: [Record], closures: ByBed) {
@@ -158,10 +154,6 @@ proof fn brought_back_agrees(
 
   claim if is_joined and brought == restriction and brought is not :cleared {
     comes_back(earlier, closures, lot, restriction, next)
-  }
-
-  if next.event is :return(into, _, customer, _) {
-    prove knows_sales(was, earlier, closures, into, customer)
   }
 }
 
