@@ -70,3 +70,19 @@ expect_line 'Shipments to recall: 25001. List them with --recall.'
 expect_line '25001 of 50001 shipments to recall'
 [ "$(grep -c ' shipped ' out)" = 25001 ]
 [ "$(grep -c 'harvested from Bar' out)" = 50000 ]
+
+# Every one of those shipments comes back, to a lot that's cleared by then. The held ones hold it
+# again, and it goes out in 1,000 more shipments, whose traces mustn't repeat all those returns.
+awk -F, '{ print } $2 == "ship" && $3 == "P0-0" {
+  print "2020-01-04 07:00,return,P0-0,,," $6 "," $7
+} END {
+  for (i = 0; i < 1000; i++) print "2020-01-04 08:00,ship,P0-0,,,C" i ","
+}' sales.csv > returns.csv
+
+"$PROGRAM" returns.csv closures.csv > out
+expect_line '11899 cleared, 101 held, 0 barred'
+[ "$(grep -c ' returned ' out)" = 50000 ]
+
+"$PROGRAM" returns.csv closures.csv --recall > out
+expect_line '26001 of 51001 shipments to recall'
+[ "$(grep -c ' returned ' out)" = 1000 ]
