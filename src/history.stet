@@ -340,7 +340,7 @@ fn History.note_return(
   }
 
   if brings is not :cleared and stock.tank_of(lot) is some(name) {
-    what = "restricted oysters returned to lot {lot}"
+    what = "a restricted return to lot {lot}"
     @note_restricted_newcomer(lot, what, name, stock.tanks[name], record)
   }
 }

@@ -219,8 +219,8 @@ test "held oysters that come back to a tank hold all that's in it, each time" {
   expect notes_after_harvest(findings, "a").last()
     == "Inn returned a part to tank T, counted as held like the shipment on line 6, so the lot's hours count from now"
   expect notes_after_harvest(findings, "good")[1..] == [
-    "restricted oysters returned to lot a joined it in tank T, and passed on its restriction, so the clock restarted",
-    "restricted oysters returned to lot a joined it in tank T, so the clock restarted",
+    "a restricted return to lot a joined it in tank T, and passed on its restriction, so the clock restarted",
+    "a restricted return to lot a joined it in tank T, so the clock restarted",
   ]
   expect summary_row(findings, "good")
     == ["good", "held", "T", "needs 44 h of purification, with 43 h 59 min on record so far"]
