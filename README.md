@@ -127,10 +127,22 @@ may be in any order, but those with the same time happen in the order that they'
 | `check` | | | a tank | It was still running. |
 | `ship` | a lot | | its tank, if any | Part went to a customer. The rest stays. |
 | `end` | a lot | | its tank, if any | Nothing is left of it. In a tank, this is a `leave` too. |
+| `return` | a lot | | its tank, if any | A customer sent some back, and they went into the lot. |
 
-A `ship` names its `customer`, and may give an `amount` in any words. On other rows the customer has
-to be blank, and the amount is ignored. An `end` isn't a shipment, so if the last of a lot is sold,
-write a `ship` and then an `end`.
+A `ship` or a `return` names its `customer`, and may give an `amount` in any words. On other rows
+the customer has to be blank, and the amount is ignored. An `end` isn't a shipment, so if the last
+of a lot is sold, write a `ship` and then an `end`.
+
+A `return` is refused unless that customer had an earlier shipment from the lot of that name, and
+the lot hasn't ended or been merged away. It doesn't cancel a shipment, which is still counted and
+recalled. **Oysters come back with the restriction that they left with,** and since the row doesn't
+say which shipment they're from, it counts as the strictest that the customer has had from that lot.
+They act like a lot that enters the tank, if any, and is then merged into this one:
+
+- If they left held, the lot is held again, even if it has been purified since. So are its tank
+  mates, and the tank's clock restarts.
+- If they left cleared, they restrict nothing. But a lot that's partway through a purification needs
+  its full hours from then, since they haven't had them.
 
 A stay only purifies between a `start` and a `stop`, and only up to the latest row that names the
 tank. So to clear lots that are still in a tank, add a `check`.
@@ -161,6 +173,8 @@ Each of these can show restricted oysters as cleared, or keep a shipment off the
   `TZ` is right, write the closure with times and offsets.
 - **A tank is taken to be drained and refilled whenever it's emptied, however briefly.** A good lot
   stays cleared even if it enters in the minute that a barred one left, so change the water.
+- **A return is taken to be the lot's own oysters, as they left.** If they really came from another
+  lot, or shared water with others at the customer's, no restriction from those is carried back.
 - **A file that was cut short may not be noticed.** It's accepted if its last row can still be read,
   even if `44` hours became `4`. A closures file with only its header clears every lot.
 
@@ -177,7 +191,8 @@ cells of the report. They hold for any number of records, but say nothing of a r
   it, and otherwise they're refused at the first that couldn't.
 - Each lot's verdict is exactly the strictest of the restrictions that it still carries, and it's
   cleared if it carries none. A restriction begins with a harvest during a closure, and goes along
-  with every split, every merge and every shared tank.
+  with every split, every merge and every shared tank. A return brings back each one that its
+  customer's shipments from that lot left with.
 - A lot stops carrying a restriction just when a record of its tank shows that it has had the full
   hours in clean water, with no break and no restricted oysters joining, and it either leaves then
   or every lot that stays has had those hours too. A bar is never lifted.
@@ -194,7 +209,11 @@ cells of the report. They hold for any number of records, but say nothing of a r
   Nor is any shipment.
 - Every shipment with oysters from a barred harvest is barred. One with oysters from a held harvest
   is held or barred, unless it left at least the closure's hours after the harvest.
-- Nothing that happens after a shipment changes its verdict.
+- Nothing that happens after a shipment changes its verdict, so no later return takes it off the
+  recall list.
+- A return is accepted only from a customer who had an earlier shipment from that lot.
+- If any of those shipments was held or barred, so is every lot and every shipment that has the
+  returned oysters in it, until at least that shipment's hours after the return.
 
 **Proved of the files and the report:**
 
@@ -219,10 +238,12 @@ cells of the report. They hold for any number of records, but say nothing of a r
   note columns, the histories with their reasons and hours, the words of each refusal and the exit
   codes.
 - The recall's order, times, amounts, count and explanations, the usual report's count of shipments
-  to recall, and that entering another closure never eases a shipment.
+  to recall, that entering another closure never eases a shipment, and that a return never eases a
+  shipment that leaves after it.
 - That it doesn't crash.
 
 The tests compare the printed summary, headings and recall with an hour-by-hour model on random
 records, and add made-up rows to see that just the impossible ones are refused. They also put a
 `split` and a `leave` in place of each shipment, and compare the verdicts and traces. One runs the
-built program on 136,000 records, and again with 50,000 shipments. Each run takes about a second.
+built program on 136,000 records, again with 50,000 shipments, and again with as many returns. Each
+run takes a second or two.
