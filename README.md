@@ -184,6 +184,7 @@ Each of these can show restricted oysters as cleared, or keep a shipment off the
 
 The proofs begin with the records and closures as they were read from the files, and end with the
 cells of the report. They hold for any number of records, but say nothing of a run that crashes.
+They take a bed, a tank or a customer that's spelled two ways, such as `Pier 9` and `Pier9`, for two.
 
 **Proved of the whole replay** ([src/replay.stet](src/replay.stet)):
 
@@ -209,11 +210,12 @@ cells of the report. They hold for any number of records, but say nothing of a r
   Nor is any shipment.
 - Every shipment with oysters from a barred harvest is barred. One with oysters from a held harvest
   is held or barred, unless it left at least the closure's hours after the harvest.
-- Nothing that happens after a shipment changes its verdict, so no later return takes it off the
-  recall list.
+- No later record changes a shipment's verdict, so no later return takes it off the recall list. A
+  closure that's entered late can still change it.
 - A return is accepted only from a customer who had an earlier shipment from that lot.
-- If any of those shipments was held or barred, so is every lot and every shipment that has the
-  returned oysters in it, until at least that shipment's hours after the return.
+- If any of that customer's earlier shipments from the lot was barred, so is every lot and shipment
+  with the returned oysters in it. If one was held, they're held or barred until at least its hours
+  after the return.
 
 **Proved of the files and the report:**
 
