@@ -296,6 +296,22 @@ test "other harvests with offsets are judged in the computer's time zone" with s
   })
 }
 
+test "a closure through 00:00 gives no verdicts" with scenarios {
+  with_example(() => {
+    write_records("2026-11-06 06:00,harvest,A,North Cove,")
+    write_closures("""
+      East Bar,2026-11-02 00:00:00,2026-11-06,44
+      North Cove,2026-11-02 00:00:00,2026-11-06 00:00:00,
+      """)
+
+    expect run_command("records closures --brief") == refusal(
+      1,
+      "closures:3: through 2026-11-06 00:00:00 could mean that day or that minute, "
+        + "so write the last closed day alone, or with 23:59",
+    )
+  })
+}
+
 test "a mistake in either file gives no verdicts" with scenarios {
   with_example(() => {
     write_records("2020-01-01 06:00,harvest,A,Cove,\n2020-01-01 05:00,split,B,A,")
