@@ -151,6 +151,9 @@ tank. So to clear lots that are still in a tank, add a `check`.
 `through` are dates or times, and both are included. Leave `through` blank while the bed is still
 closed. `purify_hours` is a whole number, or blank if purification can't remedy the closure.
 
+A `through` at 00:00 is refused, whatever its seconds or offset, since a spreadsheet may save a whole
+day that way. Write the last closed day alone, or with 23:59.
+
 **Places** have the columns `kind,name`, where the kind is `bed` or `tank`. This list is optional,
 but **give it on every run,** by `--places FILE`. A record or a closure is then refused unless its
 bed is listed as a bed, or its tank as a tank, and the report has no warnings about spelling. List

@@ -251,7 +251,10 @@ pub fn closures_text(closures: [ModelClosure]) -> Text {
   var text = "bed,from,through,purify_hours\n"
   for it in closures {
     remedy = if it.level == barred_level { "" } else { "{it.level}" }
-    text.add("B{it.bed},{time_text(it.first_hour)},{time_text(it.last_hour)},{remedy}\n")
+
+    // A closure can't end at 00:00. Records are on the hour, so a minute more changes nothing.
+    through = time_text(it.last_hour).replace(" 00:00", " 00:01")
+    text.add("B{it.bed},{time_text(it.first_hour)},{through},{remedy}\n")
   }
 
   text

@@ -38,12 +38,29 @@ pub fn start(row: Row, column: Str, local: Zone) -> Boundary {
 // Reads the last date or minute of a period, and returns the moment that follows it. Returns none
 // if the period doesn't end.
 pub fn end(row: Row, column: Str, local: Zone) -> Boundary? {
-  if time.Date.parse(try row.optional(column)) is some(date) {
-    return day_boundary(try date.plus_days(1), local)
+  text = try row.optional(column)
+  if time.Date.parse(text) is some(date) { return day_boundary(try date.plus_days(1), local) }
+
+  // A spreadsheet may save a date that way, and the rest of that day would then be lost.
+  if is_written_at_0000(text) {
+    fail row.problem(
+      "{column} {text} could mean that day or that minute, "
+        + "so write the last closed day alone, or with 23:59"
+    )
   }
 
   last = time_boundary(row, column, local)
   Boundary { moment: next_minute(last.moment), as_utc: last.as_utc.map(next_minute) }
+}
+
+const after_date = ascii_set(" Tt")
+
+// This goes by the text, since 24:00 is parsed as 00:00 too, and that leaves no doubt.
+fn is_written_at_0000(text: Str) -> Bool {
+  if parse(text) is none { return false }
+
+  clock = text.split_in(after_date)[1]
+  clock.starts_with(if clock.get(2) == ':' { "00:00" } else { "00" })
 }
 
 fn day_boundary(date: time.Date, local: Zone) -> Boundary {

@@ -38,6 +38,16 @@ test "a period includes the whole of its last date or minute" {
   expect end(row("9999-12-31"), "at", eastern()) is none
 }
 
+test "a period may start at 00:00 or end at 24:00, but not end at 00:00" {
+  midnight = utc("2027-01-04T05:00")
+  expect start(row("2027-01-04 00:00:00"), "at", eastern()).moment == midnight
+  expect end(row("2027-01-03 24:00"), "at", eastern())?.moment == midnight + 1m
+
+  cell = each("2027-01-04 00:00", "2027-01-04 00:00:60", "2027004T00-05:00")
+  expect end(row(cell), "at", eastern()) fails sheet.Problem { line: 2, message }
+    and message.ends_with("or with 23:59")
+}
+
 test "a time has an offset only if one is written" {
   expect offset_of("2027-01-04 06:30{each("Z", "z", "+00:00", "-00:00")}") == 0h
   expect offset_of("2027-01-04 06:30{each("-08:00", " -08:00", "-0800", "-08")}") == -8h

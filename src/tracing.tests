@@ -168,6 +168,8 @@ fn Written.cell(self) -> Text {
   "{date} {clock_text(@minute % day_minutes)}{suffix}"
 }
 
+fn Written.is_at_0000(self) -> Bool { @length == 1 and @minute % day_minutes == 0 }
+
 // The minute in UTC, for a reader who takes a missing offset to be `assumed`.
 fn Written.in_utc(self, assumed: Int) -> Int { @minute - (@offset else assumed) }
 
@@ -208,7 +210,10 @@ test "a harvest is refused just if a closure reaches it only at its own offset" 
       it.bed == 0 and it.covers(minute, offset else computer) and not it.covers(minute, computer)
     })
 
-    if escaped is some(at) {
+    if listed.find_where(it => it.through?.is_at_0000() == true) is some(at) {
+      expect trace_harvest(harvest, listed, computer) fails :closures(problem)
+        and problem.line == at + 2
+    } else if escaped is some(at) {
       expect trace_harvest(harvest, listed, computer) fails :records(problem)
         and problem.line == 2
         and problem.message.starts_with("closures line {at + 2} ")
