@@ -499,6 +499,27 @@ test "a shipment from a tank is recalled unless its own lot has had its hours" w
   })
 }
 
+test "a span of time in a record or a closure gives no verdicts" with scenarios {
+  advice = "has a UTC offset that no clock has, so write one time, not a span"
+  with_example(() => {
+    write_closures(rain_closure)
+    write_shipments("""
+      2026-11-03 06:00,harvest,A,North Cove,,,
+      2026-11-03 08:00,start,,,T1,,
+      2026-11-03 08:00,enter,A,,T1,,
+      2026-11-04 18:00-18:30,stop,,,T1,,
+      2026-11-05 10:00,ship,A,,T1,Pier 9,
+      """)
+    expect run_command("records closures --recall --brief")
+      == refusal(1, "records:5: 2026-11-04 18:00-18:30 {advice}")
+
+    write_closures("North Cove,2026-11-02 11:30-12:01,,")
+    write_records("2026-11-02 14:00,harvest,A,North Cove,")
+    expect run_command("records closures --brief")
+      == refusal(1, "closures:2: 2026-11-02 11:30-12:01 {advice}")
+  })
+}
+
 test "an empty recall has its headings, its count and any warnings about spelling" with scenarios {
   listed = """
     CUSTOMER  SHIPPED  LOT  VERDICT  AMOUNT
