@@ -7,7 +7,7 @@ import ./stock { Event, Sources }
 import ./times
 
 // `offset` is the one that the time was written with, if any.
-pub data Record { line: Size, time: Moment, offset: Duration?, event: Event }
+pub data Record { line: Size, time: Moment, offset: times.Offset?, event: Event }
 
 pub spec fn is_in_order(records: [Record]) -> Bool {
   every at in 1..records.size { records[at - 1].time <= records[at].time }

@@ -3,8 +3,11 @@ import time
 import zone { Zone }
 import ./sheet { Row }
 
+// How far a clock is ahead of UTC. No clock in the world is outside this range.
+pub type Offset = Duration where -12h <= it <= 14h
+
 // Reads a date with a time of day, such as 2027-01-04 06:30, and any UTC offset that it has.
-pub fn read(row: Row, column: Str, local: Zone) -> (Moment, Duration?) {
+pub fn read(row: Row, column: Str, local: Zone) -> (Moment, Offset?) {
   text = row.required(column)
   parsed =
     parse(text) else fail row.problem("\"{text}\" isn't a date and time such as 2027-01-04 06:30")

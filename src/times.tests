@@ -54,6 +54,28 @@ test "a time has an offset only if one is written" {
   expect offset_of("2027-01-04 06:30") is none
 }
 
+test "an offset in any form is read if some clock could have it, and otherwise refused" {
+  (sign, gap, colon) = (each("+", "-"), each("", " "), each(":", ""))
+  for minutes in 0..24 * 60 {
+    hours = "2027-01-04 12:00{gap}{sign}{(minutes / 60).zero_pad(2)}"
+    var cells: List<Text> = ["{hours}{colon}{(minutes % 60).zero_pad(2)}"]
+    if minutes % 60 == 0 { cells.push(hours) }
+
+    ahead = if sign == "+" { minutes } else { -minutes }
+    meant = utc("2027-01-04T12:00") - 1m * ahead
+    for cell in cells {
+      if -720 <= ahead <= 840 {
+        expect local(cell) == meant and start(row(cell), "at", eastern()).moment == meant
+        expect end(row(cell), "at", eastern())?.moment == meant + 1m
+      } else {
+        expect local(cell) fails sheet.Problem { line: 2, message } and message.contains("one time")
+        expect start(row(cell), "at", eastern()) fails sheet.Problem { line: 2, .. }
+        expect end(row(cell), "at", eastern()) fails sheet.Problem { line: 2, .. }
+      }
+    }
+  }
+}
+
 test "a period's end can be read at another offset, unless it has its own" {
   (cell, expected) = each(
     ("2026-03-08", "2026-03-09T08:00"),
