@@ -31,7 +31,7 @@
     purified, barred, merged or ended. A closure counts however late it was entered.
 11. A return is accepted only from a customer who had an earlier shipment from that lot.
 12. A return never takes a shipment off the recall list.
-13. No verdict is given from files with a `through` at 00:00.
+13. No verdict is given from files with a `through` at 00:00, or an offset that no clock has.
 
 ## Other rules
 

@@ -312,6 +312,33 @@ test "a closure through 00:00 gives no verdicts" with scenarios {
   })
 }
 
+test "times and names that are only just allowed get their verdicts" with scenarios {
+  summary = """
+    LOT  VERDICT  TANK  NOTE
+    A    barred   -
+    Б    barred   -
+    E    barred   -
+    7    barred   -
+    #8   cleared  -
+
+    1 cleared, 0 held, 4 barred
+
+    """
+
+  with_example(() => {
+    write_closures("North Cove,2026-11-02 00:00:00,2026-11-06 00:01,")
+    write_records("""
+      2026-11-02 00:00,harvest,A,North Cove,
+      2026-11-03 06:00-12:00,harvest,Б,North Cove,
+      2026-11-05 06:00+14:00,harvest,E,North Cove,
+      2026-11-06 00:01,harvest,7,North Cove,
+      2026-11-06 00:02,harvest,#8,North Cove,
+      """)
+
+    expect run_command("records closures --brief") == CommandResult { stdout: summary }
+  })
+}
+
 test "a mistake in either file gives no verdicts" with scenarios {
   with_example(() => {
     write_records("2020-01-01 06:00,harvest,A,Cove,\n2020-01-01 05:00,split,B,A,")

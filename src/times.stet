@@ -15,7 +15,13 @@ pub fn read(row: Row, column: Str, local: Zone) -> (Moment, Offset?) {
   // Guessing wrong by an hour could clear a lot early.
   :unique(found) = parsed.moment_in(local)
     else fail row.problem("the clocks changed at {text}, so add its UTC offset, such as -05:00")
-  (found, parsed.offset.map(seconds => Duration.from_seconds(seconds)))
+  seconds = parsed.offset else return (found, none)
+
+  // The parser takes the end of a span, as in 18:00-18:30, for an offset.
+  offset = Offset.of(Duration.from_seconds(seconds)) else fail row.problem(
+    "{text} has a UTC offset that no clock has, so write one time, not a span"
+  )
+  (found, offset)
 }
 
 // The library's parser would take a missing time of day for midnight.
