@@ -702,6 +702,70 @@ test "a return is a record of its tank" with scenarios {
   })
 }
 
+// Part of A goes to Pier 9 while it's held. The rest is purified, and merged into B.
+fn write_sales_after_merge(rows: Str) {
+  write_closures(rain_closure)
+  write_shipments("""
+    2026-11-03 06:00,harvest,A,North Cove,,,
+    2026-11-03 07:00,ship,A,,,Pier 9,3 bags
+    2026-11-03 08:00,start,,,T1,,
+    2026-11-03 08:00,enter,A,,T1,,
+    2026-11-05 08:00,leave,A,,T1,,
+    2026-11-05 08:30,harvest,B,East Bar,,,
+    2026-11-05 09:00,merge,B,A;B,,,
+    {rows}
+    """)
+}
+
+test "held oysters that come back hold the lot that theirs was merged into" with scenarios {
+  listed = """
+    CUSTOMER    SHIPPED               LOT  VERDICT  AMOUNT
+    Pier 9      2026-11-03 07:00 UTC  A    held     3 bags
+    Anchor Inn  2026-11-05 11:00 UTC  B    held     5 bags
+
+    2 of 3 shipments to recall
+
+    """
+
+  with_example(() => {
+    write_sales_after_merge("""
+      2026-11-05 09:30,ship,B,,,Pier 9,2 bags
+      2026-11-05 10:00,return,B,,,Pier 9,1 bag
+      2026-11-05 11:00,ship,B,,,Anchor Inn,5 bags
+      """)
+    expect run_command("records closures --recall --brief") == CommandResult { stdout: listed }
+
+    traced = run_command("records closures --lot B").stdout
+    expect traced.contains("B is held, because lot A was harvested from North Cove")
+    expect traced.contains("A  held 44 h  harvested from North Cove")
+    expect traced.contains("Pier 9 returned 1 bag, counted as held like the shipment on line 3")
+  })
+}
+
+test "each customer's shipments follow a lot through several merges" with scenarios {
+  listed = """
+    CUSTOMER    SHIPPED               LOT  VERDICT  AMOUNT
+    Pier 9      2026-11-03 07:00 UTC  A    held     3 bags
+    Anchor Inn  2026-11-06 11:00 UTC  M    held     5 bags
+
+    2 of 4 shipments to recall
+
+    """
+
+  with_example(() => {
+    write_sales_after_merge("""
+      2026-11-05 09:30,ship,B,,,Anchor Inn,2 bags
+      2026-11-06 06:00,harvest,C,East Bar,,,
+      2026-11-06 07:00,merge,M,B;C,,,
+      2026-11-06 08:00,return,M,,,Anchor Inn,1 bag
+      2026-11-06 09:00,ship,M,,,Anchor Inn,4 bags
+      2026-11-06 10:00,return,M,,,Pier 9,1 bag
+      2026-11-06 11:00,ship,M,,,Anchor Inn,5 bags
+      """)
+    expect run_command("records closures --recall --brief") == CommandResult { stdout: listed }
+  })
+}
+
 test "a return that couldn't have happened is refused by its line" with scenarios {
   (shipped, returned) = ("03 10:00,ship,B,,,Pier 9,3 bags", "04 09:00,return,B,,,Pier 9,1 bag")
   (rows, message): (List<Text>, Text) = each(
