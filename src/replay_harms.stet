@@ -167,18 +167,30 @@ pub proof fn nothing_is_recalled_without_a_closure(
   carried_was_imposed(records[..at], closures, verdict)
 }
 
-// A return is accepted only from a customer who had an earlier shipment from that lot.
+// A return is accepted only from a customer who had an earlier shipment from that lot, or from one
+// that has been merged into it.
 pub proof fn nothing_is_returned_without_a_shipment(records: [Record], returned: Int) {
   require is_consistent(records), 0 <= returned < records.size
   require records[returned].event is :return(_, _, _, _)
-  claim any record in records[..returned] { may_come_back_in(record, records[returned]) }
+  claim any shipped in 0..returned { may_come_back(records, shipped, returned) }
 }
 
-// One is a shipment and the other a return, with the same lot and the same customer.
-pub spec fn may_come_back_in(shipped: Record, returned: Record) -> Bool {
-  shipped.event is :ship(from, _, buyer, _)
-    and returned.event is :return(into, _, sender, _)
-    and from == into
+// The name that the lot goes by once it has been through any merges after this position.
+pub spec fn later_name(records: [Record], since: Int, lot: Text) -> Text {
+  last = records.last() else return lot
+  if records.size - 1 <= since { return lot }
+
+  name = later_name(records[..records.size - 1], since, lot)
+  if last.event is :merge(into, sources) and sources.has(name) { into } else { name }
+}
+
+// The records at these positions are a shipment, and a return from its customer to whichever lot
+// has the rest of those oysters by then.
+pub spec fn may_come_back(records: [Record], shipped: Int, returned: Int) -> Bool {
+  0 <= shipped < returned < records.size
+    and records[shipped].event is :ship(from, _, buyer, _)
+    and records[returned].event is :return(into, _, sender, _)
+    and later_name(records[..returned], shipped, from) == into
     and buyer == sender
 }
 
@@ -196,7 +208,7 @@ pub proof fn a_return_reaches_every_descendant(
 ) {
   require is_in_order(records), has_every_restriction(stock, records, closures)
   require has_shipments(shipments, records, closures), 0 <= shipped < returned < records.size
-  require may_come_back_in(records[shipped], records[returned])
+  require may_come_back(records, shipped, returned)
   require verdict_at(shipments, records, shipped) == restriction, restriction is not :cleared
   require descends_from(records, returned, lot)
   claim if stock.restriction_of(lot) is some(verdict) {
@@ -221,7 +233,7 @@ pub proof fn a_return_reaches_every_shipment(
 ) {
   require is_in_order(records), has_shipments(shipments, records, closures)
   require 0 <= shipped < returned < at < records.size
-  require may_come_back_in(records[shipped], records[returned])
+  require may_come_back(records, shipped, returned)
   require verdict_at(shipments, records, shipped) == restriction, restriction is not :cleared
   require records[at].event is :ship(lot, _, _, _) and descends_from(records[..at], returned, lot)
   claim verdict_at(shipments, records, at) is some(verdict)
@@ -279,7 +291,7 @@ proof fn verdict_comes_back(
   restriction: Restriction,
 ) {
   require has_shipments(shipments, records, closures), 0 <= shipped < returned < records.size
-  require may_come_back_in(records[shipped], records[returned])
+  require may_come_back(records, shipped, returned)
   require verdict_at(shipments, records, shipped) == restriction, restriction is not :cleared
   claim arrives_with(records[..returned], closures, records[returned], restriction)
 

@@ -109,11 +109,16 @@ fn Model.ship(edit self, lot: Int, customer: Int) -> Text {
   "ship,L{lot},,{tank_cell(tank)},C{customer},{number}"
 }
 
+// The lot that this one is in now, after any merges.
+fn Model.now_in(self, lot: Int) -> Int {
+  if @lots[lot].merged_into is some(into) { @now_in(into) } else { lot }
+}
+
 // The strictest that the customer has had comes back as a lot of its own, which enters any tank, is
 // merged into this one, and is then forgotten.
 fn Model.take_back(edit self, lot: Int, customer: Int) -> Text {
   (part, tank) = (@lots.size, @lots[lot].tank)
-  had = @shipments.filter(it => it.lot == lot and it.customer == customer)
+  had = @shipments.filter(it => @now_in(it.lot) == lot and it.customer == customer)
   @lots.push(ModelLot { level: had.map(it => it.level).max() else panic("it had a shipment") })
   if tank is some(its_tank) { _ = @enter(part, its_tank) }
   _ = @merge([part, lot], true)
@@ -147,7 +152,7 @@ fn Model.random_step(edit self, edit rng: random.Rng) -> Text {
   lot = rng.choice(present) else return @harvest(rng.below(3))
   var beside = present.filter(other => @lots[other].tank == @lots[lot].tank)
   rng.shuffle(edit beside)
-  returnable = rng.choice(@shipments.filter(it => @has(it.lot)))
+  returnable = rng.choice(@shipments.filter(it => @has(@now_in(it.lot))))
   match rng.below(15) {
     0 => @harvest(rng.below(3))
     1 => @split(lot)
@@ -155,7 +160,7 @@ fn Model.random_step(edit self, edit rng: random.Rng) -> Text {
     4 | 5 => @tend(rng.below(2), rng.below(3) == 0)
     6 if rng.below(2) == 0 => @end(lot)
     7 | 8 => @ship(lot, rng.below(3))
-    9 | 10 if returnable is some(shipment) => @take_back(shipment.lot, shipment.customer)
+    9 | 10 if returnable is some(shipment) => @take_back(@now_in(shipment.lot), shipment.customer)
     else => if @lots[lot].tank is some(tank) {
       @leave(lot, tank)
     } else {
@@ -200,7 +205,7 @@ pub fn Model.wild_row(self, edit rng: random.Rng) -> (Text, Bool) {
     8 => ("end,L{a},,{tank_cell(place)}", @has(a) and @lots[a].tank == place)
     9 => ("ship,L{a},,{tank_cell(place)},C0", @has(a) and @lots[a].tank == place)
     10 | 11 => {
-      was_shipped = @shipments.any(it => it.lot == a and it.customer == customer)
+      was_shipped = @shipments.any(it => @now_in(it.lot) == a and it.customer == customer)
       could_be = @has(a) and @lots[a].tank == place and was_shipped
       ("return,L{a},,{tank_cell(place)},C{customer}", could_be)
     }
@@ -291,9 +296,7 @@ fn Model.summary_line(self, at: Int) -> Text {
 
 pub fn Model.all_lots(self) -> List<Int> { List.filled_by(@lots.size, at => at) }
 
-fn Model.is_gone(self, at: Int) -> Bool {
-  if @lots[at].merged_into is some(into) { @is_gone(into) } else { @lots[at].has_ended }
-}
+fn Model.is_gone(self, at: Int) -> Bool { @lots[@now_in(at)].has_ended }
 
 pub fn Model.reported_lots(self) -> List<Int> { @all_lots().filter(at => not @is_gone(at)) }
 
