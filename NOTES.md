@@ -2,13 +2,7 @@
 
 ## Open questions about the spec
 
-1. **Do returned oysters bring back the restriction that they left with?** The ticket calls them the
-   lot's own oysters, and gives no verdict. But those that left held have missed any purification
-   since, so by rules 1, 2 and 4 they do. The lot and its tank mates take it on, and the tank's clock
-   restarts. A row doesn't say which shipment came back, so it counts as the strictest that the
-   customer has had from that lot, every time.
-2. **Does a cleared return cost a purifying lot its hours?** It's taken to, by rule 4, just as if a
-   cleared lot had entered the tank and been merged into it. The others' clock doesn't restart.
+None.
 
 ## Rules that must always hold
 
@@ -29,9 +23,13 @@
    Its verdict is that of a part that's split off at its row and at once leaves any tank.
 10. Nothing that happens after a shipment leaves changes its verdict, even if the rest of its lot is
     purified, barred, merged or ended. A closure counts however late it was entered.
-11. A return is accepted only from a customer who had an earlier shipment from that lot.
+11. A return is accepted only from a customer who had an earlier shipment from that lot. For a
+    return, a lot's shipments include those of every lot that has been merged into it by then,
+    directly or not. A part that's split off takes over none.
 12. A return never takes a shipment off the recall list.
 13. No verdict is given from files with a `through` at 00:00, or an offset that no clock has.
+14. Returned oysters bring back the restriction that they left with, however their lot has been
+    merged since.
 
 ## Other rules
 
@@ -65,8 +63,13 @@ Decided by the owner:
 11. **A trace leaves out what was shipped from a lot's parents and tank mates.** `--lot` shows the
     shipments of the lot and of those merged into it.
 12. **The refusal of an unknown event lists every event.**
-13. **A return goes back into the lot of the name that it was shipped under,** which stays where it
-    is. Amounts aren't compared, and a customer may return oysters several times.
+13. **A return goes back into the lot that it was shipped from, or the one that's since taken that
+    in by merges,** which stays where it is. Amounts aren't compared, and a customer may return
+    oysters several times.
+14. **A return counts as the strictest shipment that the customer has had from the lot, every
+    time.** The lot and its tank mates take on any restriction, and that restarts the tank's clock.
+15. **A cleared return costs a purifying lot its hours,** just as if a cleared lot had entered the
+    tank and been merged into it. The others' clock doesn't restart.
 
 Chosen by the builder:
 
@@ -96,3 +99,4 @@ Chosen by the builder:
 - `--recall` with `--lot` is refused before any file is read.
 - A trace has a return from a lot's parent or tank mate only if it made that lot stricter, or
   restarted its hours. Other returns are shown where shipments are.
+- If several shipments are the strictest, a history puts a return down to the latest of them.

@@ -133,10 +133,14 @@ A `ship` or a `return` names its `customer`, and may give an `amount` in any wor
 the customer has to be blank, and the amount is ignored. An `end` isn't a shipment, so if the last
 of a lot is sold, write a `ship` and then an `end`.
 
-A `return` is refused unless that customer had an earlier shipment from the lot of that name, and
-the lot hasn't ended or been merged away. It doesn't cancel a shipment, which is still counted and
-recalled. **Oysters come back with the restriction that they left with,** and since the row doesn't
-say which shipment they're from, it counts as the strictest that the customer has had from that lot.
+A `return` is refused unless that customer had an earlier shipment from the lot, and the lot hasn't
+ended or been merged away. After a merge, name the merged lot: for a return, its shipments include
+those of every lot that has been merged into it, directly or not. A part that's split off takes over
+no shipments.
+
+A return doesn't cancel a shipment, which is still counted and recalled under the name that it left
+with. **Oysters come back with the restriction that they left with,** and since the row doesn't say
+which shipment they're from, it counts as the strictest of the lot's shipments to that customer.
 They act like a lot that enters the tank, if any, and is then merged into this one:
 
 - If they left held, the lot is held again, even if it has been purified since. So are its tank
@@ -196,7 +200,7 @@ They take a bed, a tank or a customer that's spelled two ways, such as `Pier 9` 
 - Each lot's verdict is exactly the strictest of the restrictions that it still carries, and it's
   cleared if it carries none. A restriction begins with a harvest during a closure, and goes along
   with every split, every merge and every shared tank. A return brings back each one that its
-  customer's shipments from that lot left with.
+  customer's shipments left with, from that lot or from any that has been merged into it.
 - A lot stops carrying a restriction just when a record of its tank shows that it has had the full
   hours in clean water, with no break and no restricted oysters joining, and it either leaves then
   or every lot that stays has had those hours too. A bar is never lifted.
@@ -215,10 +219,10 @@ They take a bed, a tank or a customer that's spelled two ways, such as `Pier 9` 
   is held or barred, unless it left at least the closure's hours after the harvest.
 - No later record changes a shipment's verdict, so no later return takes it off the recall list. A
   closure that's entered late can still change it.
-- A return is accepted only from a customer who had an earlier shipment from that lot.
-- If any of that customer's earlier shipments from the lot was barred, so is every lot and shipment
-  with the returned oysters in it. If one was held, they're held or barred until at least its hours
-  after the return.
+- A return is accepted only from a customer who had an earlier shipment from that lot, or from one
+  that has since been merged into it, directly or not.
+- If any of those shipments was barred, so is every lot and shipment with the returned oysters in
+  it. If one was held, they're held or barred until at least its hours after the return.
 
 **Proved of the files and the report:**
 
@@ -250,5 +254,5 @@ They take a bed, a tank or a customer that's spelled two ways, such as `Pier 9` 
 The tests compare the printed summary, headings and recall with an hour-by-hour model on random
 records, and add made-up rows to see that just the impossible ones are refused. They also put a
 `split` and a `leave` in place of each shipment, and compare the verdicts and traces. One runs the
-built program on 136,000 records, again with 50,000 shipments, and again with as many returns. Each
-run takes a second or two.
+built program on 136,000 records, again with 50,000 shipments, and again with as many returns, both
+to one lot and through 50,000 merges. Each run takes a second or two.

@@ -40,13 +40,12 @@ data Carrier { past: Past, restriction: Restriction, cause: Text }
 pub data Departure { note: Note, past: Past, cause: Text }
 
 // `shown_until` has the time of each tank's latest record. `departures` are those of the shipments
-// to recall, by their lines. `strictest_lines` has the line of the strictest of those, for each lot
-// and customer.
+// to recall, by their lines. `shipment_lines` are in the order that the shipments left.
 pub type History {
   pub readonly lots: Map<Text, LotHistory> = Map(),
   pub readonly shown_until: Map<Text, Moment> = Map(),
   pub readonly departures: Map<Size, Departure> = Map(),
-  strictest_lines: Map<(Text, Text), Size> = Map(),
+  shipment_lines: List<Size> = [],
   carriers: Map<Text, Carrier> = Map(),
   next_order: Int = 0,
 }
@@ -108,11 +107,9 @@ pub fn History.note_shipment(edit self, stock: Stock, shipment: Shipment, record
   if shipment.is_to_recall() {
     past = @past(lot)
     @departures[shipment.line] = Departure { note, past, cause: @lots[lot].cause }
-    if stock.returning_restriction(lot, shipment.customer) == shipment.restriction {
-      @strictest_lines[(lot, shipment.customer)] = shipment.line
-    }
   }
 
+  @shipment_lines.push(shipment.line)
   @lots[lot].sales.push(note)
 }
 
@@ -318,7 +315,8 @@ fn History.note_return(
   amount: Text?,
   record: Record,
 ) {
-  brings = stock.returning_restriction(lot, customer) else panic("a return follows a shipment")
+  sale = stock.sales.get(lot, customer) else panic("a return follows a shipment")
+  brings = sale.restriction
   restriction = restriction_in(stock, lot)
   is_stricter = restriction != @restriction(lot)
   restarts = restriction is :held(_) and stock.purifying_since(lot) is not none
@@ -326,7 +324,7 @@ fn History.note_return(
   var text = "{customer} returned {amount else "a part"}"
   if stock.tank_of(lot) is some(name) { text.add(" to tank {name}") }
   if brings is not :cleared {
-    line = @strictest_lines[(lot, customer)]
+    line = @shipment_lines[sale.number]
     text.add(", counted as {brings.verdict()} like the shipment on line {line}")
     if is_stricter { @lots[lot].cause = @departures[line].cause }
   }

@@ -799,8 +799,19 @@ test "a return that couldn't have happened is refused by its line" with scenario
       "6: lot B has already been merged into C",
     ),
     (
-      [shipped, "03 11:00,split,C,B,,,", "03 12:00,merge,C,B;C,,,", "04 09:00,return,C,,,Pier 9,"],
-      "6: Pier 9 had no earlier shipment from lot C",
+      [shipped, "03 11:00,split,C,B,,,", "03 12:00,return,C,,,Pier 9,", "03 12:00,merge,C,B;C,,,"],
+      "5: Pier 9 had no earlier shipment from lot C",
+    ),
+    (
+      [
+        shipped,
+        "03 11:00,split,C,B,,,",
+        "03 12:00,merge,C,B;C,,,",
+        "03 13:00,split,D,C,,,",
+        "04 09:00,return,C,,,Pier 9,",
+        "04 09:00,return,D,,,Pier 9,",
+      ],
+      "8: Pier 9 had no earlier shipment from lot D",
     ),
   )
 

@@ -173,6 +173,10 @@ pub proof fn nothing_is_returned_without_a_shipment(records: [Record], returned:
   require is_consistent(records), 0 <= returned < records.size
   require records[returned].event is :return(_, _, _, _)
   claim any shipped in 0..returned { may_come_back(records, shipped, returned) }
+
+  if records[returned].event is :return(_, _, customer, _) {
+    shipment_is_on_record(records[..returned], customer)
+  }
 }
 
 // The name that the lot goes by once it has been through any merges after this position.
@@ -265,6 +269,20 @@ spec fn arrives_with(
   }
 }
 
+proof fn shipment_is_on_record(records: [Record], customer: Text) {
+  claim every lot: Text {
+    if was_shipped(records, lot, customer) {
+      any at, record in records {
+        record.event is :ship(from, _, buyer, _)
+          and buyer == customer
+          and later_name(records, at, from) == lot
+      }
+    }
+  }
+
+  if records.size > 0 { shipment_is_on_record(records[..records.size - 1], customer) }
+}
+
 proof fn stays_sent(
   records: [Record],
   closures: ByBed,
@@ -275,7 +293,7 @@ proof fn stays_sent(
 ) {
   require 0 <= shipped < records.size, records[shipped].event.ships(lot, customer)
   require goes_with(records[..shipped], closures, lot, restriction, records[shipped].time)
-  claim was_sent(records, closures, lot, customer, restriction)
+  claim was_sent(records, closures, later_name(records, shipped, lot), customer, restriction)
 
   if shipped < records.size - 1 {
     stays_sent(records[..records.size - 1], closures, shipped, lot, customer, restriction)

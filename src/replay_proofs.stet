@@ -316,7 +316,7 @@ proof fn sale_follows(
   require ends_with(records, earlier, last), has_clocks(was, earlier, closures)
   require has_every_restriction(was, earlier, closures)
   require has_no_other_restriction(was, earlier, closures)
-  require knows_sales(was, earlier, closures, lot, customer)
+  require has_sales(was, earlier, closures)
   require remembers(was, now, lot, customer, last.event, last.time)
   claim knows_sales(now, records, closures, lot, customer)
 

@@ -33,10 +33,18 @@ spec fn is_running(records: [Record], tank: Str) -> Bool {
   last.event.leaves_running(tank, is_running(records[..records.size - 1], tank))
 }
 
-// Some of the lot has gone to the customer, under this name.
+// After the event, `lot` has the shipments that `source` had before it.
+spec fn takes_over(event: Event, source: Str, lot: Str) -> Bool {
+  if event is :merge(into, sources) and sources.has(source) { lot == into } else { lot == source }
+}
+
+// The customer has had some of the lot, or of one that has been merged into it.
 spec fn was_shipped(records: [Record], lot: Str, customer: Str) -> Bool {
   last = records.last() else return false
-  last.event.ships(lot, customer) or was_shipped(records[..records.size - 1], lot, customer)
+  last.event.ships(lot, customer) or any source: Text {
+    takes_over(last.event, source, lot)
+      and was_shipped(records[..records.size - 1], source, customer)
+  }
 }
 
 spec fn can_follow(records: [Record], event: Event) -> Bool {
@@ -131,7 +139,7 @@ spec fn comes_back(
     and was_sent(records, closures, into, customer, restriction)
 }
 
-// Some shipment from the lot to the customer went with this restriction.
+// Some shipment to the customer went with this restriction, from the lot or one merged into it.
 spec fn was_sent(
   records: [Record],
   closures: ByBed,
@@ -144,7 +152,10 @@ spec fn was_sent(
   last = records.last() else return false
   earlier = records[..records.size - 1]
   (last.event.ships(lot, customer) and goes_with(earlier, closures, lot, restriction, last.time))
-    or was_sent(earlier, closures, lot, customer, restriction)
+    or any source: Text {
+      takes_over(last.event, source, lot)
+        and was_sent(earlier, closures, source, customer, restriction)
+    }
 }
 
 spec fn was_sent_restricted(records: [Record], closures: ByBed, lot: Str, customer: Str) -> Bool {

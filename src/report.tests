@@ -244,3 +244,22 @@ test "cleared oysters that come back to a purifying lot restart its hours, but n
   expect notes_after_harvest(findings, "good").last()
     == "Inn returned a part to tank T, so the lot's hours count from now"
 }
+
+test "a return to a merged lot is put down to the latest of the strictest shipments" {
+  findings = findings_of([
+    "01 02:00,ship,b,,T,Inn",
+    "01 01:00,ship,a,,T,Inn",
+    "01 01:00,ship,{each("a", "b")},,T,Pier",
+    "01 03:00,ship,good,,,Inn",
+    "01 00:00,start,,,T",
+    "01 00:00,enter,a,,T",
+    "01 00:00,enter,b,,T",
+    "03 00:00,enter,good,,T",
+    "03 01:00,merge,mix,{each("a;b;good", "good;b;a")},",
+    "03 02:00,return,mix,,T,Inn",
+  ])
+
+  expect heading(findings, "mix").starts_with("mix is held, because lot b was harvested from")
+  expect notes_after_harvest(findings, "mix").last()
+    == "Inn returned a part to tank T, counted as held like the shipment on line 6, so the lot's hours count from now"
+}

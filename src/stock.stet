@@ -3,6 +3,7 @@ part stock_terms
 
 import ./closures { ByBed, harvest_restriction }
 import ./restriction { Restriction, at_least, strictest }
+import ./sales { Sales, is_pooled }
 import ./tank { Tank }
 
 pub type Sources = List<Text> where it.size >= 2
@@ -47,11 +48,10 @@ pub type Conflict =
 // A lot in a tank has no restriction of its own, so it can't differ from the tank's.
 pub type Place = dry(Restriction) | in_tank(Text) | merged(into: Text) | ended
 
-// `shipped` has the strictest restriction that each lot has gone to each customer with.
 pub type Stock {
   pub readonly lots: Map<Text, Place> = Map(),
   pub readonly tanks: Map<Text, Tank> = Map(),
-  pub readonly shipped: Map<(Text, Text), Restriction> = Map(),
+  pub readonly sales: Sales = Sales(),
 }
   claim every lot, place in @lots {
     if place is :in_tank(name) { @tanks.has(name) and @tanks[name].entered.has(lot) }
@@ -89,9 +89,9 @@ pub fn Stock.shipping_restriction(self, lot: Str, now: Moment) -> Restriction? {
 }
 
 // Returns the strictest restriction that the customer's oysters from this lot may have, or none if
-// the customer has had none.
+// the customer has had none. Those from the lots that were merged into it count too.
 pub fn Stock.returning_restriction(self, lot: Text, customer: Text) -> Restriction? {
-  @shipped.get((lot, customer))
+  @sales.get(lot, customer)?.restriction
 }
 
 pub fn Stock.apply(edit self, event: Event, now: Moment, closures: ByBed) {
@@ -264,6 +264,8 @@ fn Stock.merge(edit self, lot: Str, sources: Sources) {
     prove is_part_of(old self, self, lot, source)
     prove every done in sources[..at] { is_part_of(old self, self, lot, done) }
   }
+
+  @sales.merge(lot, sources)
 }
 
 fn Stock.absorb(edit self, lot: Str, source: Str) {
@@ -365,8 +367,7 @@ fn Stock.ship(edit self, lot: Text, tank: Text?, customer: Text, now: Moment) {
   @expect_lot_in(lot, tank)
 
   leaves_with = @shipping_restriction(lot, now) else panic("a lot that's in stock has a verdict")
-  edit so_far = @shipped.get_or_insert((lot, customer), :cleared)
-  so_far = strictest(so_far, leaves_with)
+  @sales.add(lot, customer, leaves_with)
   if tank is some(name) { @tanks[name].check(now) }
 }
 

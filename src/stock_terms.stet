@@ -102,6 +102,10 @@ pub spec fn remembers(
   event: Event,
   time: Moment,
 ) -> Bool {
+  if event is :merge(into, sources) {
+    return is_pooled(was.sales, now.sales, into, sources, lot, customer)
+  }
+
   before = was.returning_restriction(lot, customer)
   after = now.returning_restriction(lot, customer)
   if not event.ships(lot, customer) { return after == before }

@@ -86,3 +86,14 @@ expect_line '11899 cleared, 101 held, 0 barred'
 "$PROGRAM" returns.csv closures.csv --recall > out
 expect_line '26001 of 51001 shipments to recall'
 [ "$(grep -c ' returned ' out)" = 1000 ]
+
+# Each generation of the barred line goes to a customer of its own, and they all send some back to
+# the last. No merge may copy all the customers before it.
+awk -F, 'NR == 1 { print $0 ",customer"; next } { print $0 "," } $2 == "merge" {
+  print $1 ",ship," $3 ",,,C" NR
+  print "2020-01-04 06:00,return,M50000,,,C" NR
+}' records.csv > merged_returns.csv
+
+"$PROGRAM" merged_returns.csv closures.csv --lot M50000 > out
+expect_line 'Shipments to recall: 50000. List them with --recall.'
+[ "$(grep -c 'counted as barred' out)" = 50000 ]

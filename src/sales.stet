@@ -1,0 +1,112 @@
+// What each customer has had from each lot, in case it comes back.
+import ./restriction { Restriction, at_least, strictest }
+
+// `number` counts the shipments that left before this one.
+pub data Sale { number: Size, restriction: Restriction }
+
+// Only a customer's strictest sale is kept, or the latest of those that are as strict.
+type ByCustomer = Map<Text, Sale>
+
+pub type Sales { by_lot: Map<Text, ByCustomer> = Map(), count: Size = 0 }
+
+pub fn Sales.new() -> Sales { Sales {} }
+
+// Returns the strictest that the customer has had from the lot, or from any that was merged into
+// it.
+pub fn Sales.get(self, lot: Str, customer: Str) -> Sale? { (try @by_lot.get(lot)).get(customer) }
+
+pub fn Sales.add(edit self, lot: Str, customer: Str, restriction: Restriction) {
+  claim every name: Text, buyer: Text {
+    if name == lot and buyer == customer {
+      is_stricter_of(@get(name, buyer), (old self).get(name, buyer), Sale {
+        number: old @count,
+        restriction,
+      })
+    } else {
+      @get(name, buyer) == (old self).get(name, buyer)
+    }
+  }
+
+  keep(edit @by_lot.get_or_insert(lot, Map()), customer, Sale { number: @count, restriction })
+  @count += 1
+}
+
+// Hands the sources' sales on to the lot that they're merged into.
+pub fn Sales.merge(edit self, lot: Str, sources: [Text]) {
+  claim every name: Text, customer: Text { is_pooled(old self, self, lot, sources, name, customer) }
+
+  for at, source in sources {
+    invariant every name: Text, customer: Text {
+      is_pooled(old self, self, lot, sources[..at], name, customer)
+    }
+
+    if source != lot { @absorb(lot, source) }
+  }
+}
+
+fn Sales.absorb(edit self, lot: Str, source: Str) {
+  require lot != source
+  claim every name: Text, customer: Text {
+    (before, after) = ((old self).get(name, customer), @get(name, customer))
+    if name == lot {
+      is_stricter_of(after, before, (old self).get(source, customer))
+    } else {
+      after == if name == source { none } else { before }
+    }
+  }
+
+  var moved = @by_lot.swap_remove(source) else return
+  edit kept = @by_lot.get_or_insert(lot, Map())
+
+  // Otherwise a lot that's renamed by each merge would copy all of its customers each time.
+  if moved.size > kept.size { swap(edit moved, edit kept) }
+  keep_all(edit kept, moved)
+}
+
+fn keep_all(edit kept: ByCustomer, more: ByCustomer) {
+  claim every customer: Text {
+    is_stricter_of(kept.get(customer), (old kept).get(customer), more.get(customer))
+  }
+
+  for customer, sale in more { keep(edit kept, customer, sale) }
+}
+
+fn keep(edit kept: ByCustomer, customer: Str, sale: Sale) {
+  edit known = kept.get_or_insert(customer, sale)
+  if sale.restriction == known.restriction {
+    if sale.number > known.number { known = sale }
+  } else if sale.restriction == strictest(known.restriction, sale.restriction) {
+    known = sale
+  }
+}
+
+// These are the terms that the claims use.
+
+spec fn covers(kept: Sale?, other: Sale?) -> Bool {
+  if other is some(lax) {
+    kept is some(strict) and at_least(strict.restriction, lax.restriction)
+  }
+}
+
+spec fn is_stricter_of(kept: Sale?, a: Sale?, b: Sale?) -> Bool {
+  covers(kept, a) and covers(kept, b) and (kept == a or kept == b)
+}
+
+// The merged lot has the strictest of its own sales and its sources', and no other lot gains any.
+pub spec fn is_pooled(
+  was: Sales,
+  now: Sales,
+  into: Str,
+  sources: [Text],
+  lot: Str,
+  customer: Str,
+) -> Bool {
+  (before, after) = (was.get(lot, customer), now.get(lot, customer))
+  if lot != into {
+    return after == if sources.has(lot) { none } else { before }
+  }
+
+  covers(after, before)
+    and (every source in sources { covers(after, was.get(source, customer)) })
+    and (after == before or any source in sources { after == was.get(source, customer) })
+}
