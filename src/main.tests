@@ -136,6 +136,19 @@ test "ditto marks don't hide a closure" with scenarios {
   })
 }
 
+test "a ditto mark isn't taken for a name" with scenarios {
+  ditto = `""""`
+  (cells, column) = each(("harvest,B,{ditto},,,", "from"), ("ship,A,,,{ditto},3 bags", "customer"))
+  with_example(() => {
+    write_closures(rain_closure)
+    write_shipments("2026-11-03 06:00,harvest,A,North Cove,,,\n2026-11-03 06:30,{cells}")
+    expect run_command("records closures --brief") == refusal(
+      1,
+      "records:3: the name \" in the {column} column has no letter or digit, so write it out",
+    )
+  })
+}
+
 test "a closed bed that has no harvest is pointed out" with scenarios {
   with_example(() => {
     write_closures("Nort Cove,2026-11-02,,")
