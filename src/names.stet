@@ -5,6 +5,15 @@ pub type Names { by_key: Map<Text, Text> = Map() }
 
 pub fn Names.new() -> Names { Names {} }
 
+// Any alphabet's will do. Unicode counts some ditto marks and apostrophes as modifier letters, so
+// one of those has to have a case.
+pub fn has_letter_or_digit(name: Str) -> Bool {
+  name.chars.any(c => match unicode.category(c) {
+    :titlecase_letter | :other_letter | :decimal_number | :letter_number | :other_number => true
+    else => unicode.is_upper(c) or unicode.is_lower(c)
+  })
+}
+
 // Phones and word processors swap these marks for others that look the same, without asking.
 fn plain_mark(c: Char) -> Char {
   match c {
@@ -25,6 +34,11 @@ fn key(name: Str) -> Text {
 pub spec fn is_same_name(a: Str, b: Str) -> Bool { key(a) == key(b) }
 
 // Returns the name as it was first spelled.
-pub fn Names.add(edit self, name: Str) -> Text { @by_key.get_or_insert(key(name), name) }
+pub fn Names.add(edit self, name: Str) -> Text {
+  // Every name in the files comes through here, so none is just a mark, such as a ditto.
+  proved require has_letter_or_digit(name)
+
+  @by_key.get_or_insert(key(name), name)
+}
 
 pub fn Names.find(self, name: Str) -> Str? { @by_key.get(key(name)) }

@@ -18,3 +18,10 @@ test "names that differ in where a mark is stay apart" {
   var names = Names()
   expect ["1-12", "11-2", "1.12", "112"].all(name => names.add(name) == name)
 }
+
+test "a letter or digit may be in any alphabet, but no ditto mark is one" {
+  for name in "a #8 Б ǅ 湾 \u{628} \u{663} ፩ 〇 Ⅳ ʻEwa".words() { expect has_letter_or_digit(name) }
+  for mark in "\" '' ” \u{3003} \u{2ba} ʼʼ 々 -\"- — ? ↑ \u{301}".words() {
+    expect not has_letter_or_digit(mark)
+  }
+}
