@@ -27,7 +27,8 @@ None.
     return, a lot's shipments include those of every lot that has been merged into it by then,
     directly or not. A part that's split off takes over none.
 12. A return never takes a shipment off the recall list.
-13. No verdict is given from files with a `through` at 00:00, or an offset that no clock has.
+13. No verdict is given from files with a `through` at 00:00, an offset that no clock has, or a name
+    with no letter or digit.
 14. Returned oysters bring back the restriction that they left with, however their lot has been
     merged since.
 
@@ -82,6 +83,8 @@ Chosen by the builder:
   the hours of whichever came last. A part split off in a tank stays there, with its parent's hours.
 - A `start` of a running tank is refused, and so is a `stop` or a `check` of one that isn't running.
 - A cell that a row's event doesn't use has to be blank, and no name may have a semicolon.
+- In a name, any numeral counts as a digit, such as `Ⅳ`. A mark that Unicode calls a modifier letter
+  doesn't count as a letter unless it has a case, since `ʺ`, `ʼ` and `々` serve as ditto marks.
 - A quoted cell may have line breaks, but its row is refused if two of its lines each have enough
   commas to be a row, since stray quotes such as ditto marks look just like that.
 - Only the first mistake in the files is reported. The list of places is read first, then the

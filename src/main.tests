@@ -149,6 +149,32 @@ test "a ditto mark isn't taken for a name" with scenarios {
   })
 }
 
+test "every name in each file needs a letter or a digit" with scenarios {
+  (file, cells) = each(
+    ("records", "harvest,?,East Bar,,,"),
+    ("records", "split,B,?,,,"),
+    ("records", "merge,B,A; ?,,,"),
+    ("records", "start,,,?,,"),
+    ("records", "end,A,,?,,"),
+    ("records", "return,A,,,?,"),
+    ("closures", "?,2026-11-02,,"),
+    ("places", "bed,?"),
+    ("places", "tank,?"),
+  )
+
+  with_example(() => {
+    match file {
+      "records" => write_shipments("2026-11-03 06:00,{cells}")
+      "closures" => write_closures(cells)
+      else => write_places(cells)
+    }
+
+    outcome = run_command("records closures --places places")
+    expect outcome.exit_code == 1 and outcome.stdout == ""
+    expect outcome.stderr.starts_with("lot-tracer: {file}:2: the name ? in the ")
+  })
+}
+
 test "a closed bed that has no harvest is pointed out" with scenarios {
   with_example(() => {
     write_closures("Nort Cove,2026-11-02,,")

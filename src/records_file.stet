@@ -124,12 +124,14 @@ fn read_kind(row: Row) -> Kind {
 }
 
 fn read_sources(row: Row, edit lots: Names) -> Sources {
-  listed = row.required("from").split(';').map(name => lots.add(name.trim()))
-  if Set.of(listed).size == listed.size
-      and not listed.has("")
-      and Sources.of(listed) is some(sources) {
-    return sources
-  }
+  advice = "a merge is from two or more different lots, such as A;B"
+  listed = row.required("from").split(';').map(part => {
+    name = part.trim()
+    if name == "" { fail row.problem(advice) }
+    row.expect_name("from", name)
+    lots.add(name)
+  })
 
-  fail row.problem("a merge is from two or more different lots, such as A;B")
+  if Set.of(listed).size < listed.size { fail row.problem(advice) }
+  Sources.of(listed) else fail row.problem(advice)
 }

@@ -1,6 +1,7 @@
 // Reads a CSV file that people keep, by the names in its header.
 import csv
 import unicode
+import ./names { has_letter_or_digit }
 
 // What's wrong with a file, in words for the person who keeps it.
 pub data Problem { line: Size, message: Text }
@@ -83,5 +84,13 @@ pub fn Row.name(self, column: Str) -> Str {
     fail @problem("the {column} column takes one name, with no semicolon")
   }
 
+  @expect_name(column, name)
   name
+}
+
+// A ditto mark would pass for a place or a customer of its own.
+pub fn Row.expect_name(self, column: Str, name: Str) {
+  if not has_letter_or_digit(name) {
+    fail @problem("the name {name} in the {column} column has no letter or digit, so write it out")
+  }
 }
