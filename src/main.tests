@@ -117,6 +117,33 @@ test "a closure reaches a harvest that's typed with a curly apostrophe" with sce
   })
 }
 
+test "a closure reaches a Turkish name that's in capitals" with scenarios {
+  summary = """
+    LOT  VERDICT  TANK  NOTE
+    A    barred   -
+    B    barred   -
+    C    barred   -
+    D    barred   -
+    E    cleared  -
+
+    1 cleared, 0 held, 4 barred
+
+    """
+
+  with_example(() => {
+    write_closures("Kızılkaya,2026-11-02,,\nİzmir,2026-11-02,,")
+    write_records("""
+      2026-11-03 06:00,harvest,A,Kızılkaya,
+      2026-11-03 06:01,harvest,B,KIZILKAYA,
+      2026-11-03 06:02,harvest,C,İZMİR,
+      2026-11-03 06:03,harvest,D,izmir,
+      2026-11-03 06:04,harvest,E,East Bar,
+      """)
+
+    expect run_command("records closures --brief") == CommandResult { stdout: summary }
+  })
+}
+
 test "ditto marks don't hide a closure" with scenarios {
   with_example(() => {
     write_file(
