@@ -6,6 +6,22 @@ test "a name keeps its first spelling" {
   expect names.find("cove") == "Cove" and names.find("Bar") is none
 }
 
+test "a name is the same in capitals or small letters, whatever character it has" {
+  accent = each("", "\u{301}", "\u{307}", "\u{323}")
+  for code in 0..=0x10ffff {
+    c = Char.of(u32(code)) else continue
+    if unicode.upper("{c}") == unicode.lower("{c}") { continue }
+
+    var names = Names()
+    name = names.add(unicode.nfc("a{c}{accent}"))
+    expect names.find(unicode.upper(name)) == name and names.find(unicode.lower(name)) == name
+
+    // Turkish pairs i with İ, and ı with I.
+    expect names.find(unicode.upper(name.replace("i", "İ"))) == name
+    expect names.find(unicode.lower(name.replace("I", "ı").replace("İ", "i"))) == name
+  }
+}
+
 test "it doesn't matter which apostrophe, quotation mark or dash was typed" {
   var names = Names()
   first = names.add(`Tom's "Big" Cove-2`)
