@@ -31,6 +31,7 @@ None.
     with no letter or digit.
 14. Returned oysters bring back the restriction that they left with, however their lot has been
     merged since.
+15. Writing a name in capitals never changes a verdict. `I`, `i`, `İ` and `ı` are one letter.
 
 ## Other rules
 

@@ -109,8 +109,9 @@ Without `--brief`, each is then traced back to its harvest and closure, as in
 ## The files
 
 All are CSV in UTF-8, with a header. Other columns are ignored. Capitals and extra spaces in names
-don't matter, and nor does the style of an apostrophe, a quotation mark or a dash. A name is refused
-unless it has a letter or a digit, in any alphabet, so write it out in place of a ditto mark.
+don't matter, and nor does the style of an apostrophe, a quotation mark or a dash. `I`, `i`, `İ` and
+`ı` count as one letter. A name is refused unless it has a letter or a digit, in any alphabet, so
+write it out in place of a ditto mark.
 
 Times look like `2026-11-02 06:00`, in this computer's time zone (or the one in `TZ`) unless they end
 in an offset such as `-05:00`. Write one time, not a span: an offset below `-12:00` or above `+14:00`

@@ -1,6 +1,7 @@
 // Finds beds and tanks whose names may be misspelled, since a restriction doesn't pass from one
 // spelling to another.
 import unicode
+import ./names { without_case }
 
 // Two names that may be meant for the same place.
 pub data Lookalike { name: Text, other: Text }
@@ -14,7 +15,7 @@ const longest_label = 2
 
 fn outline(name: Str) -> Outline {
   var found = Outline {}
-  for word in unicode.words(unicode.name_key(name)) {
+  for word in unicode.words(without_case(name)) {
     kept = unicode.nfkd(word).char_list().filter(c => unicode.is_letter(c) or unicode.is_digit(c))
     for run in kept.chunks_by(c => unicode.is_digit(c)) {
       found.letters.extend(run)

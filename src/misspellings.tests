@@ -15,6 +15,7 @@ test "a slip in a bed's name is pointed out, whichever file has it" {
     ("North Cove", "North Cvoe"),
     ("North Cove", "Morth Cove"),
     ("North Cove", "N\u{43e}rth Cove"),  // a Cyrillic o
+    ("Kızılkaya", "KIZIL KAYA"),
     ("Area 12", "Aera 12"),
     ("East Bar", "East Br"),
     ("North Cove", "N0rth Cove"),

@@ -25,10 +25,26 @@ fn plain_mark(c: Char) -> Char {
   }
 }
 
+const dot_above: Char = '\u{307}'
+
+// Turkish pairs I with ı and İ with i, while other languages pair I with i, so all four become i.
+pub fn without_case(name: Str) -> Text {
+  var folded = "", is_in_i = false
+  for c in unicode.nfd(unicode.name_key(name)).chars {
+    // A letter's accents come after it, and so does the dot of İ.
+    if unicode.category(c) is not :nonspacing_mark { is_in_i = c is 'i' | 'ı' }
+    if is_in_i and c == dot_above { continue }
+    folded.push_char(if c == 'ı' { 'i' } else { c })
+  }
+
+  folded
+}
+
+// The marks come last, since changing case can make one: the capital of ŉ has an apostrophe.
 fn key(name: Str) -> Text {
   var plain = ""
-  for c in name.chars { plain.push_char(plain_mark(c)) }
-  unicode.name_key(plain)
+  for c in without_case(name).chars { plain.push_char(plain_mark(c)) }
+  plain
 }
 
 pub spec fn is_same_name(a: Str, b: Str) -> Bool { key(a) == key(b) }

@@ -6,6 +6,9 @@ test "a name keeps its first spelling" {
   expect names.find("cove") == "Cove" and names.find("Bar") is none
 }
 
+// The iota below ᾳ becomes a letter of its own. Decomposing first keeps any accent on the alpha.
+fn capitals(name: Str) -> Text { unicode.nfc(unicode.upper(unicode.nfd(name))) }
+
 test "a name is the same in capitals or small letters, whatever character it has" {
   accent = each("", "\u{301}", "\u{307}", "\u{323}")
   for code in 0..=0x10ffff {
@@ -14,12 +17,18 @@ test "a name is the same in capitals or small letters, whatever character it has
 
     var names = Names()
     name = names.add(unicode.nfc("a{c}{accent}"))
-    expect names.find(unicode.upper(name)) == name and names.find(unicode.lower(name)) == name
+    expect names.find(capitals(name)) == name and names.find(unicode.lower(name)) == name
 
     // Turkish pairs i with İ, and ı with I.
-    expect names.find(unicode.upper(name.replace("i", "İ"))) == name
+    expect names.find(capitals(name.replace("i", "İ"))) == name
     expect names.find(unicode.lower(name.replace("I", "ı").replace("İ", "i"))) == name
   }
+}
+
+test "I, i, İ and ı are one letter, but other accents still tell names apart" {
+  var names = Names()
+  expect ["i", "í", "ï", "iz", "iż"].all(name => names.add(name) == name)
+  expect names.find(each("I", "İ", "ı", "I\u{307}")) == "i"
 }
 
 test "it doesn't matter which apostrophe, quotation mark or dash was typed" {
