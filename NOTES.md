@@ -2,7 +2,10 @@
 
 ## Open questions about the spec
 
-None.
+1. **Should a name still match if its capitals leave out the accents?** Greek is usually written
+   that way, and French often is. The ticket only joins the four `i`s, so other accents still count:
+   `ΌΡΜΟΣ` is `Όρμος`, but `ΟΡΜΟΣ` is another name. Such a bed or tank gets a warning about its
+   spelling, or is refused with a list of places.
 
 ## Rules that must always hold
 

@@ -108,14 +108,16 @@ Without `--brief`, each is then traced back to its harvest and closure, as in
 
 ## The files
 
-All are CSV in UTF-8, with a header. Other columns are ignored. Capitals and extra spaces in names
-don't matter, and nor does the style of an apostrophe, a quotation mark or a dash. `I`, `i`, `İ` and
-`ı` count as one letter. A name is refused unless it has a letter or a digit, in any alphabet, so
-write it out in place of a ditto mark.
+All are CSV in UTF-8, with a header. Other columns are ignored, but two columns with one heading are
+refused, even unused ones.
 
-Times look like `2026-11-02 06:00`, in this computer's time zone (or the one in `TZ`) unless they end
-in an offset such as `-05:00`. Write one time, not a span: an offset below `-12:00` or above `+14:00`
-is refused.
+Capitals and extra spaces in names don't matter, and nor does the style of an apostrophe, a
+quotation mark or a dash. `I`, `i`, `İ` and `ı` count as one letter. A name is refused unless it has
+a letter or a digit, in any alphabet, so write it out in place of a ditto mark.
+
+Times look like `2026-11-02 06:00`, in this computer's time zone (or the one in `TZ`) unless they
+end in an offset such as `-05:00`. Write one time, not a span: an offset below `-12:00` or above
+`+14:00` is refused.
 
 **Records** have the columns `time,event,lot,from,tank`, and may have `customer` and `amount`. Rows
 may be in any order, but those with the same time happen in the order that they're written.
@@ -150,17 +152,21 @@ They act like a lot that enters the tank, if any, and is then merged into this o
 - If they left held, the lot is held again, even if it has been purified since. So are its tank
   mates, and the tank's clock restarts.
 - If they left cleared, they restrict nothing. But a lot that's partway through a purification needs
-  its full hours from then, since they haven't had them.
+  its full hours from then, since they haven't had them. So does one that has finished its hours,
+  but is still waiting for a tank mate.
 
 A stay only purifies between a `start` and a `stop`, and only up to the latest row that names the
 tank. So to clear lots that are still in a tank, add a `check`.
+
+A tank never clears while new lots keep overlapping, since each is held by those before it and needs
+the full hours itself. Let them all finish, or empty the tank, before adding more.
 
 **Closures** have the columns `bed,from,through,purify_hours`, and may have a `reason`. `from` and
 `through` are dates or times, and both are included. Leave `through` blank while the bed is still
 closed. `purify_hours` is a whole number, or blank if purification can't remedy the closure.
 
-A `through` at 00:00 is refused, whatever its seconds or offset, since a spreadsheet may save a whole
-day that way. Write the last closed day alone, or with 23:59.
+A `through` at 00:00 is refused, whatever its seconds or offset, since a spreadsheet may save a
+whole day that way. Write the last closed day alone, or with 23:59.
 
 **Places** have the columns `kind,name`, where the kind is `bed` or `tank`. This list is optional,
 but **give it on every run,** by `--places FILE`. A record or a closure is then refused unless its
@@ -175,6 +181,8 @@ Each of these can show restricted oysters as cleared, or keep a shipment off the
   A harvest from `N. Cove` escapes a closure of `North Cove`, and a lot in `T01` shares no water
   with a barred one in `T1`. There's a warning only if a closed bed has no harvest at all, or if the
   two names differ just by spacing, punctuation or one letter of a word that has three or more.
+- **So is a customer who's spelled two ways,** with no warning, even with a list. A return from
+  `Pier9` doesn't bring back the restriction of a shipment to `Pier 9`.
 - **Dates, and times without an offset, are read in this computer's time zone.** So set `TZ` to the
   beds' time zone, or write every record and closure with times and offsets. One mix-up is caught:
   a harvest with an offset (`Z` is one) is refused if a closure of its bed misses it, but would cover
@@ -182,6 +190,12 @@ Each of these can show restricted oysters as cleared, or keep a shipment off the
   beds'. On a computer set to UTC, a harvest on the Pacific evening of November 6 that's written as
   `2026-11-07 02:00Z` still escapes a closure through `2026-11-06`. If a harvest is refused though
   `TZ` is right, write the closure with times and offsets.
+- **The wrong `TZ` can miscount hours** across a change of the clocks. Name a zone, as in
+  `TZ=America/New_York`, and not an offset: `TZ=UTC-8` means eight hours *ahead* of UTC.
+- **A span that could be a real offset is still read as one.** `04:00-05:00` is 09:00 in UTC.
+- **A year that's mistyped into the past is accepted.** A harvest in `2025` escapes a closure in 2026.
+- **Sorting can reorder rows with the same time.** Newest first, a shipment may come before the
+  merge that restricted it. Keep such rows in the order that they happened.
 - **A tank is taken to be drained and refilled whenever it's emptied, however briefly.** A good lot
   stays cleared even if it enters in the minute that a barred one left, so change the water.
 - **A return is taken to be the lot's own oysters, as they left.** If they really came from another
@@ -232,6 +246,8 @@ They take a bed, a tank or a customer that's spelled two ways, such as `Pier 9` 
 
 - A file that's accepted gives as many records or closures as the CSV reader found rows, and no
   record is in the future. That the reader finds every row is only tested.
+- Every name that's entered in the tables of spellings has a letter or a digit. Which characters
+  count, and that each name in the files is entered there, are only tested.
 - No report is printed if a file is refused.
 - With a list of places, no report is printed if a record or a closure that was read names a bed or
   a tank that isn't on it. The list has just the names in its rows, each as the kind that's given.
@@ -245,7 +261,8 @@ They take a bed, a tank or a customer that's spelled two ways, such as `Pier 9` 
 **Only tested:**
 
 - Reading CSV, what each cell means, time zones, and that rows with the same time keep their order.
-- Matching names, and the warnings about misspellings.
+- Refusing a `through` at 00:00, or an offset that no clock has.
+- Matching names, in capitals or not, and the warnings about misspellings.
 - That a list with every bed and tank on it changes nothing in the report but those warnings.
 - Which lots are reported, putting those parts together and printing them, the summary's tank and
   note columns, the histories with their reasons and hours, the words of each refusal and the exit
