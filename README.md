@@ -112,8 +112,9 @@ All are CSV in UTF-8, with a header. Other columns are ignored, but two columns 
 refused, even unused ones.
 
 Capitals and extra spaces in names don't matter, and nor does the style of an apostrophe, a
-quotation mark or a dash. `I`, `i`, `İ` and `ı` count as one letter. A name is refused unless it has
-a letter or a digit, in any alphabet, so write it out in place of a ditto mark.
+quotation mark or a dash. `I`, `i`, `İ` and `ı` count as one letter, but other accents matter, so
+keep them in capitals too. A name is refused unless it has a letter or a digit, in any alphabet, so
+write it out in place of a ditto mark.
 
 Times look like `2026-11-02 06:00`, in this computer's time zone (or the one in `TZ`) unless they
 end in an offset such as `-05:00`. Write one time, not a span: an offset below `-12:00` or above
@@ -193,7 +194,7 @@ Each of these can show restricted oysters as cleared, or keep a shipment off the
 - **The wrong `TZ` can miscount hours** across a change of the clocks. Name a zone, as in
   `TZ=America/New_York`, and not an offset: `TZ=UTC-8` means eight hours *ahead* of UTC.
 - **A span that could be a real offset is still read as one.** `04:00-05:00` is 09:00 in UTC.
-- **A year that's mistyped into the past is accepted.** A harvest in `2025` escapes a closure in 2026.
+- **A year that's mistyped into the past is accepted.** A `2025` harvest escapes a 2026 closure.
 - **Sorting can reorder rows with the same time.** Newest first, a shipment may come before the
   merge that restricted it. Keep such rows in the order that they happened.
 - **A tank is taken to be drained and refilled whenever it's emptied, however briefly.** A good lot
@@ -246,8 +247,8 @@ They take a bed, a tank or a customer that's spelled two ways, such as `Pier 9` 
 
 - A file that's accepted gives as many records or closures as the CSV reader found rows, and no
   record is in the future. That the reader finds every row is only tested.
-- Every name that's entered in the tables of spellings has a letter or a digit. Which characters
-  count, and that each name in the files is entered there, are only tested.
+- A name is remembered as a bed, a tank, a lot or a customer only if it has a letter or a digit.
+  Which characters count, and that any other name gets its file refused, are only tested.
 - No report is printed if a file is refused.
 - With a list of places, no report is printed if a record or a closure that was read names a bed or
   a tank that isn't on it. The list has just the names in its rows, each as the kind that's given.

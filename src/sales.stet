@@ -11,8 +11,7 @@ pub type Sales { by_lot: Map<Text, ByCustomer> = Map(), count: Size = 0 }
 
 pub fn Sales.new() -> Sales { Sales {} }
 
-// Returns the strictest that the customer has had from the lot, or from any that was merged into
-// it.
+// Returns the strictest that the customer has had from the lot, or from any merged into it.
 pub fn Sales.get(self, lot: Str, customer: Str) -> Sale? { (try @by_lot.get(lot)).get(customer) }
 
 pub fn Sales.add(edit self, lot: Str, customer: Str, restriction: Restriction) {
