@@ -1,4 +1,5 @@
-fn hour(n: Int) -> Moment { Moment.epoch() + 1h * n }
+import ./fixtures { hour }
+
 fn boundary(n: Int) -> Boundary { Boundary { moment: hour(n) } }
 
 test "a closure covers its first moment, and not the one at which the bed reopens" {

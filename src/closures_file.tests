@@ -1,9 +1,10 @@
 import random
+import ./fixtures { closures_text }
 import ./times { Boundary }
 
 fn read_rows(rows: Str) -> ByBed {
   var beds = Names()
-  read("bed,from,through,purify_hours,reason\n{rows}", none, Zone.new_utc(), edit beds)
+  read(closures_text(rows), none, Zone.new_utc(), edit beds)
 }
 
 test "closures are gathered by bed" {

@@ -1,7 +1,8 @@
 // These tests run the real main on a simulated machine.
 import random
 import server/scenarios { CommandResult, run_command, start_command, write_file }
-import ./stories { Model }
+import ./fixtures { closures_text, records_text }
+import ./stories { Model, ModelClosure }
 
 const example_records: [u8] = embed "../example/records.csv"
 const example_closures: [u8] = embed "../example/closures.csv"
@@ -16,13 +17,17 @@ fn with_example(scene: fn()) {
   scenarios.run(main, autostart: false, files: files, scene)
 }
 
-fn write_records(rows: Str) { write_file("records", "time,event,lot,from,tank\n{rows}\n") }
+fn write_records(rows: Str) { write_file("records", records_text("{rows}\n")) }
 
-fn write_closures(rows: Str) {
-  write_file("closures", "bed,from,through,purify_hours\n{rows}\n")
-}
+fn write_closures(rows: Str) { write_file("closures", closures_text("{rows}\n")) }
 
 fn write_places(rows: Str) { write_file("places", "kind,name\n{rows}\n") }
+
+fn write_story(hours: [Text], listed: [ModelClosure]) {
+  (records, closures) = stories.files(hours, listed)
+  write_file("records", records)
+  write_file("closures", closures)
+}
 
 fn refusal(exit_code: Int, message: Str) -> CommandResult {
   CommandResult { exit_code, stderr: "lot-tracer: {message}\n" }
@@ -146,15 +151,12 @@ test "a closure reaches a Turkish name that's in capitals" with scenarios {
 
 test "ditto marks don't hide a closure" with scenarios {
   with_example(() => {
-    write_file(
-      "closures",
+    rows = """
+      North Cove,2026-11-02,,,a fuel spill
+      South Flats,2026-11-02,,,"
+      East Bar,2026-11-02,,,"
       """
-        bed,from,through,purify_hours,reason
-        North Cove,2026-11-02,,,a fuel spill
-        South Flats,2026-11-02,,,"
-        East Bar,2026-11-02,,,"
-        """,
-    )
+    write_file("closures", closures_text(rows))
 
     expect run_command("records closures --brief") == refusal(
       1,
@@ -168,7 +170,7 @@ test "a ditto mark isn't taken for a name" with scenarios {
   (cells, column) = each(("harvest,B,{ditto},,,", "from"), ("ship,A,,,{ditto},3 bags", "customer"))
   with_example(() => {
     write_closures(rain_closure)
-    write_shipments("2026-11-03 06:00,harvest,A,North Cove,,,\n2026-11-03 06:30,{cells}")
+    write_records("2026-11-03 06:00,harvest,A,North Cove,,,\n2026-11-03 06:30,{cells}")
     expect run_command("records closures --brief") == refusal(
       1,
       "records:3: the name \" in the {column} column has no letter or digit, so write it out",
@@ -191,7 +193,7 @@ test "every name in each file needs a letter or a digit" with scenarios {
 
   with_example(() => {
     match file {
-      "records" => write_shipments("2026-11-03 06:00,{cells}")
+      "records" => write_records("2026-11-03 06:00,{cells}")
       "closures" => write_closures(cells)
       else => write_places(cells)
     }
@@ -485,14 +487,12 @@ test "a reader that goes away ends the tool with 141" with scenarios {
   })
 }
 
-fn write_shipments(rows: Str) { write_file("records", stories.records_text([rows])) }
-
 const rain_closure = "North Cove,2026-11-02,2026-11-06,44"
 
 // A is held and then purified. B is merged with S, which is barred, and the mix is sold out.
 fn write_week_of_sales() {
   write_closures("{rain_closure}\nSouth Flats,2026-11-03,,")
-  write_shipments("""
+  write_records("""
     2026-11-06 12:00,ship,M,,,Pier 9,1 bag
     2026-11-03 06:00,harvest,A,North Cove,,,
     2026-11-03 06:30,harvest,B,East Bar,,,
@@ -574,7 +574,7 @@ test "a shipment from a tank is recalled unless its own lot has had its hours" w
 
   with_example(() => {
     write_closures(rain_closure)
-    write_shipments("""
+    write_records("""
       2026-11-03 06:00,harvest,A,North Cove,,,
       2026-11-03 08:00,start,,,T1,,
       2026-11-03 08:00,enter,A,,T1,,
@@ -596,7 +596,7 @@ test "a span of time in a record or a closure gives no verdicts" with scenarios 
   advice = "has a UTC offset that no clock has, so write one time, not a span"
   with_example(() => {
     write_closures(rain_closure)
-    write_shipments("""
+    write_records("""
       2026-11-03 06:00,harvest,A,North Cove,,,
       2026-11-03 08:00,start,,,T1,,
       2026-11-03 08:00,enter,A,,T1,,
@@ -624,7 +624,7 @@ test "an empty recall has its headings, its count and any warnings about spellin
 
   with_example(() => {
     write_closures(rain_closure)
-    write_shipments("""
+    write_records("""
       2026-11-03 06:00,harvest,A,N. Cove,,,
       2026-11-03 10:00,ship,A,,,Pier 9,3 bags
       """)
@@ -650,7 +650,7 @@ test "a wrong shipment or end is refused, with --recall or without" with scenari
 
   with_example(() => {
     write_closures(rain_closure)
-    write_shipments("""
+    write_records("""
       2026-11-03 06:00,harvest,A,North Cove,,,20 bags
       2026-11-03 {rows[0]}
       2026-11-03 {rows[1]}
@@ -663,7 +663,7 @@ test "a wrong shipment or end is refused, with --recall or without" with scenari
 test "the tank of a shipment, an end or a return has to be listed" with scenarios {
   cells = each("ship,A,,T01,Pier 9,", "end,A,,T01,,", "return,A,,T01,Pier 9,")
   with_example(() => {
-    write_shipments("2026-11-03 06:00,{cells}")
+    write_records("2026-11-03 06:00,{cells}")
     expect run_command("records closures --recall --places places")
       == refusal(1, "records:2: the list of places has no tank named T01")
   })
@@ -690,7 +690,7 @@ test "a lot carries on after each return, and its history shows them" with scena
 
   with_example(() => {
     write_closures("")
-    write_shipments("""
+    write_records("""
       2026-11-04 09:00,return,B,,,pier 9,1 bag
       2026-11-03 06:00,harvest,B,East Bar,,,
       2026-11-03 10:00,ship,B,,,Pier 9,3 bags
@@ -721,7 +721,7 @@ test "a shipment that came back is still counted and recalled" with scenarios {
 
   with_example(() => {
     write_closures("South Flats,2026-11-03,,")
-    write_shipments("""
+    write_records("""
       2026-11-03 06:00,harvest,S,South Flats,,,
       2026-11-03 06:30,harvest,B,East Bar,,,
       2026-11-03 10:00,ship,S,,,Pier 9,3 bags
@@ -732,7 +732,7 @@ test "a shipment that came back is still counted and recalled" with scenarios {
       """)
     expect run_command("records closures --recall --brief") == CommandResult { stdout: listed }
 
-    write_shipments("""
+    write_records("""
       2026-11-03 06:00,harvest,S,South Flats,,,
       2026-11-03 08:00,enter,S,,T1,,
       2026-11-03 10:00,ship,S,,T1,Pier 9,3 bags
@@ -754,7 +754,7 @@ test "a return is a record of its tank" with scenarios {
 
   with_example(() => {
     write_closures(rain_closure)
-    write_shipments("""
+    write_records("""
       2026-11-03 06:00,harvest,A,North Cove,,,
       2026-11-03 06:30,harvest,B,East Bar,,,
       2026-11-03 07:00,ship,B,,,Anchor Inn,5 bags
@@ -771,7 +771,7 @@ test "a return is a record of its tank" with scenarios {
 // Part of A goes to Pier 9 while it's held. The rest is purified, and merged into B.
 fn write_sales_after_merge(rows: Str) {
   write_closures(rain_closure)
-  write_shipments("""
+  write_records("""
     2026-11-03 06:00,harvest,A,North Cove,,,
     2026-11-03 07:00,ship,A,,,Pier 9,3 bags
     2026-11-03 08:00,start,,,T1,,
@@ -884,7 +884,7 @@ test "a return that couldn't have happened is refused by its line" with scenario
   with_example(() => {
     write_closures("")
     later = rows.map(row => "2026-11-{row}\n").join("")
-    write_shipments("2026-11-03 06:00,harvest,B,East Bar,,,\n{later}")
+    write_records("2026-11-03 06:00,harvest,B,East Bar,,,\n{later}")
     expect run_command("records closures --brief") == refusal(1, "records:{message}")
   })
 }
@@ -908,8 +908,7 @@ test "the printed verdicts and totals match the model's" (seed: u32) with scenar
   model = story.models[hour]
   asked = rng.choice(model.all_lots())
   with_example(() => {
-    write_file("records", stories.records_text(story.hours[..hour + 1]))
-    write_file("closures", stories.closures_text(story.closures))
+    write_story(story.hours[..hour + 1], story.closures)
     expect_report("records closures", model, model.reported_lots())
 
     var lot = asked else return
@@ -930,8 +929,7 @@ test "the printed recall matches the model's" (seed: u32) with scenarios {
   var so_far = copy story.hours[..hour + 1]
   rng.shuffle(edit so_far)
   with_example(() => {
-    write_file("records", stories.records_text(so_far))
-    write_file("closures", stories.closures_text(story.closures))
+    write_story(so_far, story.closures)
     outcome = run_command("records closures --recall")
     expect outcome.exit_code == 0 and outcome.stderr == ""
     expect stories.printed_summary(outcome.stdout) == story.models[hour].recall_list()
@@ -971,10 +969,8 @@ test "listed places get the model's verdicts, and any other is refused by its li
   story = stories.random_story(edit rng)
   hour = rng.below(story.hours.size)
   model = story.models[hour]
-  files = [
-    ("records", stories.records_text(story.hours[..hour + 1])),
-    ("closures", stories.closures_text(story.closures)),
-  ]
+  (records, closures) = stories.files(story.hours[..hour + 1], story.closures)
+  files = [("records", records), ("closures", closures)]
 
   command = "records closures --places places"
   (changed, original) = files[rng.below(2)]

@@ -1,8 +1,9 @@
+import ./fixtures { hour, records_text }
+
 // Reads the rows at noon on the first day of 1970.
-fn read_rows(rows: Str, more_columns: Str = "") -> List<Record> {
+fn read_rows(rows: Str) -> List<Record> {
   var names = Spellings {}
-  text = "time,event,lot,from,tank{more_columns}\n{rows}"
-  read(text, none, Zone.new_utc(), Moment.epoch() + 12h, edit names)
+  read(records_text(rows), none, Zone.new_utc(), hour(12), edit names)
 }
 
 test "each kind of event is read, with one spelling for each name" {
@@ -76,14 +77,13 @@ test "a customer is spelled as on its first row, and an amount matters only to a
     1970-01-01 03:00,end,B,,,,
     """
 
-  expect read_rows(rows, ",customer,amount").map(record => record.event) == [
+  expect read_rows(rows).map(record => record.event) == [
     :ship("A", none, "Tom's Bar", none),
     :ship("A", "T1", "Tom's Bar", "3 bags; iced"),
     :end("A", "T1"),
     :end("B", none),
   ]
-  expect read_rows("1970-01-01 01:00,ship,A,,,Inn", ",customer")[0].event
-    == :ship("A", none, "Inn", none)
+  expect read_rows("1970-01-01 01:00,ship,A,,,Inn")[0].event == :ship("A", none, "Inn", none)
 }
 
 test "a return has the cells of a shipment" {
@@ -92,7 +92,7 @@ test "a return has the cells of a shipment" {
     1970-01-01 02:00,return,a,,,tom’s  BAR,
     """
 
-  expect read_rows(rows, ",customer,amount").map(record => record.event)
+  expect read_rows(rows).map(record => record.event)
     == [:return("A", "T1", "Tom's Bar", "3 bags; iced"), :return("A", none, "Tom's Bar", none)]
 }
 
@@ -116,5 +116,5 @@ test "a shipment or a return has one customer, and no other row has any" {
     "leave,A,,T1,Inn",
   )
 
-  expect read_rows("1970-01-01 01:00,{cells}", ",customer") fails sheet.Problem { line: 2, .. }
+  expect read_rows("1970-01-01 01:00,{cells}") fails sheet.Problem { line: 2, .. }
 }

@@ -1,4 +1,4 @@
-import ./stories
+import ./fixtures { closures_text, hour, padded_row, records_text }
 
 // Traces rows whose times are in January 1970, and begin with the day. Lots a and b need 44 hours,
 // lot good needs none, and lot bad is barred.
@@ -10,10 +10,9 @@ fn findings_of(rows: [Str]) -> Findings {
     "01 00:00,harvest,bad,Flats,",
   ]
 
-  records = stories.records_text((harvests + rows).map(row => stories.padded_row("1970-01-{row}")))
-  closures = "bed,from,through,purify_hours\nCove,1970-01-01,,44\nFlats,1970-01-01,,\n"
-  now = Moment.epoch() + 1000h
-  tracing.trace(records, closures, none, Zone.new_utc(), now)
+  records = records_text((harvests + rows).map(row => padded_row("1970-01-{row}")).join(""))
+  closures = closures_text("Cove,1970-01-01,,44\nFlats,1970-01-01,,\n")
+  tracing.trace(records, closures, none, Zone.new_utc(), hour(1000))
 }
 
 fn notes_after_harvest(findings: Findings, lot: Str) -> List<Text> {

@@ -1,7 +1,6 @@
 import ./closures { Closure }
+import ./fixtures { hour }
 import ./times { Boundary }
-
-fn hour(n: Int) -> Moment { Moment.epoch() + 1h * n }
 
 // Harvests lots named after their verdicts, and then applies each event at its hour.
 fn stock_after(events: [(Int, Event)]) -> Stock {

@@ -1,6 +1,7 @@
 // A slow model of the rules, which makes up random records and says what they should come to. It
 // lives through each hour, and keeps a restriction and a count of hours for each lot.
 import random
+import ./fixtures { closures_text, padded_row, records_text }
 
 // A level is 0 for cleared, the hours needed for held, or this.
 pub const barred_level = 1000
@@ -217,9 +218,6 @@ pub fn time_text(hour: Int) -> Text {
   "1970-01-{(1 + hour / 24).zero_pad(2)} {(hour % 24).zero_pad(2)}:00"
 }
 
-// Any cells that are missing at the end are left blank.
-pub fn padded_row(cells: Str) -> Text { "{cells}{",".repeat(6 - cells.count(","))}\n" }
-
 pub fn random_closure(edit rng: random.Rng) -> ModelClosure {
   first_hour = rng.below(30)
   level = if rng.below(10) == 0 { barred_level } else { 1 + rng.below(9) }
@@ -248,21 +246,18 @@ pub fn random_story(edit rng: random.Rng) -> Story {
   story
 }
 
-pub fn records_text(hours: [Text]) -> Text {
-  "time,event,lot,from,tank,customer,amount\n{hours.join("")}"
+pub fn ModelClosure.row(self) -> Text {
+  remedy = if @level == barred_level { "" } else { "{@level}" }
+
+  // A closure can't end at 00:00. Records are on the hour, so a minute more changes nothing.
+  through = time_text(@last_hour).replace(" 00:00", " 00:01")
+  "B{@bed},{time_text(@first_hour)},{through},{remedy}\n"
 }
 
-pub fn closures_text(closures: [ModelClosure]) -> Text {
-  var text = "bed,from,through,purify_hours\n"
-  for it in closures {
-    remedy = if it.level == barred_level { "" } else { "{it.level}" }
-
-    // A closure can't end at 00:00. Records are on the hour, so a minute more changes nothing.
-    through = time_text(it.last_hour).replace(" 00:00", " 00:01")
-    text.add("B{it.bed},{time_text(it.first_hour)},{through},{remedy}\n")
-  }
-
-  text
+// Returns the text of the records file and of the closures file.
+pub fn files(hours: [Text], closures: [ModelClosure]) -> (Text, Text) {
+  closure_rows = closures.map(closure => closure.row())
+  (records_text(hours.join("")), closures_text(closure_rows.join("")))
 }
 
 // These say what the report should print, with one space between columns.

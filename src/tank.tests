@@ -1,4 +1,4 @@
-fn hour(n: Int) -> Moment { Moment.epoch() + 1h * n }
+import ./fixtures { hour }
 
 // Lot a needs 44 hours, and has been purifying since hour 0.
 fn purifying_tank() -> Tank {

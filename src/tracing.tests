@@ -1,11 +1,12 @@
 // Compares the whole tracer, from the text of the files, with the model in stories.tests.
 import random
+import ./fixtures { closures_text, padded_row, records_text }
 import ./report
 import ./restriction { Restriction }
 import ./stories { ModelClosure, barred_level, random_closure, random_story }
 
 fn trace_story(hours: [Text], listed: [ModelClosure]) -> Findings {
-  (records, closures) = (stories.records_text(hours), stories.closures_text(listed))
+  (records, closures) = stories.files(hours, listed)
   trace(records, closures, none, Zone.new_utc(), Moment.epoch() + 999h)
 }
 
@@ -50,11 +51,11 @@ test "a made-up row is accepted if it could be true, and otherwise refused by it
   story = random_story(edit rng)
   for hour in 0..story.hours.size by 3 {
     (cells, could_be) = story.models[hour].wild_row(edit rng)
-    so_far = story.hours[..hour + 1] + [stories.padded_row("{stories.time_text(hour)},{cells}")]
+    so_far = story.hours[..hour + 1] + [padded_row("{stories.time_text(hour)},{cells}")]
     if could_be {
       expect trace_story(so_far, story.closures) succeeds
     } else {
-      row_line = stories.records_text(so_far).count("\n")
+      row_line = records_text(so_far.join("")).count("\n")
       expect trace_story(so_far + story.hours[hour + 1..], story.closures) fails :records(problem)
         and problem.line == row_line
     }
@@ -226,8 +227,8 @@ test "a harvest is refused just if a closure reaches it only at its own offset" 
 }
 
 fn trace_harvest(harvest: Written, listed: [WrittenClosure], computer: Int) -> Findings {
-  records = stories.records_text([stories.padded_row("{harvest.cell()},harvest,A,b0,")])
-  closures = "bed,from,through,purify_hours\n{listed.map(it => it.row()).join("")}"
+  records = records_text(padded_row("{harvest.cell()},harvest,A,b0,"))
+  closures = closures_text(listed.map(it => it.row()).join(""))
   local = Zone.from_changes(zone.Offset { seconds: computer * 60, name: "local" }, [])
   trace(records, closures, none, local, Moment.epoch() + 999h)
 }
