@@ -1,37 +1,16 @@
 // These tests run the real main on a simulated machine.
 import random
 import server/scenarios { CommandResult, run_command, start_command, write_file }
+import ./commands {
+  example_closures, example_records, expect_report, rain_closure, refusal, with_example,
+  write_closures, write_places, write_records, write_story,
+}
 import ./fixtures { closures_text, records_text }
 import ./stories { Model, ModelClosure }
 
-const example_records: [u8] = embed "../example/records.csv"
-const example_closures: [u8] = embed "../example/closures.csv"
-const example_places: [u8] = embed "../example/places.csv"
 const example_report: [u8] = embed "../example/report.txt"
 const example_sales: [u8] = embed "../example/sales.csv"
 const example_recall: [u8] = embed "../example/recall.txt"
-
-// Runs a test's commands on a machine that has the example's files, some time after its records.
-fn with_example(scene: fn()) {
-  files = [("records", example_records), ("closures", example_closures), ("places", example_places)]
-  scenarios.run(main, autostart: false, files: files, scene)
-}
-
-fn write_records(rows: Str) { write_file("records", records_text("{rows}\n")) }
-
-fn write_closures(rows: Str) { write_file("closures", closures_text("{rows}\n")) }
-
-fn write_places(rows: Str) { write_file("places", "kind,name\n{rows}\n") }
-
-fn write_story(hours: [Text], listed: [ModelClosure]) {
-  (records, closures) = stories.files(hours, listed)
-  write_file("records", records)
-  write_file("closures", closures)
-}
-
-fn refusal(exit_code: Int, message: Str) -> CommandResult {
-  CommandResult { exit_code, stderr: "lot-tracer: {message}\n" }
-}
 
 const example_summary = """
   LOT  VERDICT  TANK  NOTE
@@ -487,8 +466,6 @@ test "a reader that goes away ends the tool with 141" with scenarios {
   })
 }
 
-const rain_closure = "North Cove,2026-11-02,2026-11-06,44"
-
 // A is held and then purified. B is merged with S, which is barred, and the mix is sold out.
 fn write_week_of_sales() {
   write_closures("{rain_closure}\nSouth Flats,2026-11-03,,")
@@ -887,18 +864,6 @@ test "a return that couldn't have happened is refused by its line" with scenario
     write_records("2026-11-03 06:00,harvest,B,East Bar,,,\n{later}")
     expect run_command("records closures --brief") == refusal(1, "records:{message}")
   })
-}
-
-// Runs the command, and expects the model's verdicts on these lots, in the summary and again above
-// each history.
-fn expect_report(arguments: Str, model: Model, lots: [Int]) {
-  outcome = run_command(arguments)
-  expect outcome.exit_code == 0 and outcome.stderr == ""
-  expect stories.printed_summary(outcome.stdout) == model.summary(lots)
-
-  histories = outcome.stdout.split_text("\n\n").list()[2..]
-  expect histories.size == lots.size
-  for at, lot in lots { expect histories[at].starts_with(model.heading(lot)) }
 }
 
 test "the printed verdicts and totals match the model's" (seed: u32) with scenarios {
