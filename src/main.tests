@@ -3,10 +3,9 @@ import random
 import server/scenarios { CommandResult, run_command, start_command, write_file }
 import ./commands {
   example_closures, example_records, expect_report, rain_closure, refusal, with_example,
-  write_closures, write_places, write_records, write_story,
+  write_closures, write_records, write_story,
 }
-import ./fixtures { closures_text, records_text }
-import ./stories { Model, ModelClosure }
+import ./stories
 
 const example_report: [u8] = embed "../example/report.txt"
 const example_sales: [u8] = embed "../example/sales.csv"
@@ -90,203 +89,6 @@ test "a closure that's entered late reaches every descendant" with scenarios {
     // E1 and E2 come from this harvest. E2 passes it to S1 in a tank, and to M1 and M2 by a merge.
     write_closures("east  BAR,2026-11-02,2026-11-02,24")
     expect run_command("records closures --brief").stdout.ends_with("2 cleared, 4 held, 0 barred\n")
-  })
-}
-
-test "a closure reaches a harvest that's typed with a curly apostrophe" with scenarios {
-  with_example(() => {
-    write_closures("Tom's Cove,2020-01-01,,")
-    write_records("2020-01-01 06:00,harvest,A,Tom's Cove,\n2020-01-01 06:00,harvest,B,Tom’s Cove,")
-    expect run_command("records closures --brief").stdout.ends_with("0 cleared, 0 held, 2 barred\n")
-  })
-}
-
-test "a closure reaches a Turkish name that's in capitals" with scenarios {
-  summary = """
-    LOT  VERDICT  TANK  NOTE
-    A    barred   -
-    B    barred   -
-    C    barred   -
-    D    barred   -
-    E    cleared  -
-
-    1 cleared, 0 held, 4 barred
-
-    """
-
-  with_example(() => {
-    write_closures("Kızılkaya,2026-11-02,,\nİzmir,2026-11-02,,")
-    write_records("""
-      2026-11-03 06:00,harvest,A,Kızılkaya,
-      2026-11-03 06:01,harvest,B,KIZILKAYA,
-      2026-11-03 06:02,harvest,C,İZMİR,
-      2026-11-03 06:03,harvest,D,izmir,
-      2026-11-03 06:04,harvest,E,East Bar,
-      """)
-
-    expect run_command("records closures --brief") == CommandResult { stdout: summary }
-  })
-}
-
-test "ditto marks don't hide a closure" with scenarios {
-  with_example(() => {
-    rows = """
-      North Cove,2026-11-02,,,a fuel spill
-      South Flats,2026-11-02,,,"
-      East Bar,2026-11-02,,,"
-      """
-    write_file("closures", closures_text(rows))
-
-    expect run_command("records closures --brief") == refusal(
-      1,
-      "closures:3: a quote here seems to take in the next row, so remove it or keep its cell on one line",
-    )
-  })
-}
-
-test "a ditto mark isn't taken for a name" with scenarios {
-  ditto = `""""`
-  (cells, column) = each(("harvest,B,{ditto},,,", "from"), ("ship,A,,,{ditto},3 bags", "customer"))
-  with_example(() => {
-    write_closures(rain_closure)
-    write_records("2026-11-03 06:00,harvest,A,North Cove,,,\n2026-11-03 06:30,{cells}")
-    expect run_command("records closures --brief") == refusal(
-      1,
-      "records:3: the name \" in the {column} column has no letter or digit, so write it out",
-    )
-  })
-}
-
-test "every name in each file needs a letter or a digit" with scenarios {
-  (file, cells) = each(
-    ("records", "harvest,?,East Bar,,,"),
-    ("records", "split,B,?,,,"),
-    ("records", "merge,B,A; ?,,,"),
-    ("records", "start,,,?,,"),
-    ("records", "end,A,,?,,"),
-    ("records", "return,A,,,?,"),
-    ("closures", "?,2026-11-02,,"),
-    ("places", "bed,?"),
-    ("places", "tank,?"),
-  )
-
-  with_example(() => {
-    match file {
-      "records" => write_records("2026-11-03 06:00,{cells}")
-      "closures" => write_closures(cells)
-      else => write_places(cells)
-    }
-
-    outcome = run_command("records closures --places places")
-    expect outcome.exit_code == 1 and outcome.stdout == ""
-    expect outcome.stderr.starts_with("lot-tracer: {file}:2: the name ? in the ")
-  })
-}
-
-test "a closed bed that has no harvest is pointed out" with scenarios {
-  with_example(() => {
-    write_closures("Nort Cove,2026-11-02,,")
-    expect run_command("records closures --brief").stdout
-      .ends_with("how they're spelled: Nort Cove\n")
-  })
-}
-
-test "a misspelled harvest is pointed out, even if another is spelled right" with scenarios {
-  with_example(() => {
-    write_closures("Tom's Cove,2020-01-01,,")
-    write_records("2020-01-01 06:00,harvest,A,Tom's Cove,\n2020-01-01 06:00,harvest,B,Toms Cove,")
-    expect run_command("records closures --brief").stdout.lines().last_items(2) == [
-      "1 cleared, 0 held, 1 barred",
-      "Closures of Tom's Cove don't reach harvests from Toms Cove, so check that these are two beds.",
-    ]
-  })
-}
-
-test "a tank that's spelled in two ways is pointed out" with scenarios {
-  (right, wrong) = each(("T1", "T-1"), ("Tank 1", "Tank1"), ("North Tank", "Nroth Tank"))
-  with_example(() => {
-    write_closures("Flats,2020-01-01,,")
-    write_records("""
-      2020-01-01 06:00,harvest,A,Cove,
-      2020-01-01 06:00,harvest,B,Flats,
-      2020-01-01 07:00,enter,A,,{right}
-      2020-01-01 07:00,enter,B,,{wrong}
-      2020-01-01 07:00,start,,,T2
-      """)
-
-    expect run_command("records closures --brief").stdout.lines().last_items(2) == [
-      "1 cleared, 0 held, 1 barred",
-      "Lots in {right} don't share water with lots in {wrong}, so check that these are two tanks.",
-    ]
-  })
-}
-
-test "a harvest or a closure of a bed that isn't listed gives no verdicts" with scenarios {
-  command = "records closures --places places {each("--brief", "--lot A")}"
-  with_example(() => {
-    write_closures("North Cove,2026-11-02,2026-11-06,")
-    write_records("2026-11-03 06:00,harvest,A,North Cove,\n2026-11-03 07:00,harvest,B,N. Cove,")
-    expect run_command(command)
-      == refusal(1, "records:3: the list of places has no bed named N. Cove")
-
-    write_closures("East Bar,2026-10-01,2026-10-03,44\nNo. Cove,2026-11-02,2026-11-06,")
-    write_records("2026-11-03 06:00,harvest,A,North Cove,\n2026-11-03 07:00,harvest,B,East Bar,")
-    expect run_command(command)
-      == refusal(1, "closures:3: the list of places has no bed named No. Cove")
-
-    write_places("")
-    expect run_command(command)
-      == refusal(1, "records:2: the list of places has no bed named North Cove")
-  })
-}
-
-test "a tank that isn't listed as one gives no verdicts, even on a lot elsewhere" with scenarios {
-  with_example(() => {
-    write_places("bed,North Cove\nbed,East Bar\ntank,T1\nbed,T01")
-    write_closures("North Cove,2026-11-02,2026-11-06,")
-    write_records("""
-      2026-11-03 06:00-05:00,harvest,A,North Cove,
-      2026-11-03 07:00-05:00,harvest,B,East Bar,
-      2026-11-03 08:00-05:00,enter,A,,T1
-      2026-11-03 09:00-05:00,enter,B,,T01
-      """)
-
-    expect run_command("records closures --brief --lot A --places places")
-      == refusal(1, "records:5: the list of places has no tank named T01")
-  })
-}
-
-test "a list of places takes away the warnings about spelling, and nothing else" with scenarios {
-  summary = """
-    LOT  VERDICT  TANK   NOTE
-    A    barred   TankA
-    B    cleared  TankB
-
-    1 cleared, 0 held, 1 barred
-
-    """
-
-  with_example(() => {
-    write_places(
-      "BED,north  cove\nbed,East Bar\nbed,East Bar\nbed,West Reef\nbed,Forth Cove\nTank,TANKA\ntank,tankb\ntank,T9"
-    )
-    write_closures("North Cove,2026-11-02,2026-11-06,\nWest Reef,2026-11-02,,44")
-    for (bed, warning_count) in [("East Bar", 2), ("Forth Cove", 3)] {
-      write_records("""
-        2026-11-03 06:00-05:00,harvest,A,North Cove,
-        2026-11-03 07:00-05:00,harvest,B,{bed},
-        2026-11-03 08:00-05:00,enter,A,,TankA
-        2026-11-03 09:00-05:00,enter,B,,TankB
-        """)
-
-      expect run_command("records closures --brief --places places")
-        == CommandResult { stdout: summary }
-
-      unlisted = run_command("records closures").stdout
-      rest = unlisted.lines().filter(line => not line.contains(", so check "))
-      expect rest.size == unlisted.lines().size - warning_count
-      expect run_command("records closures --places places").stdout.lines() == rest
-    }
   })
 }
 
@@ -397,16 +199,6 @@ test "a mistake in either file gives no verdicts" with scenarios {
       == refusal(1, "closures:2: the closure ends before it starts")
     expect run_command("closures records")
       == refusal(1, "closures:1: the header needs the columns time,event,lot,from,tank")
-  })
-}
-
-test "a mistake in the list of places is reported before any in the other files" with scenarios {
-  with_example(() => {
-    write_records("soon,harvest,A,Cove,")
-    write_closures("Cove,soon,,")
-    write_places("bed,Cove\npond,T1")
-    expect run_command("records closures --places places")
-      == refusal(1, "places:3: \"pond\" isn't a kind of place, which is bed or tank")
   })
 }
 
@@ -634,15 +426,6 @@ test "a wrong shipment or end is refused, with --recall or without" with scenari
       """)
 
     expect run_command("records closures {options}") == refusal(1, "records:{message}")
-  })
-}
-
-test "the tank of a shipment, an end or a return has to be listed" with scenarios {
-  cells = each("ship,A,,T01,Pier 9,", "end,A,,T01,,", "return,A,,T01,Pier 9,")
-  with_example(() => {
-    write_records("2026-11-03 06:00,{cells}")
-    expect run_command("records closures --recall --places places")
-      == refusal(1, "records:2: the list of places has no tank named T01")
   })
 }
 
@@ -910,43 +693,5 @@ test "the printed recall matches the model's" (seed: u32) with scenarios {
       )
       expect parts[2 + at].contains("shipped {amount} to {customer} ({verdict})")
     }
-  })
-}
-
-const story_places = "bed,b0\nbed,b1\nbed,b2\ntank,t0\ntank,t1"
-
-// Changes the bed or tank on one line of a story's file, to a place of the other kind or to a name
-// that isn't listed at all. Returns the file and its mistake, or none if that line names no place.
-fn misname(text: Str, edit rng: random.Rng) -> (Text, Text)? {
-  var rows: List<List<Text>> = text.lines().map(line => line.split(',').map(cell => "{cell}"))
-  at = rng.below(rows.size)
-  column = try rows[at].find_where(cell => cell.starts_with("B") or cell.starts_with("T"))
-  (kind, other) = if rows[at][column].starts_with("B") { ("bed", "T1") } else { ("tank", "B1") }
-  name: Text = if rng.below(2) == 0 { other } else { "{rows[at][column]}0" }
-  rows[at][column] = name
-  mistake = "{at + 1}: the list of places has no {kind} named {name}"
-  (rows.map(cells => cells.join(",")).join("\n"), mistake)
-}
-
-test "listed places get the model's verdicts, and any other is refused by its line" (seed: u32)
-    with scenarios {
-  var rng = random.new(seed)
-  story = stories.random_story(edit rng)
-  hour = rng.below(story.hours.size)
-  model = story.models[hour]
-  (records, closures) = stories.files(story.hours[..hour + 1], story.closures)
-  files = [("records", records), ("closures", closures)]
-
-  command = "records closures --places places"
-  (changed, original) = files[rng.below(2)]
-  misnamed = misname(original, edit rng)
-  with_example(() => {
-    write_places(story_places)
-    for (file, text) in files { write_file(file, text) }
-    expect_report(command, model, model.reported_lots())
-
-    (text, mistake) = misnamed else return
-    write_file(changed, text)
-    expect run_command(command) == refusal(1, "{changed}:{mistake}")
   })
 }

@@ -1,4 +1,6 @@
 import random
+import server/scenarios { run_command }
+import ./commands { with_example, write_closures, write_records }
 
 fn is_pointed_out(closed: Text, harvested: Text) -> Bool {
   lookalikes([closed], [closed, harvested]) == [Lookalike { name: closed, other: harvested }]
@@ -75,3 +77,41 @@ test "names that differ only in a label aren't" {
 }
 
 expect lookalikes(["Cove", "Coves"], ["Cove", "Coves"]).size == 1
+
+test "a closed bed that has no harvest is pointed out" with scenarios {
+  with_example(() => {
+    write_closures("Nort Cove,2026-11-02,,")
+    expect run_command("records closures --brief").stdout
+      .ends_with("how they're spelled: Nort Cove\n")
+  })
+}
+
+test "a misspelled harvest is pointed out, even if another is spelled right" with scenarios {
+  with_example(() => {
+    write_closures("Tom's Cove,2020-01-01,,")
+    write_records("2020-01-01 06:00,harvest,A,Tom's Cove,\n2020-01-01 06:00,harvest,B,Toms Cove,")
+    expect run_command("records closures --brief").stdout.lines().last_items(2) == [
+      "1 cleared, 0 held, 1 barred",
+      "Closures of Tom's Cove don't reach harvests from Toms Cove, so check that these are two beds.",
+    ]
+  })
+}
+
+test "a tank that's spelled in two ways is pointed out" with scenarios {
+  (right, wrong) = each(("T1", "T-1"), ("Tank 1", "Tank1"), ("North Tank", "Nroth Tank"))
+  with_example(() => {
+    write_closures("Flats,2020-01-01,,")
+    write_records("""
+      2020-01-01 06:00,harvest,A,Cove,
+      2020-01-01 06:00,harvest,B,Flats,
+      2020-01-01 07:00,enter,A,,{right}
+      2020-01-01 07:00,enter,B,,{wrong}
+      2020-01-01 07:00,start,,,T2
+      """)
+
+    expect run_command("records closures --brief").stdout.lines().last_items(2) == [
+      "1 cleared, 0 held, 1 barred",
+      "Lots in {right} don't share water with lots in {wrong}, so check that these are two tanks.",
+    ]
+  })
+}

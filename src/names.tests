@@ -1,3 +1,8 @@
+import server/scenarios { CommandResult, run_command }
+import ./commands {
+  rain_closure, refusal, with_example, write_closures, write_places, write_records,
+}
+
 test "a name keeps its first spelling" {
   var names = Names()
   expect names.add("Baie Sainte-Hélène") == "Baie Sainte-Hélène"
@@ -49,4 +54,78 @@ test "a letter or digit may be in any alphabet, but no ditto mark is one" {
   for mark in "\" '' ” \u{3003} \u{2ba} ʼʼ 々 -\"- — ? ↑ \u{301}".words() {
     expect not has_letter_or_digit(mark)
   }
+}
+
+test "a closure reaches a harvest that's typed with a curly apostrophe" with scenarios {
+  with_example(() => {
+    write_closures("Tom's Cove,2020-01-01,,")
+    write_records("2020-01-01 06:00,harvest,A,Tom's Cove,\n2020-01-01 06:00,harvest,B,Tom’s Cove,")
+    expect run_command("records closures --brief").stdout.ends_with("0 cleared, 0 held, 2 barred\n")
+  })
+}
+
+test "a closure reaches a Turkish name that's in capitals" with scenarios {
+  summary = """
+    LOT  VERDICT  TANK  NOTE
+    A    barred   -
+    B    barred   -
+    C    barred   -
+    D    barred   -
+    E    cleared  -
+
+    1 cleared, 0 held, 4 barred
+
+    """
+
+  with_example(() => {
+    write_closures("Kızılkaya,2026-11-02,,\nİzmir,2026-11-02,,")
+    write_records("""
+      2026-11-03 06:00,harvest,A,Kızılkaya,
+      2026-11-03 06:01,harvest,B,KIZILKAYA,
+      2026-11-03 06:02,harvest,C,İZMİR,
+      2026-11-03 06:03,harvest,D,izmir,
+      2026-11-03 06:04,harvest,E,East Bar,
+      """)
+
+    expect run_command("records closures --brief") == CommandResult { stdout: summary }
+  })
+}
+
+test "a ditto mark isn't taken for a name" with scenarios {
+  ditto = `""""`
+  (cells, column) = each(("harvest,B,{ditto},,,", "from"), ("ship,A,,,{ditto},3 bags", "customer"))
+  with_example(() => {
+    write_closures(rain_closure)
+    write_records("2026-11-03 06:00,harvest,A,North Cove,,,\n2026-11-03 06:30,{cells}")
+    expect run_command("records closures --brief") == refusal(
+      1,
+      "records:3: the name \" in the {column} column has no letter or digit, so write it out",
+    )
+  })
+}
+
+test "every name in each file needs a letter or a digit" with scenarios {
+  (file, cells) = each(
+    ("records", "harvest,?,East Bar,,,"),
+    ("records", "split,B,?,,,"),
+    ("records", "merge,B,A; ?,,,"),
+    ("records", "start,,,?,,"),
+    ("records", "end,A,,?,,"),
+    ("records", "return,A,,,?,"),
+    ("closures", "?,2026-11-02,,"),
+    ("places", "bed,?"),
+    ("places", "tank,?"),
+  )
+
+  with_example(() => {
+    match file {
+      "records" => write_records("2026-11-03 06:00,{cells}")
+      "closures" => write_closures(cells)
+      else => write_places(cells)
+    }
+
+    outcome = run_command("records closures --places places")
+    expect outcome.exit_code == 1 and outcome.stdout == ""
+    expect outcome.stderr.starts_with("lot-tracer: {file}:2: the name ? in the ")
+  })
 }

@@ -1,4 +1,7 @@
 import random
+import server/scenarios { run_command, write_file }
+import ./commands { refusal, with_example }
+import ./fixtures { closures_text }
 
 test "columns are found by name, and blank rows are skipped" {
   found = rows("\u{feff}Note, B ,a\r\n\"x,\ny\",2,1\r\n\r\n , ,\r\n,,3\r\n", ["a", "b"])
@@ -49,3 +52,19 @@ test "a note may have line breaks and commas" {
 
 expect tidy(" North\u{a0} Co\u{200b}ve\t") == "North Cove"
 expect tidy("a\u{1b}[2J") == "a [2J"
+
+test "ditto marks don't hide a closure" with scenarios {
+  with_example(() => {
+    rows = """
+      North Cove,2026-11-02,,,a fuel spill
+      South Flats,2026-11-02,,,"
+      East Bar,2026-11-02,,,"
+      """
+    write_file("closures", closures_text(rows))
+
+    expect run_command("records closures --brief") == refusal(
+      1,
+      "closures:3: a quote here seems to take in the next row, so remove it or keep its cell on one line",
+    )
+  })
+}
