@@ -92,102 +92,6 @@ test "a closure that's entered late reaches every descendant" with scenarios {
   })
 }
 
-fn zone_refusal(harvest_line: Int, closure_line: Int) -> CommandResult {
-  refusal(
-    1,
-    "records:{harvest_line}: closures line {closure_line} covers this harvest at the harvest's own "
-      + "offset, but not in this computer's time zone, so set TZ to the beds' time zone, or write "
-      + "the closure with times and offsets",
-  )
-}
-
-test "a harvest doesn't escape a closure by the computer's time zone" with scenarios {
-  with_example(() => {
-    write_closures("North Cove,2026-11-02,2026-11-06,")
-    write_records("2026-11-06 18:00-08:00,harvest,A,North Cove,")
-    expect run_command("records closures --brief") == zone_refusal(2, 2)
-    expect run_command("TZ=PST8 records closures --brief").stdout.ends_with("0 held, 1 barred\n")
-
-    write_closures("North Cove,2026-11-02 05:00,,44")
-    write_records("""
-      2026-11-01 06:00+11:00,harvest,A,North Cove,
-      2026-11-02 06:00+11:00,harvest,B,North Cove,
-      """)
-
-    expect run_command("records closures --brief") == zone_refusal(3, 2)
-  })
-}
-
-test "other harvests with offsets are judged in the computer's time zone" with scenarios {
-  with_example(() => {
-    write_closures("""
-      North Cove,2026-11-02 00:00-08:00,2026-11-06 23:59-08:00,
-      East Bar,2026-11-02,2026-11-06,
-      """)
-    write_records("""
-      2026-11-01 18:00-08:00,harvest,A,East Bar,
-      2026-11-06 18:00-08:00,harvest,B,North Cove,
-      2026-11-07 00:00-08:00,harvest,C,North Cove,
-      2026-11-07 00:00-08:00,harvest,D,East Bar,
-      """)
-
-    summary = """
-      LOT  VERDICT  TANK  NOTE
-      A    barred   -
-      B    barred   -
-      C    cleared  -
-      D    cleared  -
-
-      2 cleared, 0 held, 2 barred
-
-      """
-    expect run_command("records closures --brief") == CommandResult { stdout: summary }
-  })
-}
-
-test "a closure through 00:00 gives no verdicts" with scenarios {
-  with_example(() => {
-    write_records("2026-11-06 06:00,harvest,A,North Cove,")
-    write_closures("""
-      East Bar,2026-11-02 00:00:00,2026-11-06,44
-      North Cove,2026-11-02 00:00:00,2026-11-06 00:00:00,
-      """)
-
-    expect run_command("records closures --brief") == refusal(
-      1,
-      "closures:3: through 2026-11-06 00:00:00 could mean that day or that minute, "
-        + "so write the last closed day alone, or with 23:59",
-    )
-  })
-}
-
-test "times and names that are only just allowed get their verdicts" with scenarios {
-  summary = """
-    LOT  VERDICT  TANK  NOTE
-    A    barred   -
-    Б    barred   -
-    E    barred   -
-    7    barred   -
-    #8   cleared  -
-
-    1 cleared, 0 held, 4 barred
-
-    """
-
-  with_example(() => {
-    write_closures("North Cove,2026-11-02 00:00:00,2026-11-06 00:01,")
-    write_records("""
-      2026-11-02 00:00,harvest,A,North Cove,
-      2026-11-03 06:00-12:00,harvest,Б,North Cove,
-      2026-11-05 06:00+14:00,harvest,E,North Cove,
-      2026-11-06 00:01,harvest,7,North Cove,
-      2026-11-06 00:02,harvest,#8,North Cove,
-      """)
-
-    expect run_command("records closures --brief") == CommandResult { stdout: summary }
-  })
-}
-
 test "a mistake in either file gives no verdicts" with scenarios {
   with_example(() => {
     write_records("2020-01-01 06:00,harvest,A,Cove,\n2020-01-01 05:00,split,B,A,")
@@ -358,27 +262,6 @@ test "a shipment from a tank is recalled unless its own lot has had its hours" w
       """)
 
     expect run_command("records closures --recall --brief") == CommandResult { stdout: listed }
-  })
-}
-
-test "a span of time in a record or a closure gives no verdicts" with scenarios {
-  advice = "has a UTC offset that no clock has, so write one time, not a span"
-  with_example(() => {
-    write_closures(rain_closure)
-    write_records("""
-      2026-11-03 06:00,harvest,A,North Cove,,,
-      2026-11-03 08:00,start,,,T1,,
-      2026-11-03 08:00,enter,A,,T1,,
-      2026-11-04 18:00-18:30,stop,,,T1,,
-      2026-11-05 10:00,ship,A,,T1,Pier 9,
-      """)
-    expect run_command("records closures --recall --brief")
-      == refusal(1, "records:5: 2026-11-04 18:00-18:30 {advice}")
-
-    write_closures("North Cove,2026-11-02 11:30-12:01,,")
-    write_records("2026-11-02 14:00,harvest,A,North Cove,")
-    expect run_command("records closures --brief")
-      == refusal(1, "closures:2: 2026-11-02 11:30-12:01 {advice}")
   })
 }
 

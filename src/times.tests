@@ -1,3 +1,6 @@
+import server/scenarios { CommandResult, run_command }
+import ./commands { rain_closure, refusal, with_example, write_closures, write_records }
+
 fn eastern() -> Zone {
   zone.parse_posix("EST5EDT,M3.2.0,M11.1.0") else panic("that's a zone")
 }
@@ -85,4 +88,68 @@ test "a period's end can be read at another offset, unless it has its own" {
   )
 
   expect end(row(cell), "at", eastern())?.at_offset(-8h) == utc(expected)
+}
+
+test "a closure through 00:00 gives no verdicts" with scenarios {
+  with_example(() => {
+    write_records("2026-11-06 06:00,harvest,A,North Cove,")
+    write_closures("""
+      East Bar,2026-11-02 00:00:00,2026-11-06,44
+      North Cove,2026-11-02 00:00:00,2026-11-06 00:00:00,
+      """)
+
+    expect run_command("records closures --brief") == refusal(
+      1,
+      "closures:3: through 2026-11-06 00:00:00 could mean that day or that minute, "
+        + "so write the last closed day alone, or with 23:59",
+    )
+  })
+}
+
+test "a span of time in a record or a closure gives no verdicts" with scenarios {
+  advice = "has a UTC offset that no clock has, so write one time, not a span"
+  with_example(() => {
+    write_closures(rain_closure)
+    write_records("""
+      2026-11-03 06:00,harvest,A,North Cove,,,
+      2026-11-03 08:00,start,,,T1,,
+      2026-11-03 08:00,enter,A,,T1,,
+      2026-11-04 18:00-18:30,stop,,,T1,,
+      2026-11-05 10:00,ship,A,,T1,Pier 9,
+      """)
+    expect run_command("records closures --recall --brief")
+      == refusal(1, "records:5: 2026-11-04 18:00-18:30 {advice}")
+
+    write_closures("North Cove,2026-11-02 11:30-12:01,,")
+    write_records("2026-11-02 14:00,harvest,A,North Cove,")
+    expect run_command("records closures --brief")
+      == refusal(1, "closures:2: 2026-11-02 11:30-12:01 {advice}")
+  })
+}
+
+test "times and names that are only just allowed get their verdicts" with scenarios {
+  summary = """
+    LOT  VERDICT  TANK  NOTE
+    A    barred   -
+    Б    barred   -
+    E    barred   -
+    7    barred   -
+    #8   cleared  -
+
+    1 cleared, 0 held, 4 barred
+
+    """
+
+  with_example(() => {
+    write_closures("North Cove,2026-11-02 00:00:00,2026-11-06 00:01,")
+    write_records("""
+      2026-11-02 00:00,harvest,A,North Cove,
+      2026-11-03 06:00-12:00,harvest,Б,North Cove,
+      2026-11-05 06:00+14:00,harvest,E,North Cove,
+      2026-11-06 00:01,harvest,7,North Cove,
+      2026-11-06 00:02,harvest,#8,North Cove,
+      """)
+
+    expect run_command("records closures --brief") == CommandResult { stdout: summary }
+  })
 }
