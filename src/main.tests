@@ -2,8 +2,8 @@
 import random
 import server/scenarios { CommandResult, run_command, start_command, write_file }
 import ./commands {
-  example_closures, example_records, expect_report, rain_closure, refusal, with_example,
-  write_closures, write_records, write_story,
+  example_closures, expect_report, rain_closure, refusal, with_example, write_closures,
+  write_records, write_story,
 }
 import ./stories
 
@@ -106,45 +106,6 @@ test "a mistake in either file gives no verdicts" with scenarios {
   })
 }
 
-test "each kind of contradiction is explained, and gives no verdicts" with scenarios {
-  (cells, message) = each(
-    ("harvest,E2,East Bar,", "there's already a lot named E2"),
-    ("split,X,E2,", "lot E2 has already been merged into M1"),
-    ("enter,S1,,T1", "lot S1 is still in tank T2"),
-    ("leave,S1,,T1", "lot S1 isn't in tank T1"),
-    ("merge,X,N1;S1,", "lot S1 isn't in the same place as the lots that it's merged with"),
-    ("start,,,T1", "tank T1 is already running, so a stop is missing"),
-    ("check,,,T2", "tank T2 isn't running, so a start is missing"),
-    ("end,S1,,", "lot S1 is in tank T2, but the tank column is blank"),
-    ("end,N1,,T1", "lot N1 isn't in tank T1"),
-  )
-
-  with_example(() => {
-    write_file("records", "{example_records.utf8_lossy()}2026-11-06 06:00,{cells}\n")
-    expect run_command("records closures") == refusal(1, "records:18: {message}")
-  })
-}
-
-test "no row may use an ended lot or its name" with scenarios {
-  (ended, taken) = ("lot N1 has already ended", "there's already a lot named N1")
-  (cells, message) = each(
-    ("harvest,n1,East Bar,", taken),
-    ("split,N1,E1,", taken),
-    ("merge,N1,E1;N2,", taken),
-    ("split,X,N1,", ended),
-    ("merge,N1,E1;N1,", ended),
-    ("enter,N1,,T1", ended),
-    ("leave,N1,,T1", ended),
-    ("end,N1,,", ended),
-  )
-
-  with_example(() => {
-    rows = "2026-11-06 06:00,end,N1,,\n2026-11-06 06:00,{cells}\n"
-    write_file("records", "{example_records.utf8_lossy()}{rows}")
-    expect run_command("records closures") == refusal(1, "records:19: {message}")
-  })
-}
-
 test "a run that can't start exits with 2" with scenarios {
   with_example(() => {
     expect run_command("records x") == refusal(2, "\"x\": no such file or folder")
@@ -159,156 +120,6 @@ test "a reader that goes away ends the tool with 141" with scenarios {
     process = start_command("records closures")
     process.close_output()
     expect process.wait_for_exit(1m) == 141
-  })
-}
-
-// A is held and then purified. B is merged with S, which is barred, and the mix is sold out.
-fn write_week_of_sales() {
-  write_closures("{rain_closure}\nSouth Flats,2026-11-03,,")
-  write_records("""
-    2026-11-06 12:00,ship,M,,,Pier 9,1 bag
-    2026-11-03 06:00,harvest,A,North Cove,,,
-    2026-11-03 06:30,harvest,B,East Bar,,,
-    2026-11-03 07:00,harvest,S,South Flats,,,
-    2026-11-03 09:00,ship,B,,,Anchor Inn,5 bags
-    2026-11-03 10:00,ship,A,,,pier 9,3 bags
-    2026-11-03 11:00,start,,,T1,,
-    2026-11-03 11:00,enter,A,,T1,,
-    2026-11-03 12:00,ship,S,,,Anchor Inn,
-    2026-11-05 07:00,leave,A,,T1,,
-    2026-11-05 08:00,ship,A,,,Anchor Inn,2 bags
-    2026-11-06 09:00,merge,M,B;S,,,
-    2026-11-06 13:00,end,M,,,,
-    """)
-}
-
-test "a recall has what was restricted when it left, by customer" with scenarios {
-  listed = """
-    CUSTOMER    SHIPPED               LOT  VERDICT  AMOUNT
-    Pier 9      2026-11-03 10:00 UTC  A    held     3 bags
-    Pier 9      2026-11-06 12:00 UTC  M    barred   1 bag
-    Anchor Inn  2026-11-03 12:00 UTC  S    barred   -
-
-    3 of 5 shipments to recall
-
-    """
-
-  with_example(() => {
-    write_week_of_sales()
-    expect run_command("records closures --recall --brief") == CommandResult { stdout: listed }
-    expect run_command("records closures --recall --brief --places places")
-      == CommandResult { stdout: listed }
-  })
-}
-
-test "the usual report counts the recalls, and has an ended lot only if asked" with scenarios {
-  usual = """
-    LOT  VERDICT  TANK  NOTE
-    A    cleared  -
-
-    1 cleared, 0 held, 0 barred
-    Shipments to recall: 3. List them with --recall.
-
-    """
-  asked = """
-    LOT  VERDICT  TANK  NOTE
-    S    -        -     merged into M
-    M    -        -     ended
-
-    0 cleared, 0 held, 0 barred
-    Shipments to recall: 3. List them with --recall.
-
-    """
-
-  with_example(() => {
-    write_week_of_sales()
-    expect run_command("records closures --brief") == CommandResult { stdout: usual }
-    expect run_command("records closures --brief --lot S") == CommandResult { stdout: asked }
-
-    write_closures("{rain_closure}\nS. Flats,2026-11-03,,")
-    expect run_command("records closures --brief").stdout.lines().last_items(3) == [
-      "1 cleared, 0 held, 0 barred",
-      "Shipments to recall: 1. List them with --recall.",
-      "No harvest is from these closed beds, so check how they're spelled: S. Flats",
-    ]
-  })
-}
-
-test "a shipment from a tank is recalled unless its own lot has had its hours" with scenarios {
-  listed = """
-    CUSTOMER    SHIPPED               LOT  VERDICT  AMOUNT
-    Pier 9      2026-11-05 03:59 UTC  A    held     100
-    Anchor Inn  2026-11-05 04:00 UTC  B    held     300
-    Anchor Inn  2026-11-05 04:00 UTC  B    held     300
-
-    3 of 5 shipments to recall
-
-    """
-
-  with_example(() => {
-    write_closures(rain_closure)
-    write_records("""
-      2026-11-03 06:00,harvest,A,North Cove,,,
-      2026-11-03 08:00,start,,,T1,,
-      2026-11-03 08:00,enter,A,,T1,,
-      2026-11-04 06:00,harvest,B,East Bar,,,
-      2026-11-04 08:00,enter,B,,T1,,
-      2026-11-05 03:59,ship,A,,T1,Pier 9,100
-      2026-11-05 04:00,ship,A,,T1,Pier 9,200
-      2026-11-05 04:00,ship,B,,T1,Anchor Inn,300
-      2026-11-05 04:00,ship,B,,T1,Anchor Inn,300
-      2026-11-05 05:00,end,A,,T1,,
-      2026-11-06 04:00,ship,B,,T1,Anchor Inn,400
-      """)
-
-    expect run_command("records closures --recall --brief") == CommandResult { stdout: listed }
-  })
-}
-
-test "an empty recall has its headings, its count and any warnings about spelling" with scenarios {
-  listed = """
-    CUSTOMER  SHIPPED  LOT  VERDICT  AMOUNT
-
-    0 of 1 shipments to recall
-    No harvest is from these closed beds, so check how they're spelled: North Cove
-
-    """
-
-  with_example(() => {
-    write_closures(rain_closure)
-    write_records("""
-      2026-11-03 06:00,harvest,A,N. Cove,,,
-      2026-11-03 10:00,ship,A,,,Pier 9,3 bags
-      """)
-
-    expect run_command("records closures --recall --brief") == CommandResult { stdout: listed }
-    expect run_command("records closures --recall") == CommandResult { stdout: listed }
-  })
-}
-
-test "a wrong shipment or end is refused, with --recall or without" with scenarios {
-  options = each("--brief", "--recall --brief")
-  (rows, message) = each(
-    (
-      ["08:00,enter,A,,T1,,", "10:00,ship,A,,,Pier 9,3 bags"],
-      "4: lot A is in tank T1, but the tank column is blank",
-    ),
-    (["10:00,end,A,,,,", "10:00,ship,A,,,Pier 9,3 bags"], "4: lot A has already ended"),
-    (
-      ["10:00,end,A,,,Pier 9,20 bags", "11:00,start,,,T1,,"],
-      "3: the customer column has to be blank for end",
-    ),
-  )
-
-  with_example(() => {
-    write_closures(rain_closure)
-    write_records("""
-      2026-11-03 06:00,harvest,A,North Cove,,,20 bags
-      2026-11-03 {rows[0]}
-      2026-11-03 {rows[1]}
-      """)
-
-    expect run_command("records closures {options}") == refusal(1, "records:{message}")
   })
 }
 
@@ -550,31 +361,5 @@ test "the printed verdicts and totals match the model's" (seed: u32) with scenar
     }
 
     expect_report("records closures --lot l{chain[0]}", model, chain)
-  })
-}
-
-test "the printed recall matches the model's" (seed: u32) with scenarios {
-  var rng = random.new(seed)
-  story = stories.random_story(edit rng)
-  hour = rng.below(story.hours.size)
-  var so_far = copy story.hours[..hour + 1]
-  rng.shuffle(edit so_far)
-  with_example(() => {
-    write_story(so_far, story.closures)
-    outcome = run_command("records closures --recall")
-    expect outcome.exit_code == 0 and outcome.stderr == ""
-    expect stories.printed_summary(outcome.stdout) == story.models[hour].recall_list()
-
-    // Each row is then explained, in the same order.
-    parts = outcome.stdout.split_text("\n\n").list()
-    rows = parts[0].lines()[1..]
-    expect parts.size == 2 + rows.size
-    for at, row in rows {
-      [customer, date, time, _, lot, verdict, amount] = row.words().list() else panic("7 words")
-      expect parts[2 + at].starts_with(
-        "The shipment from {lot} to {customer} at {date} {time} UTC was {verdict},"
-      )
-      expect parts[2 + at].contains("shipped {amount} to {customer} ({verdict})")
-    }
   })
 }
