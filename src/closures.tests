@@ -1,3 +1,5 @@
+import server/scenarios { run_command }
+import ./commands { with_example, write_closures }
 import ./fixtures { hour }
 
 fn boundary(n: Int) -> Boundary { Boundary { moment: hour(n) } }
@@ -26,3 +28,14 @@ test "the strictest of overlapping closures applies, in any order" {
 }
 
 expect harvest_restriction([], hour(0)) == :cleared
+
+test "a closure that's entered late reaches every descendant" with scenarios {
+  with_example(() => {
+    write_closures("")
+    expect run_command("records closures --brief").stdout.ends_with("6 cleared, 0 held, 0 barred\n")
+
+    // E1 and E2 come from this harvest. E2 passes it to S1 in a tank, and to M1 and M2 by a merge.
+    write_closures("east  BAR,2026-11-02,2026-11-02,24")
+    expect run_command("records closures --brief").stdout.ends_with("2 cleared, 4 held, 0 barred\n")
+  })
+}

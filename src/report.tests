@@ -1,4 +1,8 @@
+import random
+import server/scenarios
+import ./commands { expect_report, with_example, write_story }
 import ./fixtures { closures_text, hour, padded_row, records_text }
+import ./stories
 
 // Traces rows whose times are in January 1970, and begin with the day. Lots a and b need 44 hours,
 // lot good needs none, and lot bad is barred.
@@ -261,4 +265,25 @@ test "a return to a merged lot is put down to the latest of the strictest shipme
   expect heading(findings, "mix").starts_with("mix is held, because lot b was harvested from")
   expect notes_after_harvest(findings, "mix").last()
     == "Inn returned a part to tank T, counted as held like the shipment on line 6, so the lot's hours count from now"
+}
+
+test "the printed verdicts and totals match the model's" (seed: u32) with scenarios {
+  var rng = random.new(seed)
+  story = stories.random_story(edit rng)
+  hour = rng.below(story.hours.size)
+  model = story.models[hour]
+  asked = rng.choice(model.all_lots())
+  with_example(() => {
+    write_story(story.hours[..hour + 1], story.closures)
+    expect_report("records closures", model, model.reported_lots())
+
+    var lot = asked else return
+    var chain: List<Int> = [lot]
+    while model.lots[lot].merged_into is some(into) {
+      lot = into
+      chain.push(lot)
+    }
+
+    expect_report("records closures --lot l{chain[0]}", model, chain)
+  })
 }
