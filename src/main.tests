@@ -1,6 +1,6 @@
 // The command line, and the exit code for each way that a run can fail.
 import server/scenarios { run_command, start_command }
-import ./commands { refusal, with_example, write_closures, write_records }
+import ./commands { rain_closure, refusal, with_example, write_closures, write_records }
 
 test "a mistake in either file gives no verdicts" with scenarios {
   with_example(() => {
@@ -38,5 +38,14 @@ test "--recall can't be given with --lot" with scenarios {
     outcome = run_command("records closures --recall --lot N1")
     expect outcome.exit_code == 2 and outcome.stdout == ""
     expect outcome.stderr.contains("--recall can't be used with --lot")
+  })
+}
+
+test "--recall with --lot is refused even if there's nothing to recall" with scenarios {
+  with_example(() => {
+    write_closures(rain_closure)
+    write_records("2026-11-03 06:00,harvest,A,North Cove,,,\n2026-11-03 08:00,enter,A,,T1,,")
+    outcome = run_command("records closures --recall --lot A")
+    expect outcome.exit_code == 2 and outcome.stdout == "" and outcome.stderr.contains("--lot")
   })
 }

@@ -1,5 +1,5 @@
 import random
-import server/scenarios { run_command }
+import server/scenarios { CommandResult, run_command }
 import ./commands { with_example, write_closures, write_records }
 
 fn is_pointed_out(closed: Text, harvested: Text) -> Bool {
@@ -113,5 +113,30 @@ test "a tank that's spelled in two ways is pointed out" with scenarios {
       "1 cleared, 0 held, 1 barred",
       "Lots in {right} don't share water with lots in {wrong}, so check that these are two tanks.",
     ]
+  })
+}
+
+test "capitals that leave out accents are another bed, and are pointed out" with scenarios {
+  printed = """
+    LOT  VERDICT  TANK    NOTE
+    A    barred   Tank 1
+    B    cleared  Tank1
+
+    1 cleared, 0 held, 1 barred
+    Closures of Sainte-Hélène don't reach harvests from SAINTE-HELENE, so check that these are two beds.
+    Lots in Tank 1 don't share water with lots in Tank1, so check that these are two tanks.
+
+    """
+
+  with_example(() => {
+    write_closures("Sainte-Hélène,2026-11-02,,")
+    write_records("""
+      2026-11-03 06:00,harvest,A,Sainte-Hélène,,,
+      2026-11-03 06:30,harvest,B,SAINTE-HELENE,,,
+      2026-11-03 08:00,enter,A,,Tank 1,,
+      2026-11-03 08:00,enter,B,,Tank1,,
+      """)
+
+    expect run_command("records closures --brief") == CommandResult { stdout: printed }
   })
 }

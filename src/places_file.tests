@@ -1,7 +1,7 @@
 import random
 import server/scenarios { CommandResult, run_command, write_file }
 import ./commands {
-  expect_report, refusal, with_example, write_closures, write_places, write_records,
+  expect_report, rain_closure, refusal, with_example, write_closures, write_places, write_records,
 }
 import ./stories
 
@@ -147,5 +147,20 @@ test "listed places get the model's verdicts, and any other is refused by its li
     (text, mistake) = misnamed else return
     write_file(changed, text)
     expect run_command(command) == refusal(1, "{changed}:{mistake}")
+  })
+}
+
+test "a shipment from a tank that isn't listed gives no recall" with scenarios {
+  with_example(() => {
+    write_places("bed,North Cove\ntank,T1")
+    write_closures(rain_closure)
+    write_records("""
+      2026-11-03 06:00,harvest,A,North Cove,,,
+      2026-11-03 08:00,enter,A,,T1,,
+      2026-11-03 10:00,ship,A,,T01,Pier 9,3 bags
+      """)
+
+    expect run_command("records closures --recall --places places")
+      == refusal(1, "records:4: the list of places has no tank named T01")
   })
 }

@@ -1,6 +1,8 @@
 import random
-import server/scenarios
-import ./commands { expect_report, with_example, write_story }
+import server/scenarios { CommandResult, run_command }
+import ./commands {
+  expect_report, rain_closure, with_example, write_closures, write_records, write_story,
+}
 import ./fixtures { closures_text, hour, padded_row, records_text }
 import ./stories
 
@@ -285,5 +287,41 @@ test "the printed verdicts and totals match the model's" (seed: u32) with scenar
     }
 
     expect_report("records closures --lot l{chain[0]}", model, chain)
+  })
+}
+
+test "a full history has each break, shipment and purification" with scenarios {
+  printed = """
+    LOT  VERDICT  TANK  NOTE
+    A    cleared  -
+
+    1 cleared, 0 held, 0 barred
+    Shipments to recall: 1. List them with --recall.
+
+    A is cleared.
+      2026-11-03 06:00 UTC  line 2  held 44 h  harvested from North Cove, closed 2026-11-02 through 2026-11-06 (closures line 2)
+      2026-11-03 07:00 UTC  line 3  held 44 h  entered tank T1 for wet storage
+      2026-11-03 08:00 UTC  line 4  held 44 h  tank T1 started running on clean water
+      2026-11-03 18:30 UTC  line 5  held 44 h  tank T1 stopped running on clean water after 10 h 30 min, of the 44 h needed
+      2026-11-03 19:00 UTC  line 6  held 44 h  tank T1 started running on clean water
+      2026-11-05 14:59 UTC  line 7  held 44 h  shipped 3 bags to Pier 9 (held), from tank T1 after 43 h 59 min, of the 44 h needed
+      2026-11-05 15:00 UTC  line 8  cleared    purified by 44 h unbroken in tank T1, of the 44 h needed
+      2026-11-05 15:00 UTC  line 8  cleared    left tank T1
+
+    """
+
+  with_example(() => {
+    write_closures(rain_closure)
+    write_records("""
+      2026-11-03 06:00,harvest,A,North Cove,,,
+      2026-11-03 07:00,enter,A,,T1,,
+      2026-11-03 08:00,start,,,T1,,
+      2026-11-03 18:30,stop,,,T1,,
+      2026-11-03 19:00,start,,,T1,,
+      2026-11-05 14:59,ship,A,,T1,Pier 9,3 bags
+      2026-11-05 15:00,leave,A,,T1,,
+      """)
+
+    expect run_command("records closures") == CommandResult { stdout: printed }
   })
 }

@@ -213,3 +213,118 @@ test "a return that couldn't have happened is refused by its line" with scenario
     expect run_command("records closures --brief") == refusal(1, "records:{message}")
   })
 }
+
+test "a full recall traces a shipment through a merge, and the return that held it" with scenarios {
+  printed = """
+    CUSTOMER    SHIPPED               LOT  VERDICT  AMOUNT
+    Pier 9      2026-11-03 07:00 UTC  A    held     3 bags
+    Anchor Inn  2026-11-05 11:00 UTC  M    held     -
+
+    2 of 2 shipments to recall
+
+    The shipment from A to Pier 9 at 2026-11-03 07:00 UTC was held, because lot A was harvested from North Cove, closed 2026-11-02 through 2026-11-06 (closures line 2).
+      2026-11-03 06:00 UTC  line 2  A  held 44 h  harvested from North Cove, closed 2026-11-02 through 2026-11-06 (closures line 2)
+      2026-11-03 07:00 UTC  line 3  A  held 44 h  shipped 3 bags to Pier 9 (held)
+
+    The shipment from M to Anchor Inn at 2026-11-05 11:00 UTC was held, because lot A was harvested from North Cove, closed 2026-11-02 through 2026-11-06 (closures line 2).
+      2026-11-03 06:00 UTC  line 2   A  held 44 h  harvested from North Cove, closed 2026-11-02 through 2026-11-06 (closures line 2)
+      2026-11-03 08:00 UTC  line 5   A  held 44 h  entered tank T1 on clean water
+      2026-11-05 08:00 UTC  line 6   A  cleared    purified by 48 h unbroken in tank T1, of the 44 h needed
+      2026-11-05 08:00 UTC  line 6   A  cleared    left tank T1
+      2026-11-05 08:30 UTC  line 7   B  cleared    harvested from East Bar, open
+      2026-11-05 09:00 UTC  line 8   M  cleared    merged from A (cleared), B (cleared)
+      2026-11-05 10:00 UTC  line 9   M  held 44 h  Pier 9 returned 1 bag, counted as held like the shipment on line 3
+      2026-11-05 11:00 UTC  line 11  M  held 44 h  shipped a part to Anchor Inn (held)
+
+    """
+
+  with_example(() => {
+    write_closures(rain_closure)
+    write_records("""
+      2026-11-03 06:00,harvest,A,North Cove,,,
+      2026-11-03 07:00,ship,A,,,Pier 9,3 bags
+      2026-11-03 08:00,start,,,T1,,
+      2026-11-03 08:00,enter,A,,T1,,
+      2026-11-05 08:00,leave,A,,T1,,
+      2026-11-05 08:30,harvest,B,East Bar,,,
+      2026-11-05 09:00,merge,M,A;B,,,
+      2026-11-05 10:00,return,M,,,Pier 9,1 bag
+      2026-11-05 10:30,return,M,,,Pier 9,2 bags
+      2026-11-05 11:00,ship,M,,,Anchor Inn,
+      """)
+
+    expect run_command("records closures --recall") == CommandResult { stdout: printed }
+  })
+}
+
+test "the histories show a held return to a running tank, by the latest shipment's line"
+    with scenarios {
+  printed = """
+    LOT  VERDICT  TANK  NOTE
+    A    held     T1    needs 44 h of purification, with 10 h on record so far
+    B    held     T1    needs 44 h of purification, with 10 h on record so far
+
+    0 cleared, 2 held, 0 barred
+    Shipments to recall: 2. List them with --recall.
+
+    A is held, because lot A was harvested from North Cove, closed 2026-11-02 through 2026-11-06 (closures line 2).
+    It needs 44 h of purification, with 10 h on record so far.
+      2026-11-03 06:00 UTC  line 3  held 44 h  harvested from North Cove, closed 2026-11-02 through 2026-11-06 (closures line 2)
+      2026-11-03 07:00 UTC  line 5  held 44 h  shipped 3 bags to Pier 9 (held)
+      2026-11-03 07:30 UTC  line 4  held 44 h  shipped 2 bags to Pier 9 (held)
+      2026-11-03 08:00 UTC  line 7  held 44 h  entered tank T1 on clean water
+      2026-11-05 08:00 UTC  line 9  cleared    purified by 48 h unbroken in tank T1, of the 44 h needed
+      2026-11-05 10:00 UTC  line 2  held 44 h  Pier 9 returned 1 bag to tank T1, counted as held like the shipment on line 4, so the lot's hours count from now
+
+    B is held, because lot A was harvested from North Cove, closed 2026-11-02 through 2026-11-06 (closures line 2).
+    It needs 44 h of purification, with 10 h on record so far.
+      2026-11-05 06:00 UTC  line 8  cleared    harvested from East Bar, open
+      2026-11-05 08:00 UTC  line 9  cleared    entered tank T1 on clean water
+      2026-11-05 10:00 UTC  line 2  held 44 h  a restricted return to lot A joined it in tank T1, and passed on its restriction, so the clock restarted
+
+    """
+
+  with_example(() => {
+    write_closures(rain_closure)
+    write_records("""
+      2026-11-05 10:00,return,A,,T1,Pier 9,1 bag
+      2026-11-03 06:00,harvest,A,North Cove,,,
+      2026-11-03 07:30,ship,A,,,Pier 9,2 bags
+      2026-11-03 07:00,ship,A,,,Pier 9,3 bags
+      2026-11-03 08:00,start,,,T1,,
+      2026-11-03 08:00,enter,A,,T1,,
+      2026-11-05 06:00,harvest,B,East Bar,,,
+      2026-11-05 08:00,enter,B,,T1,,
+      2026-11-05 20:00,check,,,T1,,
+      """)
+
+    expect run_command("records closures") == CommandResult { stdout: printed }
+  })
+}
+
+test "a cleared return to a running tank keeps its tank mate waiting" with scenarios {
+  printed = """
+    LOT  VERDICT  TANK  NOTE
+    A    held     T1    needs to leave the lots that haven't had their 44 h
+    B    held     T1    needs 44 h of purification, with 19 h 45 min on record so far
+
+    0 cleared, 2 held, 0 barred
+
+    """
+
+  with_example(() => {
+    write_closures(rain_closure)
+    write_records("""
+      2026-11-03 06:00,harvest,A,North Cove,,,
+      2026-11-03 06:30,harvest,B,East Bar,,,
+      2026-11-03 07:00,ship,B,,,Anchor Inn,5 bags
+      2026-11-03 08:00,start,,,T1,,
+      2026-11-03 08:00,enter,A,,T1,,
+      2026-11-03 08:00,enter,B,,T1,,
+      2026-11-04 08:15,return,B,,T1,Anchor Inn,1 bag
+      2026-11-05 04:00,check,,,T1,,
+      """)
+
+    expect run_command("records closures --brief") == CommandResult { stdout: printed }
+  })
+}
