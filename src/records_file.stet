@@ -13,19 +13,23 @@ pub spec fn is_in_order(records: [Record]) -> Bool {
   every at in 1..records.size { records[at - 1].time <= records[at].time }
 }
 
-// Each kind of row, and the columns that it may fill in.
-table Kind | has_lot: Bool | has_from: Bool | has_tank: Bool {
-  harvest  | true          | true           | false
-  split    | true          | true           | false
-  merge    | true          | true           | false
-  enter    | true          | false          | true
-  leave    | true          | false          | true
-  start    | false         | false          | true
-  stop     | false         | false          | true
-  check    | false         | false          | true
-  ship     | true          | false          | true
-  end      | true          | false          | true
-  return   | true          | false          | true
+// How an event uses a column.
+type Use = blank | optional | required
+
+// Each kind of row, and its columns. Any row may have an amount, but only a ship's or a return's is
+// read.
+table Kind | lot: Use  | from: Use | tank: Use | customer: Use {
+  harvest  | :required | :required | :blank    | :blank
+  split    | :required | :required | :blank    | :blank
+  merge    | :required | :required | :blank    | :blank
+  enter    | :required | :blank    | :required | :blank
+  leave    | :required | :blank    | :required | :blank
+  start    | :blank    | :blank    | :required | :blank
+  stop     | :blank    | :blank    | :required | :blank
+  check    | :blank    | :blank    | :required | :blank
+  ship     | :required | :blank    | :optional | :required
+  end      | :required | :blank    | :optional | :blank
+  return   | :required | :blank    | :optional | :required
 }
 
 pub data Spellings {
@@ -72,55 +76,60 @@ pub fn read(
 
 fn read_event(row: Row, edit names: Spellings) -> Event {
   kind = read_kind(row)
-  lot = if kind.has_lot { names.lots.add(row.name("lot")) } else { "" }
+  expect_unused_blank(row, kind)
+
+  lot = read_name(row, "lot", kind.lot, edit names.lots)
+  tank = read_name(row, "tank", kind.tank, edit names.tanks)
+  customer = read_name(row, "customer", kind.customer, edit names.customers)
   match kind {
-    :harvest => :harvest(lot, names.beds.add(row.name("from")))
-    :split => :split(lot, names.lots.add(row.name("from")))
-    :merge => :merge(lot, read_sources(row, edit names.lots))
-    :enter => :enter(lot, read_tank(row, edit names))
-    :leave => :leave(lot, read_tank(row, edit names))
-    :start => :start(read_tank(row, edit names))
-    :stop => :stop(read_tank(row, edit names))
-    :check => :check(read_tank(row, edit names))
-    :ship | :return => {
-      tank = read_optional_tank(row, edit names)
-      (customer, amount) = (names.customers.add(row.name("customer")), row.optional("amount"))
-      if kind is :ship {
-        :ship(lot, tank, customer, amount)
-      } else {
-        :return(lot, tank, customer, amount)
-      }
-    }
-    :end => :end(lot, read_optional_tank(row, edit names))
+    :harvest => :harvest(given(lot), names.beds.add(row.name("from")))
+    :split => :split(given(lot), names.lots.add(row.name("from")))
+    :merge => :merge(given(lot), read_sources(row, edit names.lots))
+    :enter => :enter(given(lot), given(tank))
+    :leave => :leave(given(lot), given(tank))
+    :start => :start(given(tank))
+    :stop => :stop(given(tank))
+    :check => :check(given(tank))
+    :ship => :ship(given(lot), tank, given(customer), row.optional("amount"))
+    :end => :end(given(lot), tank)
+    :return => :return(given(lot), tank, given(customer), row.optional("amount"))
   }
-}
-
-fn read_tank(row: Row, edit names: Spellings) -> Text { names.tanks.add(row.name("tank")) }
-
-fn read_optional_tank(row: Row, edit names: Spellings) -> Text? {
-  if row.optional("tank") is none { none } else { read_tank(row, edit names) }
 }
 
 fn read_kind(row: Row) -> Kind {
   word = row.required("event")
-  kind = Kind.from_name(word.lower_ascii()) else {
+  Kind.from_name(word.lower_ascii()) else {
     known = Kind.all.map(listed => listed.name).join(", ")
     fail row.problem("\"{word}\" isn't an event, which is one of {known}")
   }
+}
 
-  // A harvest that names a tank may mean that the lot went into it, so that can't be ignored.
-  for (column, is_used) in [
-    ("lot", kind.has_lot),
-    ("from", kind.has_from),
-    ("tank", kind.has_tank),
-    ("customer", kind is :ship | :return),
+// A harvest that names a tank may mean that the lot went into it, so that can't be ignored.
+fn expect_unused_blank(row: Row, kind: Kind) {
+  for (column, use) in [
+    ("lot", kind.lot),
+    ("from", kind.from),
+    ("tank", kind.tank),
+    ("customer", kind.customer),
   ] {
-    if not is_used and row.optional(column) is not none {
+    if use is :blank and row.optional(column) is not none {
       fail row.problem("the {column} column has to be blank for {kind.name}")
     }
   }
+}
 
-  kind
+fn read_name(row: Row, column: Str, use: Use, edit names: Names) -> Text? {
+  claim if succeeds and use is :required { result is not none }
+
+  if use is :blank or (use is :optional and row.optional(column) is none) { return none }
+  names.add(row.name(column))
+}
+
+// The proof of each call shows that the table requires all that its event can't do without.
+fn given(take name: Text?) -> Text {
+  proved require name is not none
+
+  name else panic("the table requires this column")
 }
 
 fn read_sources(row: Row, edit lots: Names) -> Sources {

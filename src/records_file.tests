@@ -118,3 +118,35 @@ test "a shipment or a return has one customer, and no other row has any" {
 
   expect read_rows("1970-01-01 01:00,{cells}") fails sheet.Problem { line: 2, .. }
 }
+
+test "each column is required, optional or blank, just as the table says" {
+  kind = each(Kind.all)
+  uses = [kind.lot, kind.from, kind.tank, kind.customer]
+  names = ["C", if kind is :merge { "A;B" } else { "A" }, "T1", "Inn"]
+  for changed, use in uses {
+    for is_filled in [true, false] {
+      cells = List.filled_by(4, at => {
+        has_name = if at == changed { is_filled } else { uses[at] is :required }
+        if has_name { names[at] } else { "" }
+      })
+
+      row = "1970-01-01 01:00,{kind.name},{cells.join(",")}"
+      if use is :optional or is_filled == (use is :required) {
+        expect read_rows(row) succeeds
+      } else {
+        expect read_rows(row) fails sheet.Problem { line: 2, .. }
+      }
+    }
+  }
+}
+
+test "of a row's mistakes, a cell that has to be blank comes first, and then the leftmost" {
+  (cells, expected) = each(
+    ("ship,?,A,,", "the from column has to be blank for ship"),
+    ("enter,?,,,", "the name ? in the lot column has no letter or digit, so write it out"),
+    ("return,A,,T1;T2,", "the tank column takes one name, with no semicolon"),
+  )
+
+  expect read_rows("1970-01-01 01:00,{cells}") fails sheet.Problem { line: 2, message }
+    and message == expected
+}
