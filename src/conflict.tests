@@ -1,4 +1,3 @@
-// How a record that contradicts the ones before it is refused.
 import server/scenarios { run_command, write_file }
 import ./commands {
   example_records, rain_closure, refusal, with_example, write_closures, write_records,

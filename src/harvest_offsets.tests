@@ -1,4 +1,3 @@
-// A harvest is refused if a closure would cover it only at the harvest's own offset.
 import random
 import zone { Zone }
 import server/scenarios { CommandResult, run_command }

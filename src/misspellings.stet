@@ -1,10 +1,36 @@
 // Finds beds and tanks whose names may be misspelled, since a restriction doesn't pass from one
 // spelling to another.
 import unicode
+import ./closures { ByBed }
 import ./names { without_case }
+import ./records_file { Record }
 
 // Two names that may be meant for the same place.
 pub data Lookalike { name: Text, other: Text }
+
+// `unharvested_beds` have a closure and no harvest, which may mean that a name is misspelled. So
+// may the `bed_lookalikes` of the other closed beds, and the `tank_lookalikes`.
+pub data SpellingDoubts {
+  unharvested_beds: List<Text> = [],
+  bed_lookalikes: List<Lookalike> = [],
+  tank_lookalikes: List<Lookalike> = [],
+}
+
+pub fn doubts(records: [Record], closures: ByBed, tanks: [Text]) -> SpellingDoubts {
+  var harvested_beds = Set<Text>()
+  for record in records {
+    if record.event is :harvest(_, bed) { harvested_beds.add(bed) }
+  }
+
+  SpellingDoubts {
+    unharvested_beds: closures.keys().filter(bed => not harvested_beds.has(bed)),
+    bed_lookalikes: lookalikes(
+      closures.keys().filter(bed => harvested_beds.has(bed)),
+      harvested_beds.keys(),
+    ),
+    tank_lookalikes: lookalikes(tanks, tanks),
+  }
+}
 
 // `letters` are the name's letters and digits, with no accents or capitals. `in_label` says of each
 // whether it's in a number or a short word, as in Area 12 or Lease B, where one letter makes
@@ -50,7 +76,7 @@ fn Outline.could_be_extra(self, last: Int) -> Bool {
 
 // Pairs each of `names` with the `others` that resemble it, and returns each pair once. These are
 // only pointed out, since they may really be two places.
-pub fn lookalikes(names: [Text], others: [Text]) -> List<Lookalike> {
+fn lookalikes(names: [Text], others: [Text]) -> List<Lookalike> {
   outlines = others.map(other => outline(other))
   var found = List<Lookalike>(), done = Set<Text>()
   for name in names {

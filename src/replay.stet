@@ -3,12 +3,13 @@
 part replay_terms, replay_proofs, replay_harms
 
 import ./closures { ByBed }
+import ./conflict { Conflict }
 import ./history { History }
 import ./records_file { Record, is_in_order }
 import ./restriction { Hours, Restriction, at_least }
 import ./shipments { Shipment }
 import ./stock {
-  Conflict, Event, Stock, has_no_repeats, is_used_up, is_where_it_was_put, has_honest_clock,
+  Event, Stock, has_no_repeats, is_used_up, is_where_it_was_put, has_honest_clock,
   has_running_clock, is_released, remaining, is_possible, hands_on, has_cause,
   is_as_strict_as_its_sources, is_no_stricter_than_its_sources, mixes_into, brought_back,
   is_joined_by_return, remembers,

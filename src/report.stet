@@ -2,10 +2,11 @@
 import unicode
 import zone { Zone }
 import ./history { Note }
+import ./misspellings { SpellingDoubts }
 import ./restriction { Hours, Restriction }
 import ./shipments { Shipment }
 import ./stock { Stock }
-import ./tracing { Findings, SpellingDoubts }
+import ./tracing { Findings }
 
 // Returns one line for each of these lots, and then the totals.
 pub fn summary(findings: Findings, lots: [Text]) -> Text {

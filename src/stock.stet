@@ -2,6 +2,7 @@
 part stock_terms
 
 import ./closures { ByBed, harvest_restriction }
+import ./conflict { Conflict }
 import ./restriction { Restriction, at_least, strictest }
 import ./sales { Sales, is_pooled }
 import ./tank { Tank }
@@ -30,20 +31,6 @@ pub fn Event.tank(self) -> Text? {
     :ship(_, tank, _, _) | :end(_, tank) | :return(_, tank, _, _) => tank
   }
 }
-
-// How an event contradicts the ones before it.
-pub type Conflict =
-  | name_taken(lot: Text)
-  | unknown_lot(lot: Text)
-  | merged_away(lot: Text, into: Text)
-  | already_ended(lot: Text)
-  | still_in_tank(lot: Text, tank: Text)
-  | tank_left_out(lot: Text, tank: Text)
-  | not_in_tank(lot: Text, tank: Text)
-  | apart(lot: Text, other: Text)
-  | already_running(tank: Text)
-  | not_running(tank: Text)
-  | never_shipped(lot: Text, customer: Text)
 
 // A lot in a tank has no restriction of its own, so it can't differ from the tank's.
 pub type Place = dry(Restriction) | in_tank(Text) | merged(into: Text) | ended
