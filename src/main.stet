@@ -10,6 +10,7 @@ import ./closures_file
 import ./places_file { Places }
 import ./records_file
 import ./report
+import ./selection
 import ./sheet { Problem }
 import ./shipments
 import ./tracing { Findings }
@@ -62,19 +63,6 @@ fn read_places(file: cli.File) -> Places {
   places_file.read(text) catch problem { fail mistake_in(file, problem) }
 }
 
-fn chosen_lots(findings: Findings, asked: [Text]) -> List<Text> {
-  if asked.is_empty() { return findings.current_lots() }
-
-  var lots = Set<Text>()
-  for name in asked {
-    lots.extend(
-      findings.follow(name) else fail Failure.invalid("the records have no lot named {name}")
-    )
-  }
-
-  lots.keys()
-}
-
 fn run(options: Options) {
   // With a list of places, there's no report unless it has every bed and tank in the other files.
   claim before io.with_stdout(_) {
@@ -108,7 +96,10 @@ fn run(options: Options) {
 }
 
 fn print_lots(findings: Findings, options: Options, local: Zone) {
-  lots = chosen_lots(findings, options.lots)
+  lots = selection.chosen_lots(findings, options.lots) catch unknown {
+    fail Failure.invalid("the records have no lot named {unknown.name}")
+  }
+
   io.with_stdout(add => {
     add(report.summary(findings, lots))
     if options.brief { return }

@@ -3,23 +3,8 @@ import server/scenarios { CommandResult, run_command }
 import ./commands {
   expect_report, rain_closure, with_example, write_closures, write_records, write_story,
 }
-import ./fixtures { closures_text, hour, padded_row, records_text }
+import ./fixtures { findings_of }
 import ./stories
-
-// Traces rows whose times are in January 1970, and begin with the day. Lots a and b need 44 hours,
-// lot good needs none, and lot bad is barred.
-fn findings_of(rows: [Str]) -> Findings {
-  harvests = [
-    "01 00:00,harvest,a,Cove,",
-    "01 00:00,harvest,b,Cove,",
-    "01 00:00,harvest,good,Bar,",
-    "01 00:00,harvest,bad,Flats,",
-  ]
-
-  records = records_text((harvests + rows).map(row => padded_row("1970-01-{row}")).join(""))
-  closures = closures_text("Cove,1970-01-01,,44\nFlats,1970-01-01,,\n")
-  tracing.trace(records, closures, none, Zone.new_utc(), hour(1000))
-}
 
 fn notes_after_harvest(findings: Findings, lot: Str) -> List<Text> {
   findings.history.lots[lot].notes[1..].map(note => note.text)
@@ -129,21 +114,6 @@ test "a lot that ends in a tank leaves it, and frees the one that waited for it"
   expect summary_row(findings, "good") == ["good", "-", "-", "ended"]
   expect notes_after_harvest(findings, "good")[1..]
     == ["left tank T after 25 h, of the 44 h needed", "ended, with nothing left"]
-}
-
-test "an ended lot is left out with all that was merged into it, but not what was split off" {
-  findings = findings_of([
-    "01 01:00,merge,mix,b;bad,",
-    "01 02:00,merge,a,a;mix,",
-    "01 03:00,split,part,a,",
-    "01 04:00,end,a,,",
-  ])
-
-  expect findings.current_lots() == ["good", "part"]
-
-  traced = lineage(findings, "a", Zone.new_utc())
-  expect traced.starts_with("a has ended.\n") and traced.contains("harvested from Flats")
-  expect traced.ends_with("ended, with nothing left\n")
 }
 
 test "a history has each shipment, whose verdict may be better than its lot's" {

@@ -90,27 +90,3 @@ pub fn trace(
 
   Findings { stock, shipments, history, lot_names: names.lots, doubts }
 }
-
-// Returns the lot that was asked for, and then each lot that it went on to be merged into.
-pub fn Findings.follow(self, asked: Str) -> List<Text>? {
-  var lot: Text = try @lot_names.find(sheet.tidy(asked))
-  var chain: List<Text> = [lot]
-  while @stock.lots[lot] is :merged(into) {
-    lot = into
-    chain.push(lot)
-  }
-
-  chain
-}
-
-// Returns every lot but those that have ended, and those that were merged into them.
-pub fn Findings.current_lots(self) -> List<Text> {
-  var gone = Set<Text>()
-  for lot, place in @stock.lots {
-    if place is :ended { gone.extend(@history.with_absorbed(lot)) }
-  }
-
-  var lots = @stock.lots.keys()
-  lots.retain(lot => not gone.has(lot))
-  lots
-}

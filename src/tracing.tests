@@ -3,6 +3,7 @@ import random
 import ./fixtures { padded_row, records_text }
 import ./report
 import ./restriction { Restriction }
+import ./selection
 import ./stories { ModelClosure, barred_level, random_closure, random_story }
 
 fn trace_story(hours: [Text], listed: [ModelClosure]) -> Findings {
@@ -39,7 +40,7 @@ test "the verdicts match the model's after each hour, in whatever order hours ar
     expect findings.shipments.map(it => as_level(it.restriction))
       == model.shipments.map(it => it.level)
 
-    printed = report.summary(findings, findings.current_lots())
+    printed = report.summary(findings, selection.current_lots(findings))
     expect stories.printed_summary(printed) == model.summary(model.reported_lots())
   }
 }
