@@ -10,7 +10,7 @@ import ./times
 pub fn read(text: Str, places: Places?, local: Zone, edit beds: Names) -> ByBed {
   // No closure is dropped, even if its bed has others.
   claim if succeeds {
-    last sheet.rows returned rows and result.values().sum(listed => listed.size) == rows.size
+    last sheet.rows returned rows and result.values().sum(of_bed => of_bed.size) == rows.size
   }
 
   claim if succeeds and places is some(listed) {

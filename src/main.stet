@@ -70,8 +70,7 @@ fn run(options: Options) {
       or (last places_file.read returned listed
         and last records_file.read returned read
         and last closures_file.read returned by_bed
-        and (every record in read { listed.has_all_in(record.event) })
-        and (every bed, _ in by_bed { listed.has(:bed, bed) }))
+        and tracing.names_only_listed(read, by_bed, listed))
   }
 
   local = zone.local(system.time_zone()) catch e { fail Failure.cannot_start("{e}") }

@@ -82,7 +82,7 @@ pub spec fn is_first_contradiction(records: [Record], line: Size) -> Bool {
 
 // A closure of the bed that's in force at this time has this restriction.
 pub spec fn imposes(closures: ByBed, bed: Str, time: Moment, restriction: Restriction) -> Bool {
-  closures.get(bed) is some(listed) and any closure in listed {
+  closures.get(bed) is some(of_bed) and any closure in of_bed {
     closure.covers(time) and closure.restriction() == restriction
   }
 }

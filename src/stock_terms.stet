@@ -120,8 +120,8 @@ pub spec fn remembers(
 pub spec fn hands_on(was: Stock, now: Stock, event: Event, time: Moment, closures: ByBed) -> Bool {
   match event {
     :harvest(lot, bed) => now.restriction_of(lot) is some(after)
-      and (if closures.get(bed) is some(listed) {
-        every closure in listed {
+      and (if closures.get(bed) is some(of_bed) {
+        every closure in of_bed {
           if closure.covers(time) { at_least(after, closure.restriction()) }
         }
       } else {
@@ -288,8 +288,8 @@ pub spec fn has_cause(
   after = now.restriction_of(lot) else return true
   after is :cleared or was.restriction_of(lot) == after or match event {
     :harvest(harvested, bed) => lot == harvested
-      and closures.get(bed) is some(listed)
-      and any closure in listed { closure.covers(time) and closure.restriction() == after }
+      and closures.get(bed) is some(of_bed)
+      and any closure in of_bed { closure.covers(time) and closure.restriction() == after }
     :split(part, parent) => lot == part and was.restriction_of(parent) == after
     :merge(into, sources) => lot == into
       and any source in sources { was.restriction_of(source) == after }

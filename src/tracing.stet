@@ -1,5 +1,6 @@
 // Reads the text of the records and the closures, and finds all that the report has to say.
 import zone { Zone }
+import ./closures { ByBed }
 import ./closures_file
 import ./harvest_offsets { escapes_by_zone }
 import ./history { History }
@@ -32,27 +33,26 @@ pub fn trace(
   // The verdicts are those of all the records and closures that were read.
   claim if succeeds {
     last records_file.read(text: records_text) returned read
-      and last closures_file.read(text: closures_text) returned listed
+      and last closures_file.read(text: closures_text) returned by_bed
       and replay.is_consistent(read)
       and replay.has_places(result.stock, read)
-      and replay.has_every_restriction(result.stock, read, listed)
-      and replay.has_no_other_restriction(result.stock, read, listed)
-      and replay.has_shipments(result.shipments, read, listed)
+      and replay.has_every_restriction(result.stock, read, by_bed)
+      and replay.has_no_other_restriction(result.stock, read, by_bed)
+      and replay.has_shipments(result.shipments, read, by_bed)
   }
 
   // With a list of places, they name no other bed or tank.
-  claim if succeeds and places is some(known) {
+  claim if succeeds and places is some(listed) {
     last records_file.read returned read
-      and last closures_file.read returned listed
-      and (every record in read { known.has_all_in(record.event) })
-      and (every bed, _ in listed { known.has(:bed, bed) })
+      and last closures_file.read returned by_bed
+      and names_only_listed(read, by_bed, listed)
   }
 
   // No harvest gets a verdict if it would escape a closure by this computer's time zone.
   claim if succeeds {
     last records_file.read returned read
-      and last closures_file.read returned listed
-      and every record in read { not escapes_by_zone(record, listed) }
+      and last closures_file.read returned by_bed
+      and every record in read { not escapes_by_zone(record, by_bed) }
   }
 
   // Files that can be read are only refused for that, or if the records contradict each other.
@@ -61,8 +61,8 @@ pub fn trace(
       or closures_file.read failed _
       or (last records_file.read returned read and not replay.is_consistent(read))
       or (last records_file.read returned read
-        and last closures_file.read returned listed
-        and any record in read { escapes_by_zone(record, listed) })
+        and last closures_file.read returned by_bed
+        and any record in read { escapes_by_zone(record, by_bed) })
   }
 
   var names = Spellings {}
@@ -89,4 +89,10 @@ pub fn trace(
   }
 
   Findings { stock, shipments, history, lot_names: names.lots, doubts }
+}
+
+// The list has every bed and tank that the records or the closures name.
+pub spec fn names_only_listed(records: [Record], closures: ByBed, listed: Places) -> Bool {
+  (every record in records { listed.has_all_in(record.event) })
+    and every bed, _ in closures { listed.has(:bed, bed) }
 }
