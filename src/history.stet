@@ -40,12 +40,11 @@ data Carrier { past: Past, restriction: Restriction, cause: Text }
 pub data Departure { note: Note, past: Past, cause: Text }
 
 // `shown_until` has the time of each tank's latest record. `departures` are those of the shipments
-// to recall, by their lines. `shipment_lines` are in the order that the shipments left.
+// to recall, by their lines.
 pub type History {
   pub readonly lots: Map<Text, LotHistory> = Map(),
   pub readonly shown_until: Map<Text, Moment> = Map(),
   pub readonly departures: Map<Size, Departure> = Map(),
-  shipment_lines: List<Size> = [],
   carriers: Map<Text, Carrier> = Map(),
   next_order: Int = 0,
 }
@@ -109,7 +108,6 @@ pub fn History.note_shipment(edit self, stock: Stock, shipment: Shipment, record
     @departures[shipment.line] = Departure { note, past, cause: @lots[lot].cause }
   }
 
-  @shipment_lines.push(shipment.line)
   @lots[lot].sales.push(note)
 }
 
@@ -324,9 +322,8 @@ fn History.note_return(
   var text = "{customer} returned {amount else "a part"}"
   if stock.tank_of(lot) is some(name) { text.add(" to tank {name}") }
   if brings is not :cleared {
-    line = @shipment_lines[sale.number]
-    text.add(", counted as {brings.verdict()} like the shipment on line {line}")
-    if is_stricter { @lots[lot].cause = @departures[line].cause }
+    text.add(", counted as {brings.verdict()} like the shipment on line {sale.line}")
+    if is_stricter { @lots[lot].cause = @departures[sale.line].cause }
   }
 
   if restarts { text.add(", so the lot's hours count from now") }

@@ -58,7 +58,7 @@ pub fn run(records: [Record], closures: ByBed, edit history: History) -> Outcome
     spec was = stock
     proof possible_agrees(was, records[..at], closures, record.event)
     history.before(stock, record)
-    stock.apply(record.event, record.time, closures) catch conflict {
+    stock.apply(record.event, record.line, record.time, closures) catch conflict {
       fail Contradiction { line: record.line, conflict }
     }
 

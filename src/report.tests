@@ -295,3 +295,14 @@ test "a full history has each break, shipment and purification" with scenarios {
     expect run_command("records closures") == CommandResult { stdout: printed }
   })
 }
+
+test "of the strictest shipments at one time, a return is put down to the one written last" {
+  findings = findings_of([
+    "01 01:00,ship,a,,,Inn",
+    "01 01:00,ship,b,,,Inn",
+    "01 02:00,merge,mix,{each("a;b", "b;a")},",
+    "01 03:00,return,mix,,,Inn",
+  ])
+
+  expect lot_history(findings, "mix", Zone.new_utc()).ends_with("like the shipment on line 7\n")
+}

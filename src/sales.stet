@@ -1,33 +1,34 @@
 // What each customer has had from each lot, in case it comes back.
 import ./restriction { Restriction, at_least, strictest }
 
-// `number` counts the shipments that left before this one.
-pub data Sale { number: Size, restriction: Restriction }
+// A shipment is known everywhere by its line in the records.
+pub data Sale { line: Size, time: Moment, restriction: Restriction }
+
+// Records happen in order of time, and then of their lines.
+fn Sale.left_after(self, other: Sale) -> Bool {
+  @time > other.time or (@time == other.time and @line > other.line)
+}
 
 // Only a customer's strictest sale is kept, or the latest of those that are as strict.
 type ByCustomer = Map<Text, Sale>
 
-pub type Sales { by_lot: Map<Text, ByCustomer> = Map(), count: Size = 0 }
+pub type Sales { by_lot: Map<Text, ByCustomer> = Map() }
 
 pub fn Sales.new() -> Sales { Sales {} }
 
 // Returns the strictest that the customer has had from the lot, or from any merged into it.
 pub fn Sales.get(self, lot: Str, customer: Str) -> Sale? { (try @by_lot.get(lot)).get(customer) }
 
-pub fn Sales.add(edit self, lot: Str, customer: Str, restriction: Restriction) {
+pub fn Sales.add(edit self, lot: Str, customer: Str, sale: Sale) {
   claim every name: Text, buyer: Text {
     if name == lot and buyer == customer {
-      is_stricter_of(@get(name, buyer), (old self).get(name, buyer), Sale {
-        number: old @count,
-        restriction,
-      })
+      is_stricter_of(@get(name, buyer), (old self).get(name, buyer), sale)
     } else {
       @get(name, buyer) == (old self).get(name, buyer)
     }
   }
 
-  keep(edit @by_lot.get_or_insert(lot, Map()), customer, Sale { number: @count, restriction })
-  @count += 1
+  keep(edit @by_lot.get_or_insert(lot, Map()), customer, sale)
 }
 
 // Hands the sources' sales on to the lot that they're merged into.
@@ -73,7 +74,7 @@ fn keep_all(edit kept: ByCustomer, more: ByCustomer) {
 fn keep(edit kept: ByCustomer, customer: Str, sale: Sale) {
   edit known = kept.get_or_insert(customer, sale)
   if sale.restriction == known.restriction {
-    if sale.number > known.number { known = sale }
+    if sale.left_after(known) { known = sale }
   } else if sale.restriction == strictest(known.restriction, sale.restriction) {
     known = sale
   }

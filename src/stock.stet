@@ -4,7 +4,7 @@ part stock_terms
 import ./closures { ByBed, harvest_restriction }
 import ./conflict { Conflict }
 import ./restriction { Restriction, at_least, strictest }
-import ./sales { Sales, is_pooled }
+import ./sales { Sale, Sales, is_pooled }
 import ./tank { Tank }
 
 pub type Sources = List<Text> where it.size >= 2
@@ -81,7 +81,8 @@ pub fn Stock.returning_restriction(self, lot: Text, customer: Text) -> Restricti
   @sales.get(lot, customer)?.restriction
 }
 
-pub fn Stock.apply(edit self, event: Event, now: Moment, closures: ByBed) {
+// `line` is that of the event's record, which a shipment is known by.
+pub fn Stock.apply(edit self, event: Event, line: Size, now: Moment, closures: ByBed) {
   // Events have to come in order of time.
   proved require @has_nothing_after(now)
   claim if succeeds { @has_nothing_after(now) }
@@ -160,7 +161,8 @@ pub fn Stock.apply(edit self, event: Event, now: Moment, closures: ByBed) {
     @shipping_restriction(lot, now) == (old self).shipping_restriction(lot, now)
   }
 
-  // Each shipment is remembered, in case it comes back, and none is ever forgotten.
+  // The strictest shipment that each customer has had from each lot is remembered, in case it comes
+  // back. A merge hands it on to the merged lot.
   claim if succeeds {
     every lot: Text, customer: Text { remembers(old self, self, lot, customer, event, now) }
   }
@@ -174,7 +176,7 @@ pub fn Stock.apply(edit self, event: Event, now: Moment, closures: ByBed) {
     :start(tank) => @start(tank, now)
     :stop(tank) => @stop(tank, now)
     :check(tank) => @check(tank, now)
-    :ship(lot, tank, customer, _) => @ship(lot, tank, customer, now)
+    :ship(lot, tank, customer, _) => @ship(lot, tank, customer, line, now)
     :end(lot, tank) => @end(lot, tank, now)
     :return(lot, tank, customer, amount) => {
       @take_back(lot, tank, customer, now)
@@ -344,7 +346,7 @@ fn Stock.check(edit self, tank: Str, now: Moment) {
 }
 
 // The rest of the lot stays, so to its tank this is only a record that it has run until now.
-fn Stock.ship(edit self, lot: Text, tank: Text?, customer: Text, now: Moment) {
+fn Stock.ship(edit self, lot: Text, tank: Text?, customer: Text, line: Size, now: Moment) {
   claim if succeeds {
     every amount: Text? {
       obeys_rules(old self, self, :ship(lot, tank, customer, amount), now)
@@ -354,7 +356,7 @@ fn Stock.ship(edit self, lot: Text, tank: Text?, customer: Text, now: Moment) {
   @expect_lot_in(lot, tank)
 
   leaves_with = @shipping_restriction(lot, now) else panic("a lot that's in stock has a verdict")
-  @sales.add(lot, customer, leaves_with)
+  @sales.add(lot, customer, Sale { line, time: now, restriction: leaves_with })
   if tank is some(name) { @tanks[name].check(now) }
 }
 

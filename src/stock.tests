@@ -8,10 +8,10 @@ fn stock_after(events: [(Int, Event)]) -> Stock {
   from = Boundary { moment: hour(0) }
   closures["rain"] = [Closure { line: 2, from, reopens: none, purify_hours: 44 }]
   closures["oil"] = [Closure { line: 2, from, reopens: none, purify_hours: none }]
-  stock.apply(:harvest("good", "open"), hour(0), closures)
-  stock.apply(:harvest("held", "rain"), hour(0), closures)
-  stock.apply(:harvest("bad", "oil"), hour(0), closures)
-  for (at, event) in events { stock.apply(event, hour(at), closures) }
+  stock.apply(:harvest("good", "open"), 2, hour(0), closures)
+  stock.apply(:harvest("held", "rain"), 3, hour(0), closures)
+  stock.apply(:harvest("bad", "oil"), 4, hour(0), closures)
+  for index, (at, event) in events { stock.apply(event, 5 + index, hour(at), closures) }
   stock
 }
 
