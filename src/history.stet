@@ -22,12 +22,12 @@ pub data Note {
 }
 
 // `cause` names the harvest and the closure behind the lot's latest restriction. `absorbed` are the
-// lots that were merged straight into it. Its `sales` are its shipments, and the returns that
+// lots that were merged straight into it. Its `side_notes` are its shipments, and the returns that
 // changed nothing. They're kept apart from its `notes`, so that they aren't repeated in the trace
 // of all that comes from it later.
 pub data LotHistory {
   notes: List<Note> = [],
-  sales: List<Note> = [],
+  side_notes: List<Note> = [],
   cause: Text = "",
   ends_with_restart: Bool = false,
   absorbed: List<Text> = [],
@@ -108,15 +108,15 @@ pub fn History.note_shipment(edit self, stock: Stock, shipment: Shipment, record
     @departures[shipment.line] = Departure { note, past, cause: @lots[lot].cause }
   }
 
-  @lots[lot].sales.push(note)
+  @lots[lot].side_notes.push(note)
 }
 
-// Returns the lot's own notes and sales, in order.
+// Returns the lot's own notes and side notes, in order.
 pub fn History.own_notes(self, lot: Str) -> List<read Note> {
   own = @lots[lot]
   var found = List<read Note>()
   for note in own.notes { found.push(note) }
-  for note in own.sales { found.push(note) }
+  for note in own.side_notes { found.push(note) }
   found.sort_by(note => note.order)
   found
 }
@@ -133,11 +133,11 @@ pub fn History.with_absorbed(self, lot: Str) -> List<Text> {
 }
 
 // Returns the lot's notes and all that led up to them, in order, each with the lot that it's about.
-// The sales among them are its own, and those of the lots that were merged into it.
+// The side notes among them are its own, and those of the lots that were merged into it.
 pub fn History.lineage(self, lot: Str) -> List<(Text, Note)> {
   var found = @notes_behind(Past { lot, note_count: @lots[lot].notes.size })
   for shipper in @with_absorbed(lot) {
-    for note in @lots[shipper].sales { found.push((shipper, note)) }
+    for note in @lots[shipper].side_notes { found.push((shipper, note)) }
   }
 
   found.sort_by(((_, note)) => note.order)
@@ -313,8 +313,8 @@ fn History.note_return(
   amount: Text?,
   record: Record,
 ) {
-  sale = stock.sales.get(lot, customer) else panic("a return follows a shipment")
-  brings = sale.restriction
+  shipment = stock.returnables.get(lot, customer) else panic("a return follows a shipment")
+  brings = shipment.restriction
   restriction = restriction_in(stock, lot)
   is_stricter = restriction != @restriction(lot)
   restarts = restriction is :held(_) and stock.purifying_since(lot) is not none
@@ -322,8 +322,8 @@ fn History.note_return(
   var text = "{customer} returned {amount else "a part"}"
   if stock.tank_of(lot) is some(name) { text.add(" to tank {name}") }
   if brings is not :cleared {
-    text.add(", counted as {brings.verdict()} like the shipment on line {sale.line}")
-    if is_stricter { @lots[lot].cause = @departures[sale.line].cause }
+    text.add(", counted as {brings.verdict()} like the shipment on line {shipment.line}")
+    if is_stricter { @lots[lot].cause = @departures[shipment.line].cause }
   }
 
   if restarts { text.add(", so the lot's hours count from now") }
@@ -331,7 +331,7 @@ fn History.note_return(
     @note(lot, record, restriction, text)
   } else {
     note = @new_note(record, restriction, text, [])
-    @lots[lot].sales.push(note)
+    @lots[lot].side_notes.push(note)
   }
 
   if brings is not :cleared and stock.tank_of(lot) is some(name) {

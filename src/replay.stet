@@ -49,7 +49,7 @@ pub fn run(records: [Record], closures: ByBed, edit history: History) -> Outcome
     // The stock agrees with the records so far.
     invariant has_places(stock, records[..at]),
       has_clocks(stock, records[..at], closures),
-      has_sales(stock, records[..at], closures),
+      has_returnables(stock, records[..at], closures),
       has_every_restriction(stock, records[..at], closures),
       has_no_other_restriction(stock, records[..at], closures)
 
@@ -63,7 +63,7 @@ pub fn run(records: [Record], closures: ByBed, edit history: History) -> Outcome
     }
 
     proof agreement_follows(was, stock, records[..at + 1], records[..at], record, closures)
-    proof sales_follow(was, stock, records[..at + 1], records[..at], record, closures)
+    proof returnables_follow(was, stock, records[..at + 1], records[..at], record, closures)
     history.after(stock, record, closures)
 
     if record.event is :ship(lot, _, customer, amount) {

@@ -26,7 +26,7 @@ proof fn returned_agrees(
   lot: Text,
   customer: Text,
 ) {
-  require knows_sales(stock, records, closures, lot, customer)
+  require knows_returnable(stock, records, closures, lot, customer)
   claim was_sent_restricted(records, closures, lot, customer)
     == ((stock.returning_restriction(lot, customer) else :cleared) != :cleared)
 
@@ -35,7 +35,7 @@ proof fn returned_agrees(
 
 // They agree on whether an event could come next.
 proof fn possible_agrees(stock: Stock, records: [Record], closures: ByBed, event: Event) {
-  require has_places(stock, records), has_sales(stock, records, closures)
+  require has_places(stock, records), has_returnables(stock, records, closures)
   claim is_possible(stock, event) == can_follow(records, event)
 }
 
@@ -143,7 +143,7 @@ proof fn brought_back_agrees(
   restriction: Restriction,
   next: Record,
 ) {
-  require has_places(was, earlier), has_sales(was, earlier, closures)
+  require has_places(was, earlier), has_returnables(was, earlier, closures)
   require is_where_it_was_put(was, now, lot, next.event)
 
   spec brought = brought_back(was, next.event)
@@ -188,7 +188,7 @@ proof fn verdict_follows(
   require has_places(was, earlier), has_places(now, records), has_clocks(was, earlier, closures)
   require has_every_restriction(was, earlier, closures)
   require has_no_other_restriction(was, earlier, closures)
-  require has_sales(was, earlier, closures), is_possible(was, last.event)
+  require has_returnables(was, earlier, closures), is_possible(was, last.event)
   require every other: Text { is_where_it_was_put(was, now, other, last.event) }
   require hands_on(was, now, last.event, last.time, closures)
   require has_cause(was, now, lot, last.event, last.time, closures)
@@ -225,7 +225,7 @@ proof fn agreement_follows(
   require ends_with(records, earlier, last)
   require has_places(was, earlier), has_clocks(was, earlier, closures)
   require has_every_restriction(was, earlier, closures)
-  require has_no_other_restriction(was, earlier, closures), has_sales(was, earlier, closures)
+  require has_no_other_restriction(was, earlier, closures), has_returnables(was, earlier, closures)
 
   // These are the claims of Stock.apply.
   require is_possible(was, last.event), hands_on(was, now, last.event, last.time, closures)
@@ -303,7 +303,7 @@ proof fn shipment_agrees(
   claim is_shipment_of(shipment, earlier, next, closures)
 }
 
-proof fn sale_follows(
+proof fn returnable_follows(
   was: Stock,
   now: Stock,
   records: [Record],
@@ -316,9 +316,9 @@ proof fn sale_follows(
   require ends_with(records, earlier, last), has_clocks(was, earlier, closures)
   require has_every_restriction(was, earlier, closures)
   require has_no_other_restriction(was, earlier, closures)
-  require has_sales(was, earlier, closures)
+  require has_returnables(was, earlier, closures)
   require remembers(was, now, lot, customer, last.event, last.time)
-  claim knows_sales(now, records, closures, lot, customer)
+  claim knows_returnable(now, records, closures, lot, customer)
 
   if was.shipping_restriction(lot, last.time) is some(verdict) {
     prove verdict is :cleared or goes_with(earlier, closures, lot, verdict, last.time)
@@ -331,7 +331,7 @@ proof fn sale_follows(
 }
 
 // The stock goes on knowing what each customer may send back.
-proof fn sales_follow(
+proof fn returnables_follow(
   was: Stock,
   now: Stock,
   records: [Record],
@@ -341,14 +341,16 @@ proof fn sales_follow(
 ) {
   require ends_with(records, earlier, last), has_clocks(was, earlier, closures)
   require has_every_restriction(was, earlier, closures)
-  require has_no_other_restriction(was, earlier, closures), has_sales(was, earlier, closures)
+  require has_no_other_restriction(was, earlier, closures), has_returnables(was, earlier, closures)
   require every lot: Text, customer: Text {
     remembers(was, now, lot, customer, last.event, last.time)
   }
 
-  claim has_sales(now, records, closures)
+  claim has_returnables(now, records, closures)
 
-  prove every lot: Text, customer: Text { knows_sales(now, records, closures, lot, customer) } by {
-    sale_follows(was, now, records, earlier, last, closures, lot, customer)
+  prove every lot: Text, customer: Text {
+    knows_returnable(now, records, closures, lot, customer)
+  } by {
+    returnable_follows(was, now, records, earlier, last, closures, lot, customer)
   }
 }

@@ -285,7 +285,7 @@ pub spec fn has_places(stock: Stock, records: [Record]) -> Bool {
 }
 
 // The stock has the strictest restriction that the lot was sent to the customer with, if it was.
-spec fn knows_sales(
+spec fn knows_returnable(
   stock: Stock,
   records: [Record],
   closures: ByBed,
@@ -305,8 +305,8 @@ spec fn knows_sales(
     }
 }
 
-spec fn has_sales(stock: Stock, records: [Record], closures: ByBed) -> Bool {
-  every lot: Text, customer: Text { knows_sales(stock, records, closures, lot, customer) }
+spec fn has_returnables(stock: Stock, records: [Record], closures: ByBed) -> Bool {
+  every lot: Text, customer: Text { knows_returnable(stock, records, closures, lot, customer) }
 }
 
 spec fn clock_shows(stock: Stock, lot: Str, hours: Hours, until: Moment) -> Bool {

@@ -4,7 +4,7 @@ part stock_terms
 import ./closures { ByBed, harvest_restriction }
 import ./conflict { Conflict }
 import ./restriction { Restriction, at_least, strictest }
-import ./sales { Sale, Sales, is_pooled }
+import ./returnables { Returnable, Returnables, is_pooled }
 import ./tank { Tank }
 
 pub type Sources = List<Text> where it.size >= 2
@@ -38,7 +38,7 @@ pub type Place = dry(Restriction) | in_tank(Text) | merged(into: Text) | ended
 pub type Stock {
   pub readonly lots: Map<Text, Place> = Map(),
   pub readonly tanks: Map<Text, Tank> = Map(),
-  pub readonly sales: Sales = Sales(),
+  pub readonly returnables: Returnables = Returnables(),
 }
   claim every lot, place in @lots {
     if place is :in_tank(name) { @tanks.has(name) and @tanks[name].entered.has(lot) }
@@ -78,7 +78,7 @@ pub fn Stock.shipping_restriction(self, lot: Str, now: Moment) -> Restriction? {
 // Returns the strictest restriction that the customer's oysters from this lot may have, or none if
 // the customer has had none. Those from the lots that were merged into it count too.
 pub fn Stock.returning_restriction(self, lot: Text, customer: Text) -> Restriction? {
-  @sales.get(lot, customer)?.restriction
+  @returnables.get(lot, customer)?.restriction
 }
 
 // `line` is that of the event's record, which a shipment is known by.
@@ -254,7 +254,7 @@ fn Stock.merge(edit self, lot: Str, sources: Sources) {
     prove every done in sources[..at] { is_part_of(old self, self, lot, done) }
   }
 
-  @sales.merge(lot, sources)
+  @returnables.merge(lot, sources)
 }
 
 fn Stock.absorb(edit self, lot: Str, source: Str) {
@@ -356,7 +356,7 @@ fn Stock.ship(edit self, lot: Text, tank: Text?, customer: Text, line: Size, now
   @expect_lot_in(lot, tank)
 
   leaves_with = @shipping_restriction(lot, now) else panic("a lot that's in stock has a verdict")
-  @sales.add(lot, customer, Sale { line, time: now, restriction: leaves_with })
+  @returnables.add(lot, customer, Returnable { line, time: now, restriction: leaves_with })
   if tank is some(name) { @tanks[name].check(now) }
 }
 

@@ -103,7 +103,7 @@ pub spec fn remembers(
   time: Moment,
 ) -> Bool {
   if event is :merge(into, sources) {
-    return is_pooled(was.sales, now.sales, into, sources, lot, customer)
+    return is_pooled(was.returnables, now.returnables, into, sources, lot, customer)
   }
 
   before = was.returning_restriction(lot, customer)

@@ -1,38 +1,40 @@
-// What each customer has had from each lot, in case it comes back.
+// The shipment that a return counts as, for each lot and customer.
 import ./restriction { Restriction, at_least, strictest }
 
 // A shipment is known everywhere by its line in the records.
-pub data Sale { line: Size, time: Moment, restriction: Restriction }
+pub data Returnable { line: Size, time: Moment, restriction: Restriction }
 
 // Records happen in order of time, and then of their lines.
-fn Sale.left_after(self, other: Sale) -> Bool {
+fn Returnable.left_after(self, other: Returnable) -> Bool {
   @time > other.time or (@time == other.time and @line > other.line)
 }
 
-// Only a customer's strictest sale is kept, or the latest of those that are as strict.
-type ByCustomer = Map<Text, Sale>
+// Only a customer's strictest shipment is kept, or the latest of those that are as strict.
+type ByCustomer = Map<Text, Returnable>
 
-pub type Sales { by_lot: Map<Text, ByCustomer> = Map() }
+pub type Returnables { by_lot: Map<Text, ByCustomer> = Map() }
 
-pub fn Sales.new() -> Sales { Sales {} }
+pub fn Returnables.new() -> Returnables { Returnables {} }
 
 // Returns the strictest that the customer has had from the lot, or from any merged into it.
-pub fn Sales.get(self, lot: Str, customer: Str) -> Sale? { (try @by_lot.get(lot)).get(customer) }
+pub fn Returnables.get(self, lot: Str, customer: Str) -> Returnable? {
+  (try @by_lot.get(lot)).get(customer)
+}
 
-pub fn Sales.add(edit self, lot: Str, customer: Str, sale: Sale) {
+pub fn Returnables.add(edit self, lot: Str, customer: Str, shipment: Returnable) {
   claim every name: Text, buyer: Text {
     if name == lot and buyer == customer {
-      is_stricter_of(@get(name, buyer), (old self).get(name, buyer), sale)
+      is_stricter_of(@get(name, buyer), (old self).get(name, buyer), shipment)
     } else {
       @get(name, buyer) == (old self).get(name, buyer)
     }
   }
 
-  keep(edit @by_lot.get_or_insert(lot, Map()), customer, sale)
+  keep(edit @by_lot.get_or_insert(lot, Map()), customer, shipment)
 }
 
-// Hands the sources' sales on to the lot that they're merged into.
-pub fn Sales.merge(edit self, lot: Str, sources: [Text]) {
+// Hands the sources' shipments on to the lot that they're merged into.
+pub fn Returnables.merge(edit self, lot: Str, sources: [Text]) {
   claim every name: Text, customer: Text { is_pooled(old self, self, lot, sources, name, customer) }
 
   for at, source in sources {
@@ -44,7 +46,7 @@ pub fn Sales.merge(edit self, lot: Str, sources: [Text]) {
   }
 }
 
-fn Sales.absorb(edit self, lot: Str, source: Str) {
+fn Returnables.absorb(edit self, lot: Str, source: Str) {
   require lot != source
   claim every name: Text, customer: Text {
     (before, after) = ((old self).get(name, customer), @get(name, customer))
@@ -68,34 +70,35 @@ fn keep_all(edit kept: ByCustomer, more: ByCustomer) {
     is_stricter_of(kept.get(customer), (old kept).get(customer), more.get(customer))
   }
 
-  for customer, sale in more { keep(edit kept, customer, sale) }
+  for customer, shipment in more { keep(edit kept, customer, shipment) }
 }
 
-fn keep(edit kept: ByCustomer, customer: Str, sale: Sale) {
-  edit known = kept.get_or_insert(customer, sale)
-  if sale.restriction == known.restriction {
-    if sale.left_after(known) { known = sale }
-  } else if sale.restriction == strictest(known.restriction, sale.restriction) {
-    known = sale
+fn keep(edit kept: ByCustomer, customer: Str, shipment: Returnable) {
+  edit known = kept.get_or_insert(customer, shipment)
+  if shipment.restriction == known.restriction {
+    if shipment.left_after(known) { known = shipment }
+  } else if shipment.restriction == strictest(known.restriction, shipment.restriction) {
+    known = shipment
   }
 }
 
 // These are the terms that the claims use.
 
-spec fn covers(kept: Sale?, other: Sale?) -> Bool {
+spec fn covers(kept: Returnable?, other: Returnable?) -> Bool {
   if other is some(lax) {
     kept is some(strict) and at_least(strict.restriction, lax.restriction)
   }
 }
 
-spec fn is_stricter_of(kept: Sale?, a: Sale?, b: Sale?) -> Bool {
+spec fn is_stricter_of(kept: Returnable?, a: Returnable?, b: Returnable?) -> Bool {
   covers(kept, a) and covers(kept, b) and (kept == a or kept == b)
 }
 
-// The merged lot has the strictest of its own sales and its sources', and no other lot gains any.
+// The merged lot has the strictest of its own shipments and its sources', and no other lot gains
+// any.
 pub spec fn is_pooled(
-  was: Sales,
-  now: Sales,
+  was: Returnables,
+  now: Returnables,
   into: Str,
   sources: [Text],
   lot: Str,
