@@ -111,64 +111,6 @@ pub fn History.note_shipment(edit self, stock: Stock, shipment: Shipment, record
   @lots[lot].side_notes.push(note)
 }
 
-// Returns the lot's own notes and side notes, in order.
-pub fn History.own_notes(self, lot: Str) -> List<read Note> {
-  own = @lots[lot]
-  var found = List<read Note>()
-  for note in own.notes { found.push(note) }
-  for note in own.side_notes { found.push(note) }
-  found.sort_by(note => note.order)
-  found
-}
-
-// Returns the lot, and all that were merged into it, directly or not.
-pub fn History.with_absorbed(self, lot: Str) -> List<Text> {
-  var found: List<Text> = [lot], done = 0
-  while done < found.size {
-    found.extend(@lots[found[done]].absorbed)
-    done += 1
-  }
-
-  found
-}
-
-// Returns the lot's notes and all that led up to them, in order, each with the lot that it's about.
-// The side notes among them are its own, and those of the lots that were merged into it.
-pub fn History.lineage(self, lot: Str) -> List<(Text, Note)> {
-  var found = @notes_behind(Past { lot, note_count: @lots[lot].notes.size })
-  for shipper in @with_absorbed(lot) {
-    for note in @lots[shipper].side_notes { found.push((shipper, note)) }
-  }
-
-  found.sort_by(((_, note)) => note.order)
-  found
-}
-
-// Returns the same for a shipment to recall, as far as the moment that it left.
-pub fn History.shipment_lineage(self, shipment: Shipment) -> List<(Text, Note)> {
-  departure = @departures[shipment.line]
-  var found = @notes_behind(departure.past)
-  found.sort_by(((_, note)) => note.order)
-  found.push((shipment.lot, departure.note))
-  found
-}
-
-fn History.notes_behind(self, start: Past) -> List<(Text, Note)> {
-  var found = List<(Text, Note)>(), taken = Map<Text, Size>()
-  var pending: List<Past> = [start]
-  while pending.pop() is some(past) {
-    edit count = taken.get_or_insert(past.lot, 0)
-    while count < past.note_count {
-      note = @lots[past.lot].notes[count]
-      found.push((past.lot, note))
-      pending.extend(note.sources)
-      count += 1
-    }
-  }
-
-  found
-}
-
 fn restriction_in(stock: Stock, lot: Str) -> Restriction {
   stock.restriction_of(lot) else panic("the record has just made this lot")
 }

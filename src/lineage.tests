@@ -1,6 +1,6 @@
-// Which notes a trace has.
 import server/scenarios { CommandResult, run_command }
 import ./commands { with_example, write_closures, write_records }
+import ./fixtures { findings_of }
 
 test "one lot is traced back through its parents and its tank mates" with scenarios {
   with_example(() => {
@@ -51,4 +51,37 @@ test "an ended lot is traced to the tank mate that barred its parent" with scena
 
     expect run_command("records closures --lot c") == CommandResult { stdout: printed }
   })
+}
+
+test "a lineage has its parent's past as it was at the split" {
+  findings = findings_of([
+    "01 00:00,start,,,T",
+    "01 00:00,split,c,b,",
+    "01 00:00,enter,a,,T",
+    "01 01:00,enter,b,,T",
+    "01 02:00,split,part,a,",
+    "01 03:00,leave,part,,T",
+    "01 04:00,enter,c,,T",
+  ])
+
+  expect of_lot(findings.history, "part").map(((lot, note)) => "{lot}: {note.text}")[1..] == [
+    "a: entered tank T on clean water",
+    "a: restricted lot b joined it in tank T, so the clock restarted",
+    "part: split off from a",
+    "part: left tank T after 2 h, of the 44 h needed",
+  ]
+}
+
+test "a lineage has the shipments of the lots that were merged in, but not a parent's" {
+  findings = findings_of([
+    "01 01:00,ship,a,,,Inn",
+    "01 02:00,split,part,a,",
+    "01 03:00,ship,good,,,Pier",
+    "01 04:00,merge,part,part;good,",
+    "01 05:00,ship,part,,,Cafe",
+  ])
+
+  notes = of_lot(findings.history, "part").map(((lot, note)) => "{lot}: {note.text}")
+  expect notes.filter(note => note.contains("shipped"))
+    == ["good: shipped a part to Pier (cleared)", "part: shipped a part to Cafe (held)"]
 }

@@ -107,7 +107,7 @@ fn print_lots(findings: Findings, options: Options, local: Zone) {
       if options.lots.is_empty() {
         add(report.lot_history(findings, lot, local))
       } else {
-        add(report.lineage(findings, lot, local))
+        add(report.lot_lineage(findings, lot, local))
       }
     }
   })

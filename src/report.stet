@@ -2,6 +2,7 @@
 import unicode
 import zone { Zone }
 import ./history { Note }
+import ./lineage
 import ./misspellings { SpellingDoubts }
 import ./restriction { Hours, Restriction }
 import ./shipments { Shipment }
@@ -132,16 +133,16 @@ fn spelling_warnings(doubts: SpellingDoubts) -> Text {
 
 // Returns the lot's verdict, and what happened to it under its own name.
 pub fn lot_history(findings: Findings, lot: Str, local: Zone) -> Text {
-  rows = findings.history.own_notes(lot).map(note => note_row(note, local))
+  rows = lineage.own_notes(findings.history, lot).map(note => note_row(note, local))
   "{heading(findings, lot)}{indented_table(rows)}"
 }
 
 // Returns the lot's verdict, and the notes of its ancestors and of the lots that made it stricter.
-pub fn lineage(findings: Findings, lot: Str, local: Zone) -> Text {
+pub fn lot_lineage(findings: Findings, lot: Str, local: Zone) -> Text {
   // The lot that this one went into has these notes in its own lineage.
   if findings.stock.lots[lot] is :merged(_) { return heading(findings, lot) }
 
-  "{heading(findings, lot)}{lineage_table(findings.history.lineage(lot), local)}"
+  "{heading(findings, lot)}{lineage_table(lineage.of_lot(findings.history, lot), local)}"
 }
 
 // Returns why a shipment is to be recalled, and all that led up to it.
@@ -149,7 +150,7 @@ pub fn explanation(findings: Findings, shipment: Shipment, local: Zone) -> Text 
   (lot, customer, verdict) = (shipment.lot, shipment.customer, shipment.restriction.verdict())
   cause = findings.history.departures[shipment.line].cause
   "The shipment from {lot} to {customer} at {time_text(shipment.time, local)} was {verdict}, "
-    + "because {cause}.\n{lineage_table(findings.history.shipment_lineage(shipment), local)}"
+    + "because {cause}.\n{lineage_table(lineage.of_shipment(findings.history, shipment), local)}"
 }
 
 fn lineage_table(notes: [(Text, Note)], local: Zone) -> Text {

@@ -81,25 +81,6 @@ test "a lot that's still waiting for a newcomer when the tank stops stays held, 
     == "tank T stopped running on clean water after 2 h, of the 44 h needed"
 }
 
-test "a lineage has its parent's past as it was at the split" {
-  findings = findings_of([
-    "01 00:00,start,,,T",
-    "01 00:00,split,c,b,",
-    "01 00:00,enter,a,,T",
-    "01 01:00,enter,b,,T",
-    "01 02:00,split,part,a,",
-    "01 03:00,leave,part,,T",
-    "01 04:00,enter,c,,T",
-  ])
-
-  expect findings.history.lineage("part").map(((lot, note)) => "{lot}: {note.text}")[1..] == [
-    "a: entered tank T on clean water",
-    "a: restricted lot b joined it in tank T, so the clock restarted",
-    "part: split off from a",
-    "part: left tank T after 2 h, of the 44 h needed",
-  ]
-}
-
 test "a lot that ends in a tank leaves it, and frees the one that waited for it" {
   findings = findings_of([
     "01 00:00,start,,,T",
@@ -127,7 +108,8 @@ test "a history has each shipment, whose verdict may be better than its lot's" {
     "03 20:00,ship,a,,T,inn,3 bags",
   ])
 
-  expect findings.history.own_notes("a")[1..].map(it => "{it.restriction.verdict()}: {it.text}")
+  expect lineage.own_notes(findings.history, "a")[1..]
+      .map(it => "{it.restriction.verdict()}: {it.text}")
     == [
       "held: shipped a part to Inn (held)",
       "held: entered tank T on clean water",
@@ -138,20 +120,6 @@ test "a history has each shipment, whose verdict may be better than its lot's" {
     ]
   expect lot_history(findings, "a", Zone.new_utc()).count("shipped") == 4
   expect heading(findings, "good") == "good is cleared.\n"
-}
-
-test "a lineage has the shipments of the lots that were merged in, but not a parent's" {
-  findings = findings_of([
-    "01 01:00,ship,a,,,Inn",
-    "01 02:00,split,part,a,",
-    "01 03:00,ship,good,,,Pier",
-    "01 04:00,merge,part,part;good,",
-    "01 05:00,ship,part,,,Cafe",
-  ])
-
-  notes = findings.history.lineage("part").map(((lot, note)) => "{lot}: {note.text}")
-  expect notes.filter(note => note.contains("shipped"))
-    == ["good: shipped a part to Pier (cleared)", "part: shipped a part to Cafe (held)"]
 }
 
 // Lot a goes to Inn while it's held, and to both Inn and Pier once it has been purified.
@@ -183,7 +151,7 @@ test "oysters that left held and come back hold their purified lot again" {
 
   // The lot's history has every return, but a part's trace has just the one that held it.
   expect lot_history(findings, "a", Zone.new_utc()).count("returned") == 3
-  notes = findings.history.lineage("after").map(((_, note)) => note.text)
+  notes = lineage.of_lot(findings.history, "after").map(((_, note)) => note.text)
   expect notes.filter(note => note.contains("returned"))
     == ["Inn returned 2 bags, counted as held like the shipment on line 6"]
 }
@@ -199,7 +167,7 @@ test "held oysters that come back to a tank hold all that's in it, each time" {
   ]
   expect summary_row(findings, "good")
     == ["good", "held", "T", "needs 44 h of purification, with 43 h 59 min on record so far"]
-  expect lineage(findings, "good", Zone.new_utc()).contains("harvested from Cove")
+  expect lot_lineage(findings, "good", Zone.new_utc()).contains("harvested from Cove")
 
   expect heading(findings_of(rows + ["04 21:00,check,,,T"]), "good") == "good is cleared.\n"
 }

@@ -1,4 +1,5 @@
 // Chooses the lots that a report is about.
+import ./lineage
 import ./sheet
 import ./tracing { Findings }
 
@@ -27,7 +28,7 @@ pub fn chosen_lots(findings: Findings, asked: [Text]) -> List<Text> {
 pub fn current_lots(findings: Findings) -> List<Text> {
   var gone = Set<Text>()
   for lot, place in findings.stock.lots {
-    if place is :ended { gone.extend(findings.history.with_absorbed(lot)) }
+    if place is :ended { gone.extend(lineage.with_absorbed(findings.history, lot)) }
   }
 
   var lots = findings.stock.lots.keys()

@@ -22,7 +22,7 @@ test "an ended lot is left out with all that was merged into it, but not what wa
 
   expect current_lots(findings) == ["good", "part"]
 
-  traced = report.lineage(findings, "a", Zone.new_utc())
+  traced = report.lot_lineage(findings, "a", Zone.new_utc())
   expect traced.starts_with("a has ended.\n") and traced.contains("harvested from Flats")
   expect traced.ends_with("ended, with nothing left\n")
 }

@@ -1,6 +1,7 @@
 // Compares the whole tracer, from the text of the files, with the model in stories.tests.
 import random
 import ./fixtures { padded_row, records_text }
+import ./lineage
 import ./report
 import ./restriction { Restriction }
 import ./selection
@@ -87,7 +88,7 @@ test "a history ends in its lot's verdict, and leads back to a harvest that expl
   for lot, own in findings.history.lots {
     verdict = findings.stock.restriction_of(lot) else continue
     expect own.notes.last()?.restriction == verdict
-    expect verdict is :cleared or findings.history.lineage(lot).any(((about, note)) => {
+    expect verdict is :cleared or lineage.of_lot(findings.history, lot).any(((about, note)) => {
       note.restriction == verdict
         and note.text.starts_with("harvested")
         and own.cause.starts_with("lot {about} ")
@@ -112,9 +113,9 @@ test "a shipment has the verdict, cause and trace of a part that left in its pla
     if shipment.restriction is :cleared { continue }
 
     expect findings.history.departures[shipment.line].cause == parted.history.lots["part"].cause
-    var traced = findings.history.shipment_lineage(shipment)
+    var traced = lineage.of_shipment(findings.history, shipment)
     expect traced.pop() is some((_, last)) and last.line == shipment.line
-    expect traced == parted.history.lineage("part").filter(((about, _)) => about != "part")
+    expect traced == lineage.of_lot(parted.history, "part").filter(((about, _)) => about != "part")
   }
 }
 
