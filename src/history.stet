@@ -10,42 +10,42 @@ import ./tank { Tank }
 // A lot's history as far as one point, which is its first `note_count` notes.
 pub data Past { lot: Text, note_count: Size }
 
-// `restriction` is the lot's own, once this has happened. `sources` are the other lots that it took
-// oysters or a restriction from, and `order` is the note's place among those of all lots.
+// Names the harvest and the closure behind a restriction. All the notes that it reaches share it.
+pub type Cause = Frozen<Text>
+
+// `restriction` is the lot's own, once this has happened, and it has a `cause` unless it's cleared.
+// `sources` are where it took oysters or a restriction from, and `order` is the note's place among
+// those of all lots.
 pub data Note {
   order: Int,
   line: Size,
   time: Moment,
   restriction: Restriction,
+  cause: Cause?,
   text: Text,
   sources: List<Past>,
 }
 
-// `cause` names the harvest and the closure behind the lot's latest restriction. `absorbed` are the
-// lots that were merged straight into it. Its `side_notes` are its shipments, and the returns that
-// changed nothing. They're kept apart from its `notes`, so that they aren't repeated in the trace
-// of all that comes from it later.
+// `side_notes` are the lot's shipments, and the returns that changed nothing. They're kept apart
+// from its `notes`, so that they aren't repeated in the trace of all that comes from it later.
+// `absorbed` are the lots that were merged straight into it.
 pub data LotHistory {
   notes: List<Note> = [],
   side_notes: List<Note> = [],
-  cause: Text = "",
   ends_with_restart: Bool = false,
   absorbed: List<Text> = [],
 }
 
-// The lot that brought a tank its restriction.
-data Carrier { past: Past, restriction: Restriction, cause: Text }
-
-// A shipment's note, and its lot's past and cause as they were when it left.
-pub data Departure { note: Note, past: Past, cause: Text }
+// A shipment's note, and its lot's past as it was when it left.
+pub data Departure { note: Note, past: Past }
 
 // `shown_until` has the time of each tank's latest record. `departures` are those of the shipments
-// to recall, by their lines.
+// to recall, by their lines. `carriers` has the lot that brought each tank its restriction.
 pub type History {
   pub readonly lots: Map<Text, LotHistory> = Map(),
   pub readonly shown_until: Map<Text, Moment> = Map(),
   pub readonly departures: Map<Size, Departure> = Map(),
-  carriers: Map<Text, Carrier> = Map(),
+  carriers: Map<Text, Past> = Map(),
   next_order: Int = 0,
 }
 
@@ -73,9 +73,8 @@ pub fn History.after(edit self, stock: Stock, record: Record, closures: ByBed) {
   match record.event {
     :harvest(lot, bed) => @note_harvest(lot, bed, restriction_in(stock, lot), record, closures)
     :split(lot, parent) => {
-      past = @past(parent)
+      past = @pin_past(parent)
       @note(lot, record, restriction_in(stock, lot), "split off from {parent}", [past])
-      @lots[lot].cause = @lots[parent].cause
     }
     :merge(lot, sources) => @note_merge(lot, sources, restriction_in(stock, lot), record)
     :enter(lot, name) => @note_entry(lot, name, stock.tanks[name], record)
@@ -102,40 +101,44 @@ pub fn History.note_shipment(edit self, stock: Stock, shipment: Shipment, record
     text.add(", from tank {name}{@shortfall(lot, stock.tanks[name], record)}")
   }
 
-  note = @new_note(record, @restriction(lot), text, [])
   if shipment.is_to_recall() {
-    past = @past(lot)
-    @departures[shipment.line] = Departure { note, past, cause: @lots[lot].cause }
+    @add_departure(lot, record, text)
+  } else {
+    @add_side_note(lot, record, text)
   }
-
-  @lots[lot].side_notes.push(note)
 }
 
 fn restriction_in(stock: Stock, lot: Str) -> Restriction {
   stock.restriction_of(lot) else panic("the record has just made this lot")
 }
 
-fn History.restriction(self, lot: Str) -> Restriction {
-  latest = @lots[lot].notes.last() else panic("a lot's history begins with a note")
-  latest.restriction
+pub fn History.latest(self, lot: Str) -> read Note {
+  @lots[lot].notes.last() else panic("a lot's history begins with a note")
 }
 
-// Another lot is about to refer to these notes, so a later restart mustn't replace the last one.
-fn History.past(edit self, lot: Str) -> Past {
-  @lots[lot].ends_with_restart = false
-  Past { lot, note_count: @lots[lot].notes.size }
+fn History.restriction(self, lot: Str) -> Restriction { @latest(lot).restriction }
+
+fn History.last_of(self, past: Past) -> read Note { @lots[past.lot].notes[past.note_count - 1] }
+
+// Returns the lot's notes so far, for something else to refer to, and keeps a later restart from
+// replacing the last of them.
+fn History.pin_past(edit self, lot: Str) -> Past {
+  edit own = @lots[lot]
+  own.ends_with_restart = false
+  Past { lot, note_count: own.notes.size }
 }
 
-fn History.new_note(
+// Begins a lot's history. This is the only note that's given its cause.
+fn History.add_harvest(
   edit self,
+  lot: Str,
   record: Record,
   restriction: Restriction,
-  text: Str,
-  take sources: List<Past>,
-) -> Note {
-  order = @next_order
-  @next_order += 1
-  Note { order, line: record.line, time: record.time, restriction, text, sources }
+  take cause: Cause?,
+  take text: Text,
+) {
+  note = @new_note(record, restriction, cause, text, [])
+  @lots[lot] = LotHistory { notes: [note] }
 }
 
 fn History.note(
@@ -143,13 +146,68 @@ fn History.note(
   lot: Str,
   record: Record,
   restriction: Restriction,
-  text: Str,
+  take text: Text,
   take sources: List<Past> = [],
 ) {
-  note = @new_note(record, restriction, text, sources)
-  edit history = @lots.get_or_insert(lot, LotHistory {})
-  history.notes.push(note)
-  history.ends_with_restart = false
+  cause = @cause_for(lot, restriction, sources)
+  note = @new_note(record, restriction, cause, text, sources)
+  edit own = @lots.get_or_insert(lot, LotHistory {})
+  own.notes.push(note)
+  own.ends_with_restart = false
+}
+
+// A restriction keeps the cause that it had in the first source that has it, or else in the lot.
+fn History.cause_for(self, lot: Str, restriction: Restriction, sources: [Past]) -> Cause? {
+  if restriction is :cleared { return none }
+
+  for source in sources {
+    note = @last_of(source)
+    if note.restriction == restriction { return note.cause }
+  }
+
+  @latest(lot).cause
+}
+
+// Loading a tank restarts the clock once for each lot, and only the last time matters.
+fn History.add_restart(edit self, lot: Str, record: Record, text: Str) {
+  note = @unchanged_note(lot, record, text)
+  edit own = @lots[lot]
+  if own.ends_with_restart { _ = own.notes.pop() }
+  own.notes.push(note)
+  own.ends_with_restart = true
+}
+
+fn History.add_side_note(edit self, lot: Str, record: Record, take text: Text) {
+  note = @unchanged_note(lot, record, text)
+  @lots[lot].side_notes.push(note)
+}
+
+// Adds the side note of a shipment to recall, and keeps what's needed to trace it.
+fn History.add_departure(edit self, lot: Str, record: Record, take text: Text) {
+  note = @unchanged_note(lot, record, text)
+  past = @pin_past(lot)
+  @departures[record.line] = Departure { note, past }
+  @lots[lot].side_notes.push(note)
+}
+
+// Returns a note that leaves the lot's restriction and its cause as they are.
+fn History.unchanged_note(edit self, lot: Str, record: Record, take text: Text) -> Note {
+  latest = @latest(lot)
+  (restriction, cause) = (latest.restriction, latest.cause)
+  @new_note(record, restriction, cause, text, [])
+}
+
+fn History.new_note(
+  edit self,
+  record: Record,
+  restriction: Restriction,
+  take cause: Cause?,
+  take text: Text,
+  take sources: List<Past>,
+) -> Note {
+  order = @next_order
+  @next_order += 1
+  Note { order, line: record.line, time: record.time, restriction, cause, text, sources }
 }
 
 fn History.note_harvest(
@@ -167,10 +225,10 @@ fn History.note_harvest(
     in_force.map(closure => closure.description).join(" and ")
   }
 
-  @note(lot, record, restriction, "harvested from {bed}, {state}")
-  if in_force.first_where(closure => closure.restriction() == restriction) is some(closure) {
-    @lots[lot].cause = "lot {lot} was harvested from {bed}, {closure.description}"
-  }
+  strictest = in_force.first_where(closure => closure.restriction() == restriction)
+  cause =
+    strictest.map(closure => Frozen.of("lot {lot} was harvested from {bed}, {closure.description}"))
+  @add_harvest(lot, record, restriction, cause, "harvested from {bed}, {state}")
 }
 
 fn History.note_merge(
@@ -181,15 +239,12 @@ fn History.note_merge(
   record: Record,
 ) {
   parts = sources.map(source => "{source} ({@restriction(source).verdict()})").join(", ")
-  strictest = sources.first_where(source => @restriction(source) == restriction)
-    else panic("a merged lot has the restriction of one of its sources")
-  cause = @lots[strictest].cause
-  pasts = sources.map(source => @past(source))
+  pasts = sources.map(source => @pin_past(source))
   @note(lot, record, restriction, "merged from {parts}", pasts)
-  @lots[lot].cause = cause
   for source in sources {
     if source == lot { continue }
-    @note(source, record, restriction, "merged into {lot}")
+    merged = @pin_past(lot)
+    @note(source, record, restriction, "merged into {lot}", [merged])
     @lots[lot].absorbed.push(source)
   }
 }
@@ -199,9 +254,9 @@ fn History.note_entry(edit self, lot: Str, name: Str, tank: Tank, record: Record
   water = if tank.clock is none { "for wet storage" } else { "on clean water" }
   if brings != tank.restriction {
     carrier = @carriers[name]
-    text = "entered tank {name} {water}, and took on the restriction that {carrier.past.lot} brought there"
-    @note(lot, record, tank.restriction, text, [carrier.past])
-    @lots[lot].cause = carrier.cause
+    text =
+      "entered tank {name} {water}, and took on the restriction that {carrier.lot} brought there"
+    @note(lot, record, tank.restriction, text, [carrier])
   } else {
     @note(lot, record, brings, "entered tank {name} {water}")
   }
@@ -220,12 +275,10 @@ fn History.note_restricted_newcomer(
   tank: Tank,
   record: Record,
 ) {
-  past = @past(newcomer)
-  cause = @lots[newcomer].cause
-  is_carrier = @carriers.get(name)?.restriction != tank.restriction
-  if is_carrier {
-    @carriers[name] = Carrier { past, restriction: tank.restriction, cause }
-  }
+  past = @pin_past(newcomer)
+  carried = @carriers.get(name).map(carrier => @last_of(carrier).restriction)
+  is_carrier = carried != tank.restriction
+  if is_carrier { @carriers[name] = past }
 
   restarts = tank.restriction is :held(_) and tank.clock is not none
   if not is_carrier and not restarts { return }
@@ -237,12 +290,8 @@ fn History.note_restricted_newcomer(
     if lot == newcomer { continue }
     if is_carrier {
       @note(lot, record, tank.restriction, text, [past])
-      @lots[lot].cause = cause
     } else {
-      // Loading a tank restarts the clock once for each lot, and only the last time matters.
-      if @lots[lot].ends_with_restart { _ = @lots[lot].notes.pop() }
-      @note(lot, record, tank.restriction, text)
-      @lots[lot].ends_with_restart = true
+      @add_restart(lot, record, text)
     }
   }
 }
@@ -265,15 +314,15 @@ fn History.note_return(
   if stock.tank_of(lot) is some(name) { text.add(" to tank {name}") }
   if brings is not :cleared {
     text.add(", counted as {brings.verdict()} like the shipment on line {shipment.line}")
-    if is_stricter { @lots[lot].cause = @departures[shipment.line].cause }
   }
 
   if restarts { text.add(", so the lot's hours count from now") }
-  if is_stricter or restarts {
+  if is_stricter {
+    @note(lot, record, restriction, text, [@departures[shipment.line].past])
+  } else if restarts {
     @note(lot, record, restriction, text)
   } else {
-    note = @new_note(record, restriction, text, [])
-    @lots[lot].side_notes.push(note)
+    @add_side_note(lot, record, text)
   }
 
   if brings is not :cleared and stock.tank_of(lot) is some(name) {

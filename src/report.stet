@@ -148,7 +148,7 @@ pub fn lot_lineage(findings: Findings, lot: Str, local: Zone) -> Text {
 // Returns why a shipment is to be recalled, and all that led up to it.
 pub fn explanation(findings: Findings, shipment: Shipment, local: Zone) -> Text {
   (lot, customer, verdict) = (shipment.lot, shipment.customer, shipment.restriction.verdict())
-  cause = findings.history.departures[shipment.line].cause
+  cause = cause_in(findings.history.departures[shipment.line].note)
   "The shipment from {lot} to {customer} at {time_text(shipment.time, local)} was {verdict}, "
     + "because {cause}.\n{lineage_table(lineage.of_shipment(findings.history, shipment), local)}"
 }
@@ -171,12 +171,18 @@ fn heading(findings: Findings, lot: Str) -> Text {
   if findings.stock.lots[lot] is :merged(into) { return "{lot} was merged into {into}.\n" }
   if findings.stock.lots[lot] is :ended { return "{lot} has ended.\n" }
 
-  cause = findings.history.lots[lot].cause
+  latest = findings.history.latest(lot)
   match findings.stock.restriction_of(lot) else panic("a lot that's in stock has a verdict") {
     :cleared => "{lot} is cleared.\n"
-    :held(hours) => "{lot} is held, because {cause}.\nIt needs {needs(findings, lot, hours)}.\n"
-    :barred => "{lot} is barred, because {cause}.\n"
+    :held(hours) =>
+      "{lot} is held, because {cause_in(latest)}.\nIt needs {needs(findings, lot, hours)}.\n"
+    :barred => "{lot} is barred, because {cause_in(latest)}.\n"
   }
+}
+
+fn cause_in(note: Note) -> Str {
+  cause = note.cause else panic("every restriction has a cause")
+  cause.value
 }
 
 fn note_row(note: Note, local: Zone) -> List<Text> {

@@ -7,7 +7,7 @@ import ./restriction { Restriction }
 import ./selection
 import ./stories { ModelClosure, barred_level, random_closure, random_story }
 
-fn trace_story(hours: [Text], listed: [ModelClosure]) -> Findings {
+pub fn trace_story(hours: [Text], listed: [ModelClosure]) -> Findings {
   (records, closures) = stories.files(hours, listed)
   trace(records, closures, none, Zone.new_utc(), Moment.epoch() + 999h)
 }
@@ -91,7 +91,8 @@ test "a history ends in its lot's verdict, and leads back to a harvest that expl
     expect verdict is :cleared or lineage.of_lot(findings.history, lot).any(((about, note)) => {
       note.restriction == verdict
         and note.text.starts_with("harvested")
-        and own.cause.starts_with("lot {about} ")
+        and own.notes.last()?.cause is some(cause)
+        and cause.value.starts_with("lot {about} ")
     })
   }
 }
@@ -112,7 +113,8 @@ test "a shipment has the verdict, cause and trace of a part that left in its pla
     expect parted.stock.restriction_of("part") == shipment.restriction
     if shipment.restriction is :cleared { continue }
 
-    expect findings.history.departures[shipment.line].cause == parted.history.lots["part"].cause
+    expect findings.history.departures[shipment.line].note.cause
+      == parted.history.latest("part").cause
     var traced = lineage.of_shipment(findings.history, shipment)
     expect traced.pop() is some((_, last)) and last.line == shipment.line
     expect traced == lineage.of_lot(parted.history, "part").filter(((about, _)) => about != "part")
