@@ -1,6 +1,7 @@
 // Notes what each record meant for each lot. It only watches the stock, so it can't affect a
 // verdict.
 import ./closures { ByBed }
+import ./note_words as words { Progress }
 import ./records_file { Record }
 import ./restriction { Restriction }
 import ./shipments { Shipment }
@@ -61,7 +62,7 @@ pub fn History.before(edit self, stock: Stock, record: Record) {
   match record.event {
     :leave(lot, _) | :end(lot, _) if tank.entered.has(lot) => {
       if tank.is_finished_with(lot, record.time) { @note_purified(lot, name, tank, record) }
-      @note(lot, record, @restriction(lot), "left tank {name}{@shortfall(lot, tank, record)}")
+      @note(lot, record, @restriction(lot), words.left(name, @progress(lot, tank, record)))
     }
     :stop(_) => @note_stop(name, tank, record)
     else => {}
@@ -74,42 +75,39 @@ pub fn History.after(edit self, stock: Stock, record: Record, closures: ByBed) {
     :harvest(lot, bed) => @note_harvest(lot, bed, restriction_in(stock, lot), record, closures)
     :split(lot, parent) => {
       past = @pin_past(parent)
-      @note(lot, record, restriction_in(stock, lot), "split off from {parent}", [past])
+      @note(lot, record, restriction_in(stock, lot), words.split_off(parent), [past])
     }
     :merge(lot, sources) => @note_merge(lot, sources, restriction_in(stock, lot), record)
     :enter(lot, name) => @note_entry(lot, name, stock.tanks[name], record)
     :leave(_, name) => @note_left_behind(name, stock.tanks[name], record)
     :start(name) => if stock.tanks[name].restriction is :held(hours) {
       for lot, _ in stock.tanks[name].entered {
-        @note(lot, record, :held(hours), "tank {name} started running on clean water")
+        @note(lot, record, :held(hours), words.started(name))
       }
     }
     :stop(_) | :check(_) | :ship(_, _, _, _) => {}
     :end(lot, tank) => {
-      @note(lot, record, @restriction(lot), "ended, with nothing left")
+      @note(lot, record, @restriction(lot), words.ended())
       if tank is some(name) { @note_left_behind(name, stock.tanks[name], record) }
     }
-    :return(lot, _, customer, amount) => @note_return(stock, lot, customer, amount, record)
-  }
-}
-
-// Call this last, if the record is a shipment's.
-pub fn History.note_shipment(edit self, stock: Stock, shipment: Shipment, record: Record) {
-  (lot, verdict) = (shipment.lot, shipment.restriction.verdict())
-  var text = "shipped {shipment.amount else "a part"} to {shipment.customer} ({verdict})"
-  if stock.tank_of(lot) is some(name) {
-    text.add(", from tank {name}{@shortfall(lot, stock.tanks[name], record)}")
-  }
-
-  if shipment.is_to_recall() {
-    @add_departure(lot, record, text)
-  } else {
-    @add_side_note(lot, record, text)
+    :return(lot, tank, customer, amount) => @note_return(stock, lot, tank, customer, amount, record)
   }
 }
 
 fn restriction_in(stock: Stock, lot: Str) -> Restriction {
   stock.restriction_of(lot) else panic("the record has just made this lot")
+}
+
+// Call this last, if the record is a shipment's.
+pub fn History.note_shipment(edit self, stock: Stock, shipment: Shipment, record: Record) {
+  (lot, tank) = (shipment.lot, record.event.tank())
+  progress = if tank is some(name) { @progress(lot, stock.tanks[name], record) } else { none }
+  text = words.shipped(shipment.customer, shipment.amount, shipment.restriction, tank, progress)
+  if shipment.is_to_recall() {
+    @add_departure(lot, record, text)
+  } else {
+    @add_side_note(lot, record, text)
+  }
 }
 
 pub fn History.latest(self, lot: Str) -> read Note {
@@ -219,16 +217,9 @@ fn History.note_harvest(
   closures: ByBed,
 ) {
   in_force = (closures.get(bed) else []).filter(closure => closure.covers(record.time))
-  state = if in_force.is_empty() {
-    "open"
-  } else {
-    in_force.map(closure => closure.description).join(" and ")
-  }
-
   strictest = in_force.first_where(closure => closure.restriction() == restriction)
-  cause =
-    strictest.map(closure => Frozen.of("lot {lot} was harvested from {bed}, {closure.description}"))
-  @add_harvest(lot, record, restriction, cause, "harvested from {bed}, {state}")
+  cause = strictest.map(closure => Frozen.of(words.cause(lot, bed, closure)))
+  @add_harvest(lot, record, restriction, cause, words.harvested(bed, in_force))
 }
 
 fn History.note_merge(
@@ -238,39 +229,35 @@ fn History.note_merge(
   restriction: Restriction,
   record: Record,
 ) {
-  parts = sources.map(source => "{source} ({@restriction(source).verdict()})").join(", ")
+  text = words.merged_from(sources.map(source => (source[..], @restriction(source))))
   pasts = sources.map(source => @pin_past(source))
-  @note(lot, record, restriction, "merged from {parts}", pasts)
+  @note(lot, record, restriction, text, pasts)
   for source in sources {
     if source == lot { continue }
     merged = @pin_past(lot)
-    @note(source, record, restriction, "merged into {lot}", [merged])
+    @note(source, record, restriction, words.merged_into(lot), [merged])
     @lots[lot].absorbed.push(source)
   }
 }
 
 fn History.note_entry(edit self, lot: Str, name: Str, tank: Tank, record: Record) {
   brings = @restriction(lot)
-  water = if tank.clock is none { "for wet storage" } else { "on clean water" }
+  is_running = tank.clock is not none
   if brings != tank.restriction {
     carrier = @carriers[name]
-    text =
-      "entered tank {name} {water}, and took on the restriction that {carrier.lot} brought there"
+    text = words.entered(name, is_running, carrier.lot)
     @note(lot, record, tank.restriction, text, [carrier])
   } else {
-    @note(lot, record, brings, "entered tank {name} {water}")
+    @note(lot, record, brings, words.entered(name, is_running, none))
   }
 
-  if brings is not :cleared {
-    @note_restricted_newcomer(lot, "restricted lot {lot}", name, tank, record)
-  }
+  if brings is not :cleared { @note_restricted_newcomer(lot, name, tank, record) }
 }
 
-// `what` names the oysters that have come, which are the newcomer or a part of it.
+// The oysters that have come are the newcomer, or a return to it.
 fn History.note_restricted_newcomer(
   edit self,
   newcomer: Str,
-  what: Str,
   name: Str,
   tank: Tank,
   record: Record,
@@ -283,9 +270,8 @@ fn History.note_restricted_newcomer(
   restarts = tank.restriction is :held(_) and tank.clock is not none
   if not is_carrier and not restarts { return }
 
-  var text = "{what} joined it in tank {name}"
-  if is_carrier { text.add(", and passed on its restriction") }
-  if restarts { text.add(", so the clock restarted") }
+  is_return = record.event is :return(_, _, _, _)
+  text = words.joined(newcomer, is_return, name, is_carrier, restarts)
   for lot, _ in tank.entered {
     if lot == newcomer { continue }
     if is_carrier {
@@ -300,23 +286,17 @@ fn History.note_return(
   edit self,
   stock: Stock,
   lot: Text,
+  tank: Text?,
   customer: Text,
   amount: Text?,
   record: Record,
 ) {
   shipment = stock.returnables.get(lot, customer) else panic("a return follows a shipment")
-  brings = shipment.restriction
   restriction = restriction_in(stock, lot)
   is_stricter = restriction != @restriction(lot)
   restarts = restriction is :held(_) and stock.purifying_since(lot) is not none
 
-  var text = "{customer} returned {amount else "a part"}"
-  if stock.tank_of(lot) is some(name) { text.add(" to tank {name}") }
-  if brings is not :cleared {
-    text.add(", counted as {brings.verdict()} like the shipment on line {shipment.line}")
-  }
-
-  if restarts { text.add(", so the lot's hours count from now") }
+  text = words.returned(customer, amount, tank, shipment, restarts)
   if is_stricter {
     @note(lot, record, restriction, text, [@departures[shipment.line].past])
   } else if restarts {
@@ -325,9 +305,8 @@ fn History.note_return(
     @add_side_note(lot, record, text)
   }
 
-  if brings is not :cleared and stock.tank_of(lot) is some(name) {
-    what = "a restricted return to lot {lot}"
-    @note_restricted_newcomer(lot, what, name, stock.tanks[name], record)
+  if shipment.restriction is not :cleared and tank is some(name) {
+    @note_restricted_newcomer(lot, name, stock.tanks[name], record)
   }
 }
 
@@ -337,10 +316,9 @@ fn History.note_stop(edit self, name: Str, tank: Tank, record: Record) {
   latest = lots.max_by(lot => tank.entered[lot]) else return
   for lot in lots {
     if @restriction(lot) is not :held(_) { continue }
-    var text = "tank {name} stopped running on clean water{@shortfall(lot, tank, record)}"
+    var text = words.stopped(name, @progress(lot, tank, record))
     if tank.is_finished_with(lot, record.time) {
-      had = elapsed(tank.entered[latest], record.time)
-      text.add(", but it still shares the water with held lot {latest}, which has had only {had}")
+      text.add(words.still_sharing(latest, record.time - tank.entered[latest]))
     }
 
     @note(lot, record, tank.restriction, text)
@@ -358,21 +336,12 @@ fn History.note_all_purified(edit self, name: Str, tank: Tank, record: Record) {
 }
 
 fn History.note_purified(edit self, lot: Str, name: Str, tank: Tank, record: Record) {
-  :held(hours) = @restriction(lot) else return
-  since = tank.purifying_since(lot) else panic("a purified lot's clock is running")
-  had = elapsed(since, record.time)
-  @note(lot, record, :cleared, "purified by {had} unbroken in tank {name}, of the {hours} h needed")
+  progress = @progress(lot, tank, record) else return
+  @note(lot, record, :cleared, words.purified(name, progress))
 }
 
-// Says how far a purification had got, if the lot is still held.
-fn History.shortfall(self, lot: Str, tank: Tank, record: Record) -> Text {
-  :held(hours) = @restriction(lot) else return ""
-  since = tank.purifying_since(lot) else return ""
-  " after {elapsed(since, record.time)}, of the {hours} h needed"
-}
-
-// Rounds down, so that a purification that fell short never looks complete.
-pub fn elapsed(since: Moment, until: Moment) -> Text {
-  minutes = (until - since) / 1m
-  if minutes % 60 == 0 { "{minutes / 60} h" } else { "{minutes / 60} h {minutes % 60} min" }
+// Returns none unless the lot is held, and its hours are counting.
+fn History.progress(self, lot: Str, tank: Tank, record: Record) -> Progress? {
+  :held(needed) = @restriction(lot) else return none
+  Progress { had: record.time - try tank.purifying_since(lot), needed }
 }

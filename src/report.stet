@@ -4,6 +4,7 @@ import zone { Zone }
 import ./history { Note }
 import ./lineage
 import ./misspellings { SpellingDoubts }
+import ./note_words
 import ./restriction { Hours, Restriction }
 import ./shipments { Shipment }
 import ./stock { Stock }
@@ -107,7 +108,7 @@ fn needs(findings: Findings, lot: Str, hours: Hours) -> Text {
   if findings.stock.tanks[tank].is_finished_with(lot, until) {
     "to leave the lots that haven't had their {hours} h"
   } else {
-    "{hours} h of purification, with {history.elapsed(since, until)} on record so far"
+    "{hours} h of purification, with {note_words.elapsed(until - since)} on record so far"
   }
 }
 
