@@ -5,6 +5,7 @@ part replay_terms, replay_proofs, replay_harms
 import ./closures { ByBed }
 import ./conflict { Conflict }
 import ./history { History }
+import ./narrator { Narrator }
 import ./records_file { Record, is_in_order }
 import ./restriction { Hours, Restriction, at_least }
 import ./shipments { Shipment }
@@ -18,11 +19,11 @@ import ./stock {
 // The record on this line contradicts the ones before it.
 pub data Contradiction { line: Size, conflict: Conflict }
 
-// The stock after the last record, and the shipments in the order that they left.
-pub data Outcome { stock: Stock, shipments: List<Shipment> }
+// The stock after the last record, the shipments in the order that they left, and what each record
+// meant for each lot.
+pub data Outcome { stock: Stock, shipments: List<Shipment>, history: History }
 
-// Applies the records, and notes what each one meant in `history`.
-pub fn run(records: [Record], closures: ByBed, edit history: History) -> Outcome {
+pub fn run(records: [Record], closures: ByBed) -> Outcome {
   proved require is_in_order(records)
 
   // The records are accepted if each could have followed those before it, and otherwise the first
@@ -41,7 +42,7 @@ pub fn run(records: [Record], closures: ByBed, edit history: History) -> Outcome
   // Each shipment is there once, with the restriction that it had when it left.
   claim if succeeds { has_shipments(result.shipments, records, closures) }
 
-  var stock = Stock(), shipments = List<Shipment>()
+  var stock = Stock(), shipments = List<Shipment>(), narrator = Narrator()
   for at, record in records {
     invariant at == records.size or stock.has_nothing_after(records[at].time)
     invariant is_consistent(records[..at])
@@ -57,14 +58,14 @@ pub fn run(records: [Record], closures: ByBed, edit history: History) -> Outcome
 
     spec was = stock
     proof possible_agrees(was, records[..at], closures, record.event)
-    history.before(stock, record)
+    narrator.before(stock, record)
     stock.apply(record.event, record.line, record.time, closures) catch conflict {
       fail Contradiction { line: record.line, conflict }
     }
 
     proof agreement_follows(was, stock, records[..at + 1], records[..at], record, closures)
     proof returnables_follow(was, stock, records[..at + 1], records[..at], record, closures)
-    history.after(stock, record, closures)
+    narrator.after(stock, record, closures)
 
     if record.event is :ship(lot, _, customer, amount) {
       restriction = stock.shipping_restriction(lot, record.time)
@@ -79,10 +80,9 @@ pub fn run(records: [Record], closures: ByBed, edit history: History) -> Outcome
       }
 
       proof shipment_agrees(was, records[..at], record, closures, shipment)
-      history.note_shipment(stock, shipment, record)
       shipments.push(shipment)
     }
   }
 
-  Outcome { stock, shipments }
+  Outcome { stock, shipments, history: narrator.into_history() }
 }

@@ -76,8 +76,7 @@ pub fn trace(
 
   harvest_offsets.expect_none_escapes(records, closures) catch e { fail Invalid.records(e) }
 
-  var history = History()
-  Outcome { stock, shipments } = replay.run(records, closures, edit history) catch e {
+  Outcome { stock, shipments, history } = replay.run(records, closures) catch e {
     fail Invalid.records(Problem { line: e.line, message: e.conflict.message() })
   }
 
