@@ -193,7 +193,7 @@ fn Stock.expect_lot(self, lot: Str) {
   if place is :ended { fail Conflict.already_ended(lot) }
 }
 
-fn Stock.expect_lot_in(self, lot: Str, tank: Text?) {
+fn Stock.expect_lot_in(self, lot: Str, tank: Str?) {
   @expect_lot(lot)
   if tank is some(name) {
     if @lots[lot] != :in_tank(name) { fail Conflict.not_in_tank(lot, name) }
@@ -302,13 +302,10 @@ fn Stock.absorb(edit self, lot: Str, source: Str) {
 fn Stock.enter(edit self, lot: Str, tank: Str, now: Moment) {
   claim if succeeds { obeys_rules(old self, self, :enter(lot, tank), now) }
 
-  brings = match @lots.get(lot) else fail Conflict.unknown_lot(lot) {
-    :dry(restriction) => restriction
-    :in_tank(name) => fail Conflict.still_in_tank(lot, name)
-    :merged(into) => fail Conflict.merged_away(lot, into)
-    :ended => fail Conflict.already_ended(lot)
-  }
+  @expect_lot(lot)
+  if @lots[lot] is :in_tank(name) { fail Conflict.still_in_tank(lot, name) }
 
+  :dry(brings) = @lots[lot] else panic("a lot that's in stock and in no tank is dry")
   @tanks.get_or_insert(tank, Tank()).admit(lot, brings, now)
   @lots[lot] = :in_tank(tank)
 }
@@ -316,9 +313,7 @@ fn Stock.enter(edit self, lot: Str, tank: Str, now: Moment) {
 fn Stock.leave(edit self, lot: Str, tank: Str, now: Moment) {
   claim if succeeds { obeys_rules(old self, self, :leave(lot, tank), now) }
 
-  @expect_lot(lot)
-  if @lots[lot] != :in_tank(tank) { fail Conflict.not_in_tank(lot, tank) }
-
+  @expect_lot_in(lot, tank)
   leaves_with = @tanks[tank].release(lot, now)
   @lots[lot] = :dry(leaves_with)
 }
