@@ -11,7 +11,7 @@ import ./restriction { Hours, Restriction, at_least }
 import ./shipments { Shipment }
 import ./stock {
   Event, Stock, has_no_repeats, is_used_up, is_where_it_was_put, has_honest_clock,
-  has_running_clock, is_released, remaining, is_possible, hands_on, has_cause,
+  has_running_clock, is_released, remaining, is_possible, obeys_rules, obeys_closures,
   is_as_strict_as_its_sources, is_no_stricter_than_its_sources, mixes_into, brought_back,
   is_joined_by_return, remembers,
 }

@@ -190,8 +190,7 @@ proof fn verdict_follows(
   require has_no_other_restriction(was, earlier, closures)
   require has_returnables(was, earlier, closures), is_possible(was, last.event)
   require every other: Text { is_where_it_was_put(was, now, other, last.event) }
-  require hands_on(was, now, last.event, last.time, closures)
-  require has_cause(was, now, lot, last.event, last.time, closures)
+  require obeys_closures(now, last.event, last.time, closures)
   require is_as_strict_as_its_sources(was, now, lot, last.event, last.time)
   require is_no_stricter_than_its_sources(was, now, lot, last.event, last.time)
   claim agrees_on(now, records, closures, lot, restriction)
@@ -228,22 +227,8 @@ proof fn agreement_follows(
   require has_no_other_restriction(was, earlier, closures), has_returnables(was, earlier, closures)
 
   // These are the claims of Stock.apply.
-  require is_possible(was, last.event), hands_on(was, now, last.event, last.time, closures)
-  require every tank: Text {
-    now.is_running(tank) == last.event.leaves_running(tank, was.is_running(tank))
-  }
-
-  require every lot: Text { is_where_it_was_put(was, now, lot, last.event) }
-  require every lot: Text { has_honest_clock(was, now, lot, last.event, last.time) }
-  require every lot: Text { has_running_clock(was, now, lot, last.event, last.time) }
-  require every lot: Text { has_cause(was, now, lot, last.event, last.time, closures) }
-  require every lot: Text {
-    is_as_strict_as_its_sources(was, now, lot, last.event, last.time)
-  }
-
-  require every lot: Text {
-    is_no_stricter_than_its_sources(was, now, lot, last.event, last.time)
-  }
+  require was.has_nothing_after(last.time), obeys_rules(was, now, last.event, last.time)
+  require obeys_closures(now, last.event, last.time, closures)
 
   claim has_places(now, records), has_clocks(now, records, closures)
   claim has_every_restriction(now, records, closures)
@@ -342,10 +327,7 @@ proof fn returnables_follow(
   require ends_with(records, earlier, last), has_clocks(was, earlier, closures)
   require has_every_restriction(was, earlier, closures)
   require has_no_other_restriction(was, earlier, closures), has_returnables(was, earlier, closures)
-  require every lot: Text, customer: Text {
-    remembers(was, now, lot, customer, last.event, last.time)
-  }
-
+  require was.has_nothing_after(last.time), obeys_rules(was, now, last.event, last.time)
   claim has_returnables(now, records, closures)
 
   prove every lot: Text, customer: Text {

@@ -1,5 +1,5 @@
 // The dealer's lots and tanks, and what each kind of record does to them.
-part stock_terms
+part stock_terms, stock_harms
 
 import ./closures { ByBed, harvest_restriction }
 import ./conflict { Conflict }
@@ -90,82 +90,13 @@ pub fn Stock.apply(edit self, event: Event, line: Size, now: Moment, closures: B
   // An event is accepted if it could have happened, and refused if it couldn't.
   claim succeeds == is_possible(old self, event)
 
-  // It moves the lots that it names, and starts or stops the tank that it names, and no others.
-  claim if succeeds {
-    every lot: Text { is_where_it_was_put(old self, self, lot, event) }
-  }
+  // It obeys the rules for places, restrictions, clocks and shipments in stock_terms.stet. That's
+  // too much to prove of all events at once, so each event's method proves it of that one.
+  claim if succeeds { obeys_rules(old self, self, event, now) }
 
-  claim if succeeds {
-    every tank: Text {
-      @is_running(tank) == event.leaves_running(tank, (old self).is_running(tank))
-    }
-  }
-
-  // Mixing hands on the strictest restriction, and a part has its parent's.
-  claim if succeeds { hands_on(old self, self, event, now, closures) }
-
-  // Whatever the event, a barred lot stays barred for as long as it exists.
-  claim if succeeds {
-    every lot: Text {
-      if (old self).restriction_of(lot) is some(:barred) {
-        @restriction_of(lot) is some(:barred) or is_used_up(lot, event)
-      }
-    }
-  }
-
-  // Only a purification that this record shows to be complete eases a restriction.
-  claim if succeeds {
-    every lot: Text { is_eased_only_if_purified(old self, self, lot, event, now) }
-  }
-
-  // A lot that leaves after a complete purification is cleared.
-  claim if succeeds and event is :leave(lot, _) and is_purified(old self, lot, event, now) {
-    @restriction_of(lot) is some(:cleared)
-  }
-
-  // So is one that stays, once its tank mates have had their hours too. The next two claims cover
-  // an entry and a restricted return, which may bring a new restriction.
-  claim if succeeds {
-    every lot: Text { is_cleared_if_released(old self, self, lot, event, now) }
-  }
-
-  // A lot ends up with exactly the strictest restriction among the oysters that mix into it.
-  claim if succeeds {
-    every lot: Text { is_as_strict_as_its_sources(old self, self, lot, event, now) }
-  }
-
-  claim if succeeds {
-    every lot: Text {
-      is_no_stricter_than_its_sources(old self, self, lot, event, now)
-    }
-  }
-
-  // Every restriction comes from a closure, from a lot that this one was part of or mixed with, or
-  // from a return.
-  claim if succeeds {
-    every lot: Text { has_cause(old self, self, lot, event, now, closures) }
-  }
-
-  // No lot is credited with hours that it hasn't had.
-  claim if succeeds {
-    every lot: Text { has_honest_clock(old self, self, lot, event, now) }
-  }
-
-  // Nor does any lose the hours that it has had.
-  claim if succeeds {
-    every lot: Text { has_running_clock(old self, self, lot, event, now) }
-  }
-
-  // A shipment's own record doesn't change what it leaves with.
-  claim if succeeds and event is :ship(lot, _, _, _) {
-    @shipping_restriction(lot, now) == (old self).shipping_restriction(lot, now)
-  }
-
-  // The strictest shipment that each customer has had from each lot is remembered, in case it comes
-  // back. A merge hands it on to the merged lot.
-  claim if succeeds {
-    every lot: Text, customer: Text { remembers(old self, self, lot, customer, event, now) }
-  }
+  // Those rules leave a harvest's restriction open, since it comes from the closures, which no
+  // other event looks at. stock_harms.stet draws simpler conclusions from these two claims.
+  claim if succeeds { obeys_closures(self, event, now, closures) }
 
   match event {
     :harvest(lot, bed) => @harvest(lot, harvest_restriction(closures.get(bed) else [], now))
@@ -178,13 +109,8 @@ pub fn Stock.apply(edit self, event: Event, line: Size, now: Moment, closures: B
     :check(tank) => @check(tank, now)
     :ship(lot, tank, customer, _) => @ship(lot, tank, customer, line, now)
     :end(lot, tank) => @end(lot, tank, now)
-    :return(lot, tank, customer, amount) => {
-      @take_back(lot, tank, customer, now)
-      prove obeys_rules(old self, self, :return(lot, tank, customer, amount), now)
-    }
+    :return(lot, tank, customer, _) => @take_back(lot, tank, customer, now)
   }
-
-  prove obeys_rules(old self, self, event, now)
 }
 
 fn Stock.expect_lot(self, lot: Str) {
@@ -215,6 +141,8 @@ fn Stock.split(edit self, lot: Str, parent: Str) {
   claim if succeeds {
     every now: Moment { obeys_rules(old self, self, :split(lot, parent), now) }
   }
+
+  claim if succeeds { has_no_later_times(old self, self) }
 
   @expect_lot(parent)
   if @lots.has(lot) { fail Conflict.name_taken(lot) }
@@ -289,6 +217,8 @@ fn Stock.absorb(edit self, lot: Str, source: Str) {
       other == lot or other == source or is_unchanged(old self, self, other)
     }
   }
+
+  claim if succeeds { has_no_later_times(old self, self) }
 
   match (@lots[lot], @lots[source]) {
     (:dry(own), :dry(other)) => @lots[lot] = :dry(strictest(own, other))

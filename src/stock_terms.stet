@@ -1,31 +1,48 @@
-// The terms that Stock's claims use. Each compares the stock before an event and after it.
+// The rules that Stock.apply obeys, and their terms. `was` is the stock before an event, and `now`
+// is the stock after it.
 part of stock
 
-// The event merges the lot into another, or ends it.
-pub spec fn is_used_up(lot: Str, event: Event) -> Bool {
-  (event is :merge(into, sources) and lot != into and sources.has(lot))
-    or (event is :end(ended, _) and lot == ended)
+// These are all of the rules but `obeys_closures`. Their terms follow in the same order.
+pub spec fn obeys_rules(was: Stock, now: Stock, event: Event, time: Moment) -> Bool {
+  opaque
+
+  // They say nothing of an event that's out of order, which `apply` is never given.
+  if not was.has_nothing_after(time) { return true }
+
+  // Order: the event could have come next, and no clock is set later than it.
+  is_possible(was, event)
+    and now.has_nothing_after(time)
+    // Places: it moves the lots that it names, and starts or stops its tank, and no others.
+    and (every lot: Text { is_where_it_was_put(was, now, lot, event) })
+    and (every tank: Text {
+      now.is_running(tank) == event.leaves_running(tank, was.is_running(tank))
+    })
+    // Restrictions: a lot ends up with exactly the strictest among the oysters that mix into it or
+    // are returned to it, apart from those that this record shows to be purified.
+    and (every lot: Text { is_as_strict_as_its_sources(was, now, lot, event, time) })
+    and (every lot: Text { is_no_stricter_than_its_sources(was, now, lot, event, time) })
+    // Clocks: no lot is credited with hours that it hasn't had, or loses those that it has.
+    and (every lot: Text { has_honest_clock(was, now, lot, event, time) })
+    and (every lot: Text { has_running_clock(was, now, lot, event, time) })
+    // Shipments: a shipment's own record doesn't change what it leaves with. Each customer's
+    // strictest from each lot is remembered, and a merge hands it on to the merged lot.
+    and ships_as_it_was(was, now, event, time)
+    and every lot: Text, customer: Text { remembers(was, now, lot, customer, event, time) }
 }
 
-pub spec fn Event.makes(self, lot: Str) -> Bool {
-  match self {
-    :harvest(made, _) | :split(made, _) | :merge(made, _) => made == lot
-    :enter(_, _) | :leave(_, _) | :start(_) | :stop(_) | :check(_) => false
-    :ship(_, _, _, _) | :end(_, _) | :return(_, _, _, _) => false
-  }
+// A harvest has exactly the strictest restriction of its bed's closures that are in force.
+pub spec fn obeys_closures(now: Stock, event: Event, time: Moment, closures: ByBed) -> Bool {
+  :harvest(lot, bed) = event else return true
+  after = now.restriction_of(lot) else return false
+  of_bed = closures.get(bed) else return after is :cleared
+  (every closure in of_bed {
+    if closure.covers(time) { at_least(after, closure.restriction()) }
+  })
+    and (after is :cleared
+      or any closure in of_bed { closure.covers(time) and closure.restriction() == after })
 }
 
-pub spec fn Event.ships(self, lot: Str, customer: Str) -> Bool {
-  self is :ship(shipped, _, buyer, _) and shipped == lot and buyer == customer
-}
-
-pub spec fn Event.leaves_running(self, tank: Str, was_running: Bool) -> Bool {
-  match self {
-    :start(name) if name == tank => true
-    :stop(name) if name == tank => false
-    else => was_running
-  }
-}
+// Order
 
 // The lot has been recorded, and hasn't been merged into another or ended.
 pub spec fn Stock.has(self, lot: Str) -> Bool { @restriction_of(lot) is not none }
@@ -63,6 +80,22 @@ pub spec fn is_possible(was: Stock, event: Event) -> Bool {
   }
 }
 
+// Places
+
+pub spec fn Event.makes(self, lot: Str) -> Bool {
+  match self {
+    :harvest(made, _) | :split(made, _) | :merge(made, _) => made == lot
+    :enter(_, _) | :leave(_, _) | :start(_) | :stop(_) | :check(_) => false
+    :ship(_, _, _, _) | :end(_, _) | :return(_, _, _, _) => false
+  }
+}
+
+// The event merges the lot into another, or ends it.
+pub spec fn is_used_up(lot: Str, event: Event) -> Bool {
+  (event is :merge(into, sources) and lot != into and sources.has(lot))
+    or (event is :end(ended, _) and lot == ended)
+}
+
 pub spec fn is_where_it_was_put(was: Stock, now: Stock, lot: Str, event: Event) -> Bool {
   now.lots.has(lot) == (was.lots.has(lot) or event.makes(lot))
     and now.has(lot) == (event.makes(lot) or (was.has(lot) and not is_used_up(lot, event)))
@@ -76,72 +109,15 @@ pub spec fn is_where_it_was_put(was: Stock, now: Stock, lot: Str, event: Event) 
     }
 }
 
-spec fn inherits(was: Stock, now: Stock, heir: Str, source: Str) -> Bool {
-  was.restriction_of(source) is some(before)
-    and now.restriction_of(heir) is some(after)
-    and at_least(after, before)
-}
-
-// The event returns oysters to the lot, or to another in its tank.
-pub spec fn is_joined_by_return(now: Stock, lot: Str, event: Event) -> Bool {
-  event is :return(into, tank, _, _)
-    and (lot == into or (tank is not none and now.tank_of(lot) == tank))
-}
-
-// The restriction that comes with the event, if it's a return.
-pub spec fn brought_back(was: Stock, event: Event) -> Restriction {
-  :return(lot, _, customer, _) = event else return :cleared
-  was.returning_restriction(lot, customer) else :cleared
-}
-
-pub spec fn remembers(
-  was: Stock,
-  now: Stock,
-  lot: Text,
-  customer: Text,
-  event: Event,
-  time: Moment,
-) -> Bool {
-  if event is :merge(into, sources) {
-    return is_pooled(was.returnables, now.returnables, into, sources, lot, customer)
-  }
-
-  before = was.returning_restriction(lot, customer)
-  after = now.returning_restriction(lot, customer)
-  if not event.ships(lot, customer) { return after == before }
-
-  was.shipping_restriction(lot, time) is some(latest)
-    and after is some(kept)
-    and at_least(kept, latest)
-    and at_least(kept, before else :cleared)
-    and (kept == latest or after == before)
-}
-
-pub spec fn hands_on(was: Stock, now: Stock, event: Event, time: Moment, closures: ByBed) -> Bool {
-  match event {
-    :harvest(lot, bed) => now.restriction_of(lot) is some(after)
-      and (if closures.get(bed) is some(of_bed) {
-        every closure in of_bed {
-          if closure.covers(time) { at_least(after, closure.restriction()) }
-        }
-      } else {
-        true
-      })
-    :split(lot, parent) => inherits(was, now, lot, parent)
-    :merge(lot, sources) => every source in sources { inherits(was, now, lot, source) }
-    :enter(lot, tank) => now.tank_of(lot) == tank and every other: Text {
-      if now.tank_of(other) == tank {
-        inherits(was, now, other, lot) and now.restriction_of(other) == now.restriction_of(lot)
-      }
-    }
-    :leave(_, _) | :start(_) | :stop(_) | :check(_) | :ship(_, _, _, _) | :end(_, _) => true
-    :return(_, _, _, _) => every lot: Text {
-      if is_joined_by_return(now, lot, event) {
-        now.restriction_of(lot) is some(after) and at_least(after, brought_back(was, event))
-      }
-    }
+pub spec fn Event.leaves_running(self, tank: Str, was_running: Bool) -> Bool {
+  match self {
+    :start(name) if name == tank => true
+    :stop(name) if name == tank => false
+    else => was_running
   }
 }
+
+// Restrictions
 
 pub spec fn is_purified(was: Stock, lot: Str, event: Event, time: Moment) -> Bool {
   was.tank_of(lot) is some(name)
@@ -180,6 +156,18 @@ pub spec fn mixes_into(now: Stock, source: Str, lot: Str, event: Event) -> Bool 
   }
 }
 
+// The event returns oysters to the lot, or to another in its tank.
+pub spec fn is_joined_by_return(now: Stock, lot: Str, event: Event) -> Bool {
+  event is :return(into, tank, _, _)
+    and (lot == into or (tank is not none and now.tank_of(lot) == tank))
+}
+
+// The restriction that comes with the event, if it's a return.
+pub spec fn brought_back(was: Stock, event: Event) -> Restriction {
+  :return(lot, _, customer, _) = event else return :cleared
+  was.returning_restriction(lot, customer) else :cleared
+}
+
 pub spec fn is_as_strict_as_its_sources(
   was: Stock,
   now: Stock,
@@ -188,6 +176,10 @@ pub spec fn is_as_strict_as_its_sources(
   time: Moment,
 ) -> Bool {
   after = now.restriction_of(lot) else return true
+  if is_joined_by_return(now, lot, event) and not at_least(after, brought_back(was, event)) {
+    return false
+  }
+
   every source: Text {
     if mixes_into(now, source, lot, event) { at_least(after, remaining(was, source, event, time)) }
   }
@@ -208,32 +200,7 @@ pub spec fn is_no_stricter_than_its_sources(
   }
 }
 
-spec fn is_eased_only_if_purified(
-  was: Stock,
-  now: Stock,
-  lot: Str,
-  event: Event,
-  time: Moment,
-) -> Bool {
-  was.restriction_of(lot) is none
-    or inherits(was, now, lot, lot)
-    or is_used_up(lot, event)
-    or is_purified(was, lot, event, time)
-}
-
-spec fn is_cleared_if_released(
-  was: Stock,
-  now: Stock,
-  lot: Str,
-  event: Event,
-  time: Moment,
-) -> Bool {
-  if event is :enter(_, _) or brought_back(was, event) is not :cleared { return true }
-
-  if is_released(was, lot, event, time) and not is_used_up(lot, event) {
-    now.restriction_of(lot) is some(:cleared)
-  }
-}
+// Clocks
 
 spec fn counts_from_no_earlier(was: Stock, source: Str, since: Moment) -> Bool {
   was.purifying_since(source) is some(before) and before <= since
@@ -277,54 +244,38 @@ pub spec fn has_running_clock(
   }
 }
 
-pub spec fn has_cause(
-  was: Stock,
-  now: Stock,
-  lot: Str,
-  event: Event,
-  time: Moment,
-  closures: ByBed,
-) -> Bool {
-  after = now.restriction_of(lot) else return true
-  after is :cleared or was.restriction_of(lot) == after or match event {
-    :harvest(harvested, bed) => lot == harvested
-      and closures.get(bed) is some(of_bed)
-      and any closure in of_bed { closure.covers(time) and closure.restriction() == after }
-    :split(part, parent) => lot == part and was.restriction_of(parent) == after
-    :merge(into, sources) => lot == into
-      and any source in sources { was.restriction_of(source) == after }
-    :enter(newcomer, tank) => now.tank_of(lot) == tank
-      and (was.restriction_of(newcomer) == after or was.tanks.get(tank)?.restriction == after)
-    :leave(_, _) | :start(_) | :stop(_) | :check(_) | :ship(_, _, _, _) | :end(_, _) => false
-    :return(_, _, _, _) =>
-      is_joined_by_return(now, lot, event) and after == brought_back(was, event)
-  }
+// Shipments
+
+spec fn ships_as_it_was(was: Stock, now: Stock, event: Event, time: Moment) -> Bool {
+  :ship(lot, _, _, _) = event else return true
+  now.shipping_restriction(lot, time) == was.shipping_restriction(lot, time)
 }
 
-// Most of what `apply` claims. It's too much to prove of all events at once, so each event's method
-// proves it of that one.
-spec fn obeys_rules(was: Stock, now: Stock, event: Event, time: Moment) -> Bool {
-  opaque
+pub spec fn Event.ships(self, lot: Str, customer: Str) -> Bool {
+  self is :ship(shipped, _, buyer, _) and shipped == lot and buyer == customer
+}
 
-  if not was.has_nothing_after(time) { return true }
+pub spec fn remembers(
+  was: Stock,
+  now: Stock,
+  lot: Text,
+  customer: Text,
+  event: Event,
+  time: Moment,
+) -> Bool {
+  if event is :merge(into, sources) {
+    return is_pooled(was.returnables, now.returnables, into, sources, lot, customer)
+  }
 
-  now.has_nothing_after(time)
-    and is_possible(was, event)
-    and (every lot: Text { is_where_it_was_put(was, now, lot, event) })
-    and (every tank: Text {
-      now.is_running(tank) == event.leaves_running(tank, was.is_running(tank))
-    })
-    and (event is :harvest(_, _) or every closures: ByBed {
-      hands_on(was, now, event, time, closures)
-        and every lot: Text { has_cause(was, now, lot, event, time, closures) }
-    })
-    and (every lot: Text { is_eased_only_if_purified(was, now, lot, event, time) })
-    and (every lot: Text { is_cleared_if_released(was, now, lot, event, time) })
-    and (every lot: Text { is_as_strict_as_its_sources(was, now, lot, event, time) })
-    and (every lot: Text { is_no_stricter_than_its_sources(was, now, lot, event, time) })
-    and (every lot: Text { has_honest_clock(was, now, lot, event, time) })
-    and (every lot: Text { has_running_clock(was, now, lot, event, time) })
-    and every lot: Text, customer: Text { remembers(was, now, lot, customer, event, time) }
+  before = was.returning_restriction(lot, customer)
+  after = now.returning_restriction(lot, customer)
+  if not event.ships(lot, customer) { return after == before }
+
+  was.shipping_restriction(lot, time) is some(latest)
+    and after is some(kept)
+    and at_least(kept, latest)
+    and at_least(kept, before else :cleared)
+    and (kept == latest or after == before)
 }
 
 // These describe a merge that's partway through its sources.
@@ -333,6 +284,12 @@ spec fn is_unchanged(was: Stock, now: Stock, lot: Str) -> Bool {
   now.restriction_of(lot) == was.restriction_of(lot)
     and now.purifying_since(lot) == was.purifying_since(lot)
     and now.tank_of(lot) == was.tank_of(lot)
+}
+
+spec fn inherits(was: Stock, now: Stock, heir: Str, source: Str) -> Bool {
+  was.restriction_of(source) is some(before)
+    and now.restriction_of(heir) is some(after)
+    and at_least(after, before)
 }
 
 spec fn is_part_of(was: Stock, now: Stock, lot: Str, source: Str) -> Bool {
