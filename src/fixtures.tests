@@ -36,3 +36,7 @@ pub fn findings_of(rows: [Str]) -> Findings {
   closures = closures_text("Cove,1970-01-01,,44\nFlats,1970-01-01,,\n")
   tracing.trace(records, closures, none, Zone.new_utc(), hour(1000))
 }
+
+pub fn notes_after_harvest(findings: Findings, lot: Str) -> List<Text> {
+  findings.history.lots[lot].notes[1..].map(note => note.text)
+}

@@ -88,7 +88,7 @@ fn totals(stock: Stock, lots: [Text]) -> Text {
   "{cleared} cleared, {held} held, {barred} barred"
 }
 
-fn summary_row(findings: Findings, lot: Str) -> List<Text> {
+internal fn summary_row(findings: Findings, lot: Str) -> List<Text> {
   claim result.size == 4 and result[0] == lot and result[1] == word_for(findings.stock, lot)
 
   if findings.stock.lots[lot] is :merged(into) { return [lot, "-", "-", "merged into {into}"] }
@@ -100,7 +100,7 @@ fn summary_row(findings: Findings, lot: Str) -> List<Text> {
 }
 
 // Says what would clear a held lot.
-fn needs(findings: Findings, lot: Str, hours: Hours) -> Text {
+internal fn needs(findings: Findings, lot: Str, hours: Hours) -> Text {
   (some(tank), some(since)) = (findings.stock.tank_of(lot), findings.stock.purifying_since(lot))
     else return "{hours} h of purification"
 
@@ -164,7 +164,7 @@ fn lineage_table(notes: [(Text, Note)], local: Zone) -> Text {
   indented_table(rows)
 }
 
-fn heading(findings: Findings, lot: Str) -> Text {
+internal fn heading(findings: Findings, lot: Str) -> Text {
   claim if findings.stock.has(lot) {
     result.starts_with("{lot} is {word_for(findings.stock, lot)}")
   }

@@ -1,6 +1,13 @@
 // When a return is accepted, and what it brings back.
+import random
+import zone { Zone }
 import server/scenarios { CommandResult, run_command }
 import ./commands { rain_closure, refusal, with_example, write_closures, write_records }
+import ./fixtures { findings_of, notes_after_harvest }
+import ./lineage
+import ./report { heading, lot_history, lot_lineage, needs, summary_row }
+import ./stories { random_story }
+import ./tracing { as_level, trace_story }
 
 test "a lot carries on after each return, and its history shows them" with scenarios {
   summary = "LOT  VERDICT  TANK  NOTE\nB    cleared  -\n\n1 cleared, 0 held, 0 barred\n"
@@ -327,4 +334,120 @@ test "a cleared return to a running tank keeps its tank mate waiting" with scena
 
     expect run_command("records closures --brief") == CommandResult { stdout: printed }
   })
+}
+
+// Lot a goes to Inn while it's held, and to both Inn and Pier once it has been purified.
+const purified_between_shipments: List<Str> = [
+  "01 00:00,ship,a,,,Inn",
+  "01 00:00,start,,,T",
+  "01 00:00,enter,a,,T",
+  "02 20:00,ship,a,,T,Inn",
+  "02 20:00,ship,a,,T,Pier",
+]
+
+test "oysters that left held and come back hold their purified lot again" {
+  findings = findings_of(
+    purified_between_shipments + [
+      "03 00:00,leave,a,,T",
+      "03 01:00,return,a,,,Pier,1 bag",
+      "03 02:00,split,before,a,",
+      "03 03:00,return,a,,,Inn,2 bags",
+      "03 04:00,return,a,,,Inn,3 bags",
+      "03 05:00,split,after,a,",
+      "03 06:00,ship,a,,,Cafe",
+    ]
+  )
+
+  expect heading(findings, "before") == "before is cleared.\n"
+  expect summary_row(findings, "a") == ["a", "held", "-", "needs 44 h of purification"]
+  expect heading(findings, "after").starts_with("after is held, because lot a was harvested from")
+  expect findings.shipments.map(it => it.restriction) == [:held(44), :cleared, :cleared, :held(44)]
+
+  // The lot's history has every return, but a part's trace has just the one that held it.
+  expect lot_history(findings, "a", Zone.new_utc()).count("returned") == 3
+  notes = lineage.of_lot(findings.history, "after").map(((_, note)) => note.text)
+  expect notes.filter(note => note.contains("returned"))
+    == ["Inn returned 2 bags, counted as held like the shipment on line 6"]
+}
+
+test "held oysters that come back to a tank hold all that's in it, each time" {
+  rows = purified_between_shipments + ["03 00:00,enter,good,,T", "03 01:00,return,a,,T,Inn"]
+  findings = findings_of(rows + ["04 20:59,return,a,,T,Inn", "06 16:58,check,,,T"])
+  expect notes_after_harvest(findings, "a").last()
+    == "Inn returned a part to tank T, counted as held like the shipment on line 6, so the lot's hours count from now"
+  expect notes_after_harvest(findings, "good")[1..] == [
+    "a restricted return to lot a joined it in tank T, and passed on its restriction, so the clock restarted",
+    "a restricted return to lot a joined it in tank T, so the clock restarted",
+  ]
+  expect summary_row(findings, "good")
+    == ["good", "held", "T", "needs 44 h of purification, with 43 h 59 min on record so far"]
+  expect lot_lineage(findings, "good", Zone.new_utc()).contains("harvested from Cove")
+
+  expect heading(findings_of(rows + ["04 21:00,check,,,T"]), "good") == "good is cleared.\n"
+}
+
+test "cleared oysters that come back to a purifying lot restart its hours, but not the others'" {
+  findings = findings_of([
+    "01 00:00,ship,good,,,Inn",
+    "01 00:00,start,,,T",
+    "01 00:00,enter,a,,T",
+    "01 00:00,enter,good,,T",
+    "02 00:00,return,good,,T,Inn",
+    "02 20:00,leave,a,,T",
+  ])
+
+  expect heading(findings, "a") == "a is cleared.\n"
+  expect needs(findings, "good", 44) == "44 h of purification, with 20 h on record so far"
+  expect notes_after_harvest(findings, "good").last()
+    == "Inn returned a part to tank T, so the lot's hours count from now"
+}
+
+test "a return to a merged lot is put down to the latest of the strictest shipments" {
+  findings = findings_of([
+    "01 02:00,ship,b,,T,Inn",
+    "01 01:00,ship,a,,T,Inn",
+    "01 01:00,ship,{each("a", "b")},,T,Pier",
+    "01 03:00,ship,good,,,Inn",
+    "01 00:00,start,,,T",
+    "01 00:00,enter,a,,T",
+    "01 00:00,enter,b,,T",
+    "03 00:00,enter,good,,T",
+    "03 01:00,merge,mix,{each("a;b;good", "good;b;a")},",
+    "03 02:00,return,mix,,T,Inn",
+  ])
+
+  expect heading(findings, "mix").starts_with("mix is held, because lot b was harvested from")
+  expect notes_after_harvest(findings, "mix").last()
+    == "Inn returned a part to tank T, counted as held like the shipment on line 6, so the lot's hours count from now"
+}
+
+test "of the strictest shipments at one time, a return is put down to the one written last" {
+  findings = findings_of([
+    "01 01:00,ship,a,,,Inn",
+    "01 01:00,ship,b,,,Inn",
+    "01 02:00,merge,mix,{each("a;b", "b;a")},",
+    "01 03:00,return,mix,,,Inn",
+  ])
+
+  expect lot_history(findings, "mix", Zone.new_utc()).ends_with("like the shipment on line 7\n")
+}
+
+test "without its returns, a story has the same shipments and none is stricter" (seed: u32) {
+  var rng = random.new(seed)
+  story = random_story(edit rng)
+  rows = story.hours.join("").lines().map(row => "{row}\n")
+  all = trace_story(rows, story.closures).shipments
+
+  // Either every return is left out, or about half of them are.
+  odds = each(1, 2)
+  var kept = List<Text>()
+  for row in rows {
+    if not row.contains(",return,") or rng.below(odds) > 0 { kept.push(row) }
+  }
+
+  without = trace_story(kept, story.closures).shipments
+  expect without.map(it => it.amount) == all.map(it => it.amount)
+  for at, shipment in without {
+    expect as_level(all[at].restriction) >= as_level(shipment.restriction)
+  }
 }

@@ -2,7 +2,9 @@
 import random
 import server/scenarios { CommandResult, run_command }
 import ./commands { rain_closure, with_example, write_closures, write_records, write_story }
-import ./stories
+import ./lineage
+import ./stories { random_story }
+import ./tracing { trace_story }
 
 // A is held and then purified. B is merged with S, which is barred, and the mix is sold out.
 fn write_week_of_sales() {
@@ -152,4 +154,28 @@ test "the printed recall matches the model's" (seed: u32) with scenarios {
       expect parts[2 + at].contains("shipped {amount} to {customer} ({verdict})")
     }
   })
+}
+
+// The records for the part stop at the shipment's row, so nothing later can be in either trace.
+test "a shipment has the verdict, cause and trace of a part that left in its place" (seed: u32) {
+  var rng = random.new(seed)
+  story = random_story(edit rng)
+  findings = trace_story(story.hours, story.closures)
+  rows = story.hours.join("").lines()
+  for shipment in findings.shipments {
+    [time, _, lot, _, tank, ..] = rows[shipment.line - 2].split(',').list() else panic("7 cells")
+    var instead = rows[..shipment.line - 2].map(row => "{row}\n")
+    instead.push("{time},split,part,{lot},,,\n")
+    if tank != "" { instead.push("{time},leave,part,,{tank},,\n") }
+
+    parted = trace_story(instead, story.closures)
+    expect parted.stock.restriction_of("part") == shipment.restriction
+    if shipment.restriction is :cleared { continue }
+
+    expect findings.history.departures[shipment.line].note.cause
+      == parted.history.latest("part").cause
+    var traced = lineage.of_shipment(findings.history, shipment)
+    expect traced.pop() is some((_, last)) and last.line == shipment.line
+    expect traced == lineage.of_lot(parted.history, "part").filter(((about, _)) => about != "part")
+  }
 }

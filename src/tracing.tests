@@ -12,7 +12,7 @@ pub fn trace_story(hours: [Text], listed: [ModelClosure]) -> Findings {
   trace(records, closures, none, Zone.new_utc(), Moment.epoch() + 999h)
 }
 
-fn as_level(restriction: Restriction) -> Int {
+pub fn as_level(restriction: Restriction) -> Int {
   match restriction {
     :cleared => 0
     :held(hours) => hours
@@ -94,49 +94,5 @@ test "a history ends in its lot's verdict, and leads back to a harvest that expl
         and own.notes.last()?.cause is some(cause)
         and cause.value.starts_with("lot {about} ")
     })
-  }
-}
-
-// The records for the part stop at the shipment's row, so nothing later can be in either trace.
-test "a shipment has the verdict, cause and trace of a part that left in its place" (seed: u32) {
-  var rng = random.new(seed)
-  story = random_story(edit rng)
-  findings = trace_story(story.hours, story.closures)
-  rows = story.hours.join("").lines()
-  for shipment in findings.shipments {
-    [time, _, lot, _, tank, ..] = rows[shipment.line - 2].split(',').list() else panic("7 cells")
-    var instead = rows[..shipment.line - 2].map(row => "{row}\n")
-    instead.push("{time},split,part,{lot},,,\n")
-    if tank != "" { instead.push("{time},leave,part,,{tank},,\n") }
-
-    parted = trace_story(instead, story.closures)
-    expect parted.stock.restriction_of("part") == shipment.restriction
-    if shipment.restriction is :cleared { continue }
-
-    expect findings.history.departures[shipment.line].note.cause
-      == parted.history.latest("part").cause
-    var traced = lineage.of_shipment(findings.history, shipment)
-    expect traced.pop() is some((_, last)) and last.line == shipment.line
-    expect traced == lineage.of_lot(parted.history, "part").filter(((about, _)) => about != "part")
-  }
-}
-
-test "without its returns, a story has the same shipments and none is stricter" (seed: u32) {
-  var rng = random.new(seed)
-  story = random_story(edit rng)
-  rows = story.hours.join("").lines().map(row => "{row}\n")
-  all = trace_story(rows, story.closures).shipments
-
-  // Either every return is left out, or about half of them are.
-  odds = each(1, 2)
-  var kept = List<Text>()
-  for row in rows {
-    if not row.contains(",return,") or rng.below(odds) > 0 { kept.push(row) }
-  }
-
-  without = trace_story(kept, story.closures).shipments
-  expect without.map(it => it.amount) == all.map(it => it.amount)
-  for at, shipment in without {
-    expect as_level(all[at].restriction) >= as_level(shipment.restriction)
   }
 }
