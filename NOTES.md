@@ -33,24 +33,8 @@
 
 ## Other rules
 
-### Purification
-
-- Hours count only after the records say that the tank started running on clean water, and only up
-  to the latest row that names the tank. A dealer whose tanks always run writes one `start` for each.
-- Lots share water only if they're in a tank at the same time. If one leaves at the very time that
-  another enters, they share it only if the entry is written first.
-- A cleared lot that joins a purification partway becomes held, and needs the full hours itself. It
-  doesn't restart the others' clock. The lots that were there first are cleared if they leave the
-  running tank after their own full hours. If they stay, they're held until the newcomer has
-  finished or left. If the tank stops or its clock restarts before that, they need their full hours
-  again.
-- Of two held lots, the one that needs more hours is the stricter. Hours are never added together.
-- A merged lot has the hours of whichever came last. A part that's split off in a tank stays there,
-  with its parent's hours.
-
 ### Records and closures
 
-- A bed is closed for the whole of the last date of its closure.
 - A row dated in the future is refused. A closure may be in the future.
 - A time that the clocks skipped or showed twice is refused unless it has an offset.
 - A harvest that a closure would cover only at the harvest's own offset is refused even if another
@@ -61,7 +45,8 @@
 - Two `ship` rows that are just alike are two shipments.
 - A return's amount isn't compared with what was shipped, and a customer may return oysters several
   times.
-- A cell that a row's event doesn't use has to be blank, and no name may have a semicolon.
+- A `lot`, `from` or `tank` that a row's event doesn't use has to be blank, and no name may have a
+  semicolon.
 - In a name, any numeral counts as a digit, such as `Ⅳ`. A mark that Unicode calls a modifier letter
   doesn't count as a letter unless it has a case, since `ʺ`, `ʼ` and `々` serve as ditto marks.
 - A quoted cell may have line breaks, but its row is refused if two of its lines each have enough
@@ -90,6 +75,6 @@
   those of its parents and tank mates, apart from a return that made such a lot stricter or
   restarted its hours.
 - If a lot's clock restarts several times in a row, its history may show only the last.
-- A shipment's line in a history has the lot's verdict in its column, and the shipment's in brackets.
-  They differ if the lot has had its hours, but stays in the water with one that hasn't.
+- A shipment's line in a history has the lot's verdict in its column, and the shipment's in
+  brackets. They differ if the lot has had its hours, but stays in the water with one that hasn't.
 - If several shipments are the strictest, a history puts a return down to the latest of them.
